@@ -1,0 +1,81 @@
+// The monitors as they stand. The first is the main screen.
+import ./monitor { Monitor, Thickness }
+
+pub const usual_widest_gap: Thickness = 100
+
+pub type Desk {
+  pub readonly monitors: List<Monitor> = [],
+  // The pointer doesn't cross between frames that are further apart than this.
+  pub readonly widest_gap: Thickness = usual_widest_gap,
+}
+  claim every i in 0..@monitors.size {
+    every j in 0..@monitors.size {
+      if i != j { can_share_desk(@monitors[i], @monitors[j]) }
+    }
+  }
+
+// Names have to differ, since they're how the export says where an edge leads.
+pub spec fn can_share_desk(a: Monitor, b: Monitor) -> Bool {
+  a.name != b.name and not a.outline().overlaps(b.outline())
+}
+
+pub type Clash = same_name(Text) | overlap(Text, Text)
+
+pub Clash is Shown {
+  fn text(self) -> Text {
+    match self {
+      :same_name(name) => "two monitors can't both be called {name}"
+      :overlap(one, other) => "{one} would overlap {other}"
+    }
+  }
+}
+
+pub fn Desk.new() -> Desk { Desk {} }
+
+pub fn Desk.of(monitors: [Monitor], widest_gap: Thickness = usual_widest_gap) -> Desk {
+  var desk = Desk { widest_gap }
+  for monitor in monitors { desk.add(monitor) }
+  desk
+}
+
+// Fails if `monitor` can't stand among the others, leaving out the one that it would replace.
+fn Desk.check_room(self, monitor: Monitor, replacing: Size?) {
+  claim succeeds == every i in 0..@monitors.size {
+    if replacing != i { can_share_desk(monitor, @monitors[i]) }
+  }
+
+  for index, other in @monitors {
+    if replacing == index { continue }
+    if monitor.name == other.name { fail Clash.same_name(other.name) }
+    if monitor.outline().overlaps(other.outline()) { fail Clash.overlap(monitor.name, other.name) }
+  }
+}
+
+pub fn Desk.add(edit self, monitor: Monitor) {
+  claim succeeds == every other in old @monitors { can_share_desk(monitor, other) }
+  claim @monitors == if succeeds { old @monitors + [monitor] } else { old @monitors }
+
+  @check_room(monitor, replacing: none)
+  @monitors.push(monitor)
+}
+
+pub fn Desk.replace(edit self, index: Size, monitor: Monitor) {
+  require index < @monitors.size
+
+  @check_room(monitor, replacing: index)
+  @monitors[index] = monitor
+}
+
+pub fn Desk.remove(edit self, index: Size) {
+  require index < @monitors.size
+
+  _ = @monitors.remove(index)
+}
+
+pub fn Desk.make_main(edit self, index: Size) {
+  require index < @monitors.size
+
+  @monitors.swap(0, index)
+}
+
+pub fn Desk.set_widest_gap(edit self, gap: Thickness) { @widest_gap = gap }

@@ -1,0 +1,93 @@
+// Spans and rectangles, in whole units. The desk counts in tenths of a millimetre and the
+// arrangement in pixels. In both, x grows to the right and y grows downward.
+
+pub type Axis = horizontal | vertical
+
+pub table Axis.other(self) -> Axis {
+  :horizontal => :vertical
+  :vertical   => :horizontal
+}
+
+// A side of a rectangle, and so also a direction to move in. `axis` is the one that you travel
+// along to leave by that side, and `is_forward` says whether the coordinate grows as you do.
+pub table Side | axis: Axis  | is_forward: Bool {
+  left         | :horizontal | false
+  right        | :horizontal | true
+  top          | :vertical   | false
+  bottom       | :vertical   | true
+}
+
+pub table Side.opposite(self) -> Side {
+  :left   => :right
+  :right  => :left
+  :top    => :bottom
+  :bottom => :top
+}
+
+pub fn Side.sign(self) -> Int {
+  if @is_forward { 1 } else { -1 }
+}
+
+// From `start` up to but not including `end`. It's empty unless `start < end`.
+pub data Span { start: Int, end: Int }
+
+pub fn Span.size(self) -> Int { @end - @start }
+
+pub fn Span.middle(self) -> Int { (@start + @end).floor_div(2) }
+
+pub fn Span.has(self, point: Int) -> Bool { @start <= point < @end }
+
+pub fn Span.is_empty(self) -> Bool { @start >= @end }
+
+pub fn Span.overlaps(self, other: Span) -> Bool { @start < other.end and other.start < @end }
+
+pub fn Span.intersection(self, other: Span) -> Span {
+  Span { start: max(@start, other.start), end: min(@end, other.end) }
+}
+
+pub fn Span.shifted(self, distance: Int) -> Span {
+  Span { start: @start + distance, end: @end + distance }
+}
+
+pub data Rect { x: Span, y: Span }
+
+pub fn Rect.new(x: Int, y: Int, width: Int, height: Int) -> Rect {
+  Rect { x: Span { start: x, end: x + width }, y: Span { start: y, end: y + height } }
+}
+
+pub fn Rect.span(self, axis: Axis) -> Span {
+  match axis {
+    :horizontal => @x
+    :vertical => @y
+  }
+}
+
+// Rectangles that only touch don't overlap.
+pub fn Rect.overlaps(self, other: Rect) -> Bool {
+  claim result
+    == not (@x.end <= other.x.start
+      or other.x.end <= @x.start
+      or @y.end <= other.y.start
+      or other.y.end <= @y.start)
+
+  @x.overlaps(other.x) and @y.overlaps(other.y)
+}
+
+pub fn Rect.shifted(self, axis: Axis, distance: Int) -> Rect {
+  match axis {
+    :horizontal => Rect { x: @x.shifted(distance), y: @y }
+    :vertical => Rect { x: @x, y: @y.shifted(distance) }
+  }
+}
+
+// The distance from this rectangle's `side` to the opposite side of `other`. It's negative unless
+// `other` lies wholly beyond that side.
+pub fn Rect.gap_to(self, other: Rect, side: Side) -> Int {
+  (own, theirs) = (@span(side.axis), other.span(side.axis))
+  if side.is_forward { theirs.start - own.end } else { own.start - theirs.end }
+}
+
+expect not Rect(0, 0, 4, 4).overlaps(Rect(4, 0, 4, 4))
+expect Rect(0, 0, 4, 4).overlaps(Rect(3, 3, 4, 4))
+expect Rect(0, 0, 4, 4).gap_to(Rect(6, 0, 4, 4), :right) == 2
+expect Rect(0, 9, 4, 4).gap_to(Rect(0, 0, 4, 4), :top) == 5
