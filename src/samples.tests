@@ -1,6 +1,8 @@
 // Monitors and desks for the tests.
+import random
 import ./desk { Desk }
-import ./monitor { Monitor, Name, Position }
+import ./geometry { Side }
+import ./monitor { Mm, Monitor, Name, Position }
 
 // A picture of 500 by 300 mm, with 2 pixels to the millimetre, in a frame of 10 mm.
 pub fn coarse(name: Name, left: Position, bottom: Position) -> Monitor {
@@ -24,4 +26,45 @@ pub fn fine(name: Name, left: Position, bottom: Position) -> Monitor {
 
 pub fn desk_of(monitors: [Monitor]) -> Desk {
   Desk.of(monitors) catch clash { panic("the sample is wrong: {clash}") }
+}
+
+// A number of millimetres from `low` to `high`, in tenths.
+fn some_mm(edit rng: random.Rng, low: Int, high: Int) -> Mm {
+  Mm.units(10 * low + rng.below(10 * (high - low) + 1))
+}
+
+// Small monitors with few pixels, so that a test can try every one. Each is put beside
+// an earlier one, often touching it and often with no frame, which is where rounding matters most.
+pub fn crowded_desk(seed: u64) -> Desk {
+  var rng = random.new(seed), desk = Desk.new()
+  desk.set_widest_gap(some_mm(edit rng, 0, 40))
+  for number in 0..2 + rng.below(16) {
+    var monitor = Monitor {
+      name: "M{number}",
+      width: some_mm(edit rng, 5, 60),
+      height: some_mm(edit rng, 5, 40),
+      columns: 1 + rng.below(90),
+      rows: 1 + rng.below(60),
+      frame: if rng.below(2) == 0 { 0 } else { some_mm(edit rng, 0, 3) },
+      rotation: 90 * rng.below(4),
+      left: 0,
+      bottom: 0,
+    }
+
+    if not desk.monitors.is_empty() {
+      anchor = desk.monitors[rng.below(desk.monitors.size)].outline()
+      side = Side.all[rng.below(4)]
+      gap = if rng.below(2) == 0 { 0 } else { rng.below(300) }
+      (own, along) = (monitor.outline(), side.axis.other())
+      slip = if rng.below(3) == 0 { 0 } else { rng.below(600) - 300 }
+      outline = own
+        .shifted(side.axis, side.sign() * (gap - anchor.gap_to(own, side)))
+        .shifted(along, anchor.span(along).start - own.span(along).start + slip)
+      monitor = monitor.moved_to(outline) else panic("the desk is small")
+    }
+
+    desk.add(monitor) catch _ {}  // One that overlaps is left out.
+  }
+
+  desk
 }

@@ -146,3 +146,14 @@ proof fn scale_bound(value: Int, bound: Int, factor: Int) {
   require value.abs() <= bound, factor >= 0
   claim -(bound * factor) <= value * factor <= bound * factor
 }
+
+pub proof fn centre_is_in(ruler: Ruler, stretch: Span, pixels: Span, pixel: Int) {
+  require ruler.covers(stretch, pixels), pixels.has(pixel)
+  claim stretch.has(ruler.centre(pixel))
+
+  size = ruler.span.end - ruler.span.start
+  mul_monotonic(pixels.start, pixel, size)
+  mul_monotonic(pixel, pixels.end - 1, size)
+  quotient_bound((2 * pixel + 1) * size, 2 * ruler.pixels, stretch.start - ruler.span.start)
+  quotient_bound((2 * pixel + 1) * size, 2 * ruler.pixels, stretch.end - ruler.span.start)
+}

@@ -1,0 +1,69 @@
+// The rules that every crossing keeps, on every desk.
+part of edge_map
+
+// An edge pixel is in at most one seam, so it leads to at most one screen.
+pub proof fn leads_one_way(map: EdgeMap, from: EdgePixel, i: Size, j: Size) {
+  require i < map.seams.size, j < map.seams.size
+  require leaves_by(from, map.seams[i]), leaves_by(from, map.seams[j])
+  claim i == j
+
+  (a, b) = (map.seams[i], map.seams[j])
+  ruler = map.ruler(from.screen, from.side)
+  centre_is_in(ruler, a.stretch, a.exit(from.side).pixels, from.pixel)
+  centre_is_in(ruler, b.stretch, b.exit(from.side).pixels, from.pixel)
+  prove a.stretch.overlaps(b.stretch)
+
+  // Of two screens that faced the same stretch, the nearer would be in the way of the other.
+  prove a.entry(from.side).screen == b.entry(from.side).screen
+}
+
+// A crossing can always be undone, and that lands within one pixel of the coarser screen.
+pub proof fn comes_straight_back(map: EdgeMap, from: EdgePixel) {
+  claim if map.cross(from) returns some(to) and map.cross(to) returns answer {
+    answer is some(back)
+      and back.screen == from.screen
+      and back.side == from.side
+      and is_within_a_pixel(
+        map.ruler(from.screen, from.side),
+        map.ruler(to.screen, to.side),
+        from.pixel,
+        back.pixel,
+      )
+  }
+
+  if map.cross(from) returns some(to) and map.cross(to) returns answer {
+    i = map.seams.find_where(seam => leaves_by(from, seam)) else return
+    seam = map.seams[i]
+    (exit, entry) = (seam.exit(from.side), seam.entry(from.side))
+    prove to.screen == entry.screen and to.side == from.side.opposite()
+    prove to.pixel == carry(from.pixel, exit.pixels, entry.pixels)
+    prove leaves_by(to, seam)
+    j = map.seams.find_where(other => leaves_by(to, other)) else return
+    leads_one_way(map, to, i, j)
+    prove answer is some(back) and back.pixel == carry(to.pixel, entry.pixels, exit.pixels)
+    (here, there) = (map.ruler(from.screen, from.side), map.ruler(to.screen, to.side))
+    comes_back(here, there, seam.stretch, exit.pixels, entry.pixels, from.pixel)
+  }
+}
+
+// A crossing lands on a real pixel of another screen's facing edge, at the same real height to
+// within one and a half pixels of the coarser screen.
+pub proof fn keeps_its_height(map: EdgeMap, from: EdgePixel) {
+  claim if map.cross(from) is some(to) {
+    to.screen != from.screen
+      and to.screen < map.desk.monitors.size
+      and to.side == from.side.opposite()
+      and 0 <= to.pixel < map.ruler(to.screen, to.side).pixels
+      and is_level(
+        map.ruler(from.screen, from.side),
+        from.pixel,
+        map.ruler(to.screen, to.side),
+        to.pixel,
+      )
+  }
+
+  seam = map.seams.first_where(seam => leaves_by(from, seam)) else return
+  (exit, entry) = (seam.exit(from.side), seam.entry(from.side))
+  (here, there) = (map.ruler(exit.screen, from.side), map.ruler(entry.screen, from.side))
+  stays_level(here, there, seam.stretch, exit.pixels, entry.pixels, from.pixel)
+}
