@@ -87,7 +87,43 @@ pub fn Rect.gap_to(self, other: Rect, side: Side) -> Int {
   if side.is_forward { theirs.start - own.end } else { own.start - theirs.end }
 }
 
+// The same rectangle, moved along one axis until it just touches `anchor`'s `side`.
+pub fn Rect.against(self, anchor: Rect, side: Side) -> Rect {
+  @shifted(side.axis, -side.sign() * anchor.gap_to(self, side))
+}
+
+// Whether `other` shares a stretch of this rectangle's `side`, and not just a corner.
+pub fn Rect.touches(self, other: Rect, side: Side) -> Bool {
+  @gap_to(other, side) == 0 and @span(side.axis.other()).overlaps(other.span(side.axis.other()))
+}
+
+pub spec fn same_size(a: Rect, b: Rect) -> Bool {
+  a.x.end - a.x.start == b.x.end - b.x.start and a.y.end - a.y.start == b.y.end - b.y.start
+}
+
+pub spec fn is_free_place(place: Rect, rect: Rect, obstacles: [Rect]) -> Bool {
+  same_size(place, rect) and every obstacle in obstacles { not place.overlaps(obstacle) }
+}
+
+// The same rectangle, moved towards `side` no further than it takes to overlap none of `obstacles`.
+pub fn Rect.pushed_clear(self, side: Side, obstacles: [Rect]) -> Rect {
+  claim is_free_place(result, self, obstacles)
+
+  var rect = self
+  while obstacles.first_where(obstacle => rect.overlaps(obstacle)) is some(obstacle) {
+    invariant same_size(rect, self)
+
+    rect = rect.against(obstacle, side)
+  }
+
+  rect
+}
+
 expect not Rect(0, 0, 4, 4).overlaps(Rect(4, 0, 4, 4))
 expect Rect(0, 0, 4, 4).overlaps(Rect(3, 3, 4, 4))
 expect Rect(0, 0, 4, 4).gap_to(Rect(6, 0, 4, 4), :right) == 2
 expect Rect(0, 9, 4, 4).gap_to(Rect(0, 0, 4, 4), :top) == 5
+expect not Rect(0, 0, 4, 4).touches(Rect(4, 4, 4, 4), :right)
+
+expect Rect(9, 0, 4, 4).pushed_clear(:left, [Rect(3, 0, 4, 4), Rect(8, 0, 4, 4)])
+  == Rect(-1, 0, 4, 4)

@@ -1,0 +1,171 @@
+// Approximates the seams by one rectangle of pixels for each screen, which is all that an operating
+// system's display settings can hold.
+import ./edge_map { EdgeMap }
+import ./geometry { Rect, Side, is_free_place, same_size }
+import ./monitor { Monitor }
+import ./seams { Seam }
+
+// The pixels left empty before a group of screens that the main one doesn't lead to.
+const island_gap = 200
+
+// A place for each screen, or none if it hasn't been placed yet.
+type Places = List<Rect?>
+
+// A seam from a screen that has its place, `anchor`, to one that's looking for its own.
+data Tie { seam: Seam, side: Side, anchor: Rect }
+
+pub spec fn is_screen_sized(rect: Rect, monitor: Monitor) -> Bool {
+  rect.x.end - rect.x.start == monitor.pixels(:horizontal)
+    and rect.y.end - rect.y.start == monitor.pixels(:vertical)
+}
+
+spec fn is_tidy(places: [Rect?], monitors: [Monitor]) -> Bool {
+  places.size == monitors.size
+    and (every i in 0..places.size {
+      if places[i] is some(rect) { is_screen_sized(rect, monitors[i]) }
+    })
+    and every i in 0..places.size {
+      every j in 0..places.size {
+        if i != j and places[i] is some(a) and places[j] is some(b) { not a.overlaps(b) }
+      }
+    }
+}
+
+// Returns each screen's rectangle. The main screen's upper left corner is at 0, 0.
+pub fn arrange(map: EdgeMap) -> List<Rect> {
+  claim result.size == map.desk.monitors.size
+  claim every i in 0..result.size { is_screen_sized(result[i], map.desk.monitors[i]) }
+  claim every i in 0..result.size {
+    every j in 0..result.size {
+      if i != j { not result[i].overlaps(result[j]) }
+    }
+  }
+
+  var places: Places = List.filled(map.desk.monitors.size, none)
+  for screen in 0..places.size {
+    invariant is_tidy(places, map.desk.monitors)
+
+    if places[screen] is none {
+      places = side_by_side(places, arrange_group(map, screen), map.desk.monitors)
+    }
+  }
+
+  places.map(place => place else panic("a screen is in its own group"))
+}
+
+// Whether a pointer can cross between a seam's two screens, that way, in the arrangement.
+pub fn is_kept(seam: Seam, rects: [Rect]) -> Bool {
+  side: Side = if seam.axis is :horizontal { :right } else { :bottom }
+  rects[seam.first.screen].touches(rects[seam.second.screen], side)
+}
+
+fn taken(places: [Rect?]) -> List<Rect> {
+  claim every place in places {
+    if place is some(rect) { result.has(rect) }
+  }
+
+  places.filter_map(place => place)
+}
+
+// Adds `group` to the right of `places`. It doesn't touch them, since no seam leads there.
+fn side_by_side(places: [Rect?], group: [Rect?], monitors: [Monitor]) -> Places {
+  require group.size == places.size
+  claim if is_tidy(places, monitors) and is_tidy(group, monitors) { is_tidy(result, monitors) }
+
+  right = taken(places).map(rect => rect.x.end).max() else return group
+  left = taken(group).map(rect => rect.x.start).min() else return places
+  shift = right + island_gap - left
+  List.filled_by(places.size, screen => {
+    if group[screen] is some(rect) { rect.shifted(:horizontal, shift) } else { places[screen] }
+  })
+}
+
+fn screen_rect(monitor: Monitor) -> Rect {
+  Rect(0, 0, monitor.pixels(:horizontal), monitor.pixels(:vertical))
+}
+
+// Places `start` and the screens that it leads to, one at a time, each against an earlier one.
+fn arrange_group(map: EdgeMap, start: Size) -> Places {
+  require start < map.desk.monitors.size
+  claim is_tidy(result, map.desk.monitors)
+
+  var places: Places = List.filled(map.desk.monitors.size, none)
+  places[start] = screen_rect(map.desk.monitors[start])
+  loop {
+    invariant is_tidy(places, map.desk.monitors)
+
+    ties = loose_ties(map, places)
+
+    // Side-by-side screens go first, since a jump in height is what loses the pointer.
+    strongest =
+      ties.max_by(tie => (tie.seam.axis is :horizontal, tie.seam.stretch.size())) else return places
+    screen = strongest.screen()
+    own_ties = ties.filter(tie => tie.screen() == screen)
+    places[screen] = best_place(screen_rect(map.desk.monitors[screen]), own_ties, taken(places))
+  }
+}
+
+fn loose_ties(map: EdgeMap, places: [Rect?]) -> List<Tie> {
+  var ties = List<Tie>()
+  for seam in map.seams {
+    for side in Side.all {
+      if side.axis == seam.axis
+          and places[seam.exit(side).screen] is some(anchor)
+          and places[seam.entry(side).screen] is none {
+        ties.push(Tie { seam, side, anchor })
+      }
+    }
+  }
+
+  ties
+}
+
+fn Tie.screen(self) -> Size { @seam.entry(@side).screen }
+
+// How far `rect` would have to slide for the middles of the seam's two gates to meet.
+fn Tie.error(self, rect: Rect) -> Int {
+  along = @side.axis.other()
+  exit = @anchor.span(along).start + @seam.exit(@side).pixels.middle()
+  exit - (rect.span(along).start + @seam.entry(@side).pixels.middle())
+}
+
+// Where the screen would go for this seam alone, and then the places further along the same side
+// where it would rest against an obstacle.
+fn Tie.proposals(self, rect: Rect, obstacles: [Rect]) -> List<Rect> {
+  claim every place in result { same_size(place, rect) }
+
+  ideal = rect.against(@anchor, @side).shifted(@side.axis.other(), @error(rect))
+  var proposals: List<Rect> = [ideal]
+  for side in Side.all.filter(side => side.axis != @side.axis) {
+    invariant every place in proposals { same_size(place, rect) }
+
+    slid = obstacles.map(obstacle => ideal.against(obstacle, side))
+    proposals.append(slid.filter(place => @anchor.touches(place, @side)))
+  }
+
+  proposals
+}
+
+// Losing a seam is worse than any slip, and a long seam counts for more than a short one.
+fn cost(place: Rect, ties: [Tie]) -> (Int, Int) {
+  lost = ties.filter(tie => not tie.anchor.touches(place, tie.side))
+  slip = ties.sum(tie => tie.error(place).abs() + tie.anchor.gap_to(place, tie.side).abs())
+  (lost.sum(tie => tie.seam.stretch.size()), slip)
+}
+
+fn best_place(rect: Rect, ties: [Tie], obstacles: [Rect]) -> Rect {
+  claim is_free_place(result, rect, obstacles)
+
+  var places = List<Rect>()
+  for tie in ties {
+    invariant every place in places { is_free_place(place, rect, obstacles) }
+
+    for proposal in tie.proposals(rect, obstacles) {
+      invariant every place in places { is_free_place(place, rect, obstacles) }
+
+      places.push(proposal.pushed_clear(tie.side, obstacles))
+    }
+  }
+
+  places.min_by(place => cost(place, ties)) else panic("a screen is only placed by a tie")
+}

@@ -1,0 +1,47 @@
+import ./reach { reached }
+import ./samples { coarse, crowded_desk, desk_of, fine }
+
+fn corners(monitors: [Monitor]) -> List<(Int, Int)> {
+  arrange(EdgeMap(desk_of(monitors))).map(rect => (rect.x.start, rect.y.start))
+}
+
+expect corners([]) == []
+
+test "equal screens in a grid stay in a grid, with the main one at the origin" {
+  grid = [coarse("A", 520, 0), coarse("B", 0, 0), coarse("C", 0, 320), coarse("D", 520, 320)]
+  expect corners(grid) == [(0, 0), (-1000, 0), (-1000, -600), (0, -600)]
+}
+
+test "the middle of a seam lines up" {
+  expect corners([coarse("A", 0, 0), fine("B", 520, 0)]) == [(0, 0), (1000, -600)]
+  expect corners([coarse("A", 0, 0), coarse("B", 520, 100)]) == [(0, 0), (1000, -200)]
+}
+
+test "a screen slides along its seam to make room for a fine neighbour" {
+  map = EdgeMap(desk_of([coarse("A", 0, 0), fine("B", 520, 0), fine("C", 0, 320)]))
+  rects = arrange(map)
+  expect rects[2] == Rect(-2000, -1800, 3000, 1800)
+  expect map.seams.all(seam => is_kept(seam, rects))
+}
+
+test "screens that can't be reached stand apart, and keep their own seams" {
+  expect corners([coarse("A", 0, 0), coarse("B", 2520, 0), coarse("C", 2000, 0)])
+    == [(0, 0), (2200, 0), (1200, 0)]
+}
+
+test "the same screens can be reached in the arrangement as on the desk" (seed: u64) {
+  map = EdgeMap(crowded_desk(seed))
+  rects = arrange(map)
+  expect (rects[0].x.start, rects[0].y.start) == (0, 0)
+
+  var found: List<Size> = [0]
+  for _ in rects {
+    for screen, rect in rects {
+      if found.any(known => Side.all.any(side => rects[known].touches(rect, side))) {
+        found.push_unique(screen)
+      }
+    }
+  }
+
+  expect found.sorted() == reached(map).sorted()
+}
