@@ -33,6 +33,11 @@ pub fn Ruler.first_from(self, point: Int) -> Int {
   (2 * @pixels * (point - @span.start) + @span.size() - 1) / (2 * @span.size())
 }
 
+// The pixel under `point`, or the one at the nearer end if it's off the picture.
+pub fn Ruler.pixel_near(self, point: Int) -> Int {
+  ((point - @span.start) * @pixels / @span.size()).clamp(0, @pixels - 1)
+}
+
 // The pixels whose centres are in `stretch`.
 pub fn Ruler.pixels_in(self, stretch: Span) -> Span {
   Span { start: @first_from(stretch.start), end: @first_from(stretch.end) }
