@@ -1,9 +1,67 @@
 // What each key does.
 import extra/term_ui as ui
-import ./app { App }
+import extra/tui { Key }
+import ./app { App, Notice }
+import ./geometry { Side }
+import ./monitor { Mm }
+import ./wording
+
+// The letters are for terminals that don't send Shift with an arrow.
+table direction_keys(side: Side) -> (Key, Char, Char) {
+  :left   => (:left, 'h', 'H')
+  :right  => (:right, 'l', 'L')
+  :top    => (:up, 'k', 'K')
+  :bottom => (:down, 'j', 'J')
+}
+
+fn is_moved(side: Side) -> Bool {
+  (arrow, letter, _) = direction_keys(side)
+  ui.is_pressed(arrow) or ui.is_pressed(:char(letter))
+}
+
+fn is_moved_far(side: Side) -> Bool {
+  (arrow, _, capital) = direction_keys(side)
+  ui.is_pressed(arrow, mods: :shift) or ui.is_pressed(:char(capital))
+}
 
 pub fn handle(edit app: App) {
-  if ui.is_pressed(:tab, help: "next") { app.select_next(1) }
+  // A notice lasts until the next key.
+  ui.intercept_keys(_ => {
+    app.notice = Notice {}
+    false
+  })
+
+  desk_keys(edit app)
+  if ui.is_pressed(:tab) { app.select_next(1) }
   if ui.is_pressed(:tab, mods: :shift) { app.select_next(-1) }
-  if ui.is_pressed(:char('q'), help: "quit") { ui.quit() }
+  if ui.is_pressed(:char('+')) or ui.is_pressed(:char('=')) { app.step = app.step.larger }
+  if ui.is_pressed(:char('-')) { app.step = app.step.smaller }
+  if ui.is_pressed(:char('q')) { ui.quit() }
+}
+
+fn desk_keys(edit app: App) {
+  for side in Side.all {
+    if is_moved(side) { app.slide(side) }
+    if is_moved_far(side) { app.snap(side) }
+  }
+
+  if ui.is_pressed(:char('r')) { app.rotate() }
+  if ui.is_pressed(:char('d')) { app.remove() }
+  if ui.is_pressed(:char('m')) { app.make_main() }
+  if ui.is_pressed(:char('u')) { app.undo() }
+}
+
+// The keys that work now, and what each does.
+pub fn help(app: App) -> List<(Text, Text)> {
+  [
+    ("tab", "next"),
+    ("arrows", "move {wording.mm(Mm.units(app.step.size))} mm"),
+    ("+-", "step"),
+    ("shift-arrows", "snap"),
+    ("r", "rotate"),
+    ("d", "delete"),
+    ("m", "main"),
+    ("u", "undo"),
+    ("q", "quit"),
+  ]
 }

@@ -22,8 +22,23 @@ pub fn show(edit app: App) {
     ui.spacer()
   }
 
+  ui.label(
+    app.notice.text,
+    style: if app.notice.is_warning { alarm } else { Style { color: :cyan } },
+  )
+  key_help(app)
   keys.handle(edit app)
-  ui.key_help()
+}
+
+// Each key stays on one row with its words.
+fn key_help(app: App) {
+  var runs = List<Run>()
+  for (key, action) in keys.help(app) {
+    runs.push(Run { text: key, style: Style { bold: true } })
+    runs.push(Run { text: " {action}".replace(" ", "\u{a0}") + "  ", style: Style { dim: true } })
+  }
+
+  ui.styled_text(runs)
 }
 
 fn title_line() {

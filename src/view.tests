@@ -36,3 +36,45 @@ test "screens that can't be reached are named" {
 test "an empty desk says so" {
   expect screen_after(Desk(), "\t").contains("The desk is empty.")
 }
+
+fn monitors_after(desk: Desk, keys: Str) -> List<Monitor> {
+  var app = App(desk)
+  _ = play(edit app, keys)
+  app.map.desk.monitors
+}
+
+test "arrows move a monitor by the step, and its crossings follow" {
+  expect monitors_after(pair(), "\x1b[A\x1b[D")[0] == coarse("A", -10, 10)
+  expect monitors_after(pair(), "+k--j--h")[0] == coarse("A", -0.1, 99)
+  expect screen_after(pair(), "+k").contains("right   0-599 → B")
+  expect screen_after(pair(), "+hh").contains("Can't be reached from A: B")
+}
+
+test "a monitor stops at a frame, and says so until the next key" {
+  expect monitors_after(pair(), "l") == pair().monitors
+  expect screen_after(pair(), "l").contains("A is against another frame")
+  expect not screen_after(pair(), "l+").contains("against")
+}
+
+test "shift and an arrow snaps" {
+  expect monitors_after(pair(), "\x1b[1;2A")[0] == coarse("A", 0, 100)
+  expect monitors_after(pair(), "L")[0] == coarse("A", 1040, 0)
+}
+
+test "a monitor that has no room to turn is moved" {
+  stack = desk_of([coarse("A", 0, 0), coarse("B", 0, 500)])
+  expect monitors_after(stack, "r")[0] == coarse("A", 0, -20).rotated()
+  expect screen_after(stack, "r").contains("A was moved")
+}
+
+test "a monitor stops at the end of the range" {
+  expect screen_after(desk_of([coarse("A", 1_000_000, 0)]), "l").contains("A can't go that far")
+}
+
+test "undo takes back a deletion, a new main screen, or a whole run of moves" {
+  expect monitors_after(pair(), "d") == [fine("B", 520, 100)]
+  expect monitors_after(pair(), "\tm") == pair().monitors.reversed()
+  expect monitors_after(pair(), "\tmdddkruuu") == pair().monitors
+  expect monitors_after(pair(), "kk\tkklu") == [coarse("A", 0, 20), fine("B", 520, 100)]
+  expect screen_after(pair(), "u").contains("nothing to undo")
+}

@@ -1,0 +1,28 @@
+import ./samples { coarse }
+
+test "a slide stops against a frame, however long the step" {
+  others = [coarse("B", 523, 300), coarse("C", 0, 320)]
+  expect slid(coarse("A", 0, 0), :right, 10, others) == coarse("A", 1, 0).outline()
+  expect slid(coarse("A", 0, 0), :right, 100_000, others) == coarse("A", 3, 0).outline()
+  expect slid(coarse("A", 0, 0), :top, 10, others) == coarse("A", 0, 0).outline()
+  expect slid(coarse("A", 0, 0), :left, 100, others) == coarse("A", -10, 0).outline()
+}
+
+test "a snap goes up to a neighbour, then over it, and then no further" {
+  others = [coarse("B", 600, 0)]
+  expect snapped(coarse("A", 0, 0), :right, others) == coarse("A", 80, 0).outline()
+  expect snapped(coarse("A", 80, 0), :right, others) == coarse("A", 1120, 0).outline()
+  expect snapped(coarse("A", 1120, 0), :right, others) is none
+}
+
+test "a snap levels the bottoms, the middles and the tops of two pictures" {
+  tall = [coarse("B", 520, 0).rotated()]
+  expect snapped(coarse("A", 0, -5), :top, tall) == coarse("A", 0, 0).outline()
+  expect snapped(coarse("A", 0, 0), :top, tall) == coarse("A", 0, 100).outline()
+  expect snapped(coarse("A", 0, 100), :top, tall) == coarse("A", 0, 200).outline()
+}
+
+test "a monitor with no room goes to the nearest place that has some" {
+  expect nearest_free(coarse("A", 0, 0), [coarse("B", 500, 0)]) == coarse("A", -20, 0).outline()
+  expect nearest_free(coarse("A", 0, 0), [coarse("B", 520, 0)]) == coarse("A", 0, 0).outline()
+}
