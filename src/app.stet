@@ -1,8 +1,9 @@
 // The state of the interface, and what the technician can do to it.
 import ./desk { Desk }
 import ./edge_map { EdgeMap }
+import ./form { Form }
 import ./geometry { Rect, Side }
-import ./monitor { Monitor }
+import ./monitor { Monitor, Name }
 import ./placing
 import ./reach { unreachable_names }
 
@@ -17,6 +18,21 @@ pub table Step | size: Int | larger: Step | smaller: Step {
 // A line about the last key.
 pub data Notice { text: Text = "", is_warning: Bool = false }
 
+pub type Dialog = closed | monitor(Form) | gap(Text)
+
+// What the first monitor's form starts from: an ordinary one of 24 inches.
+const first_monitor = Monitor {
+  name: "Screen 1",
+  width: 531.3,
+  height: 298.9,
+  columns: 1920,
+  rows: 1080,
+  frame: 10,
+  rotation: 0,
+  left: 0,
+  bottom: 100,
+}
+
 // What undo goes back to.
 data Version { desk: Desk, selected: Size }
 
@@ -27,6 +43,7 @@ pub type App {
   pub readonly selected: Size = 0,
   pub step: Step = :medium,
   pub notice: Notice = Notice {},
+  pub dialog: Dialog = :closed,
   past: List<Frozen<Version>> = [],
   // Whether the last change was a slide of the selected monitor. A run of those is undone as one.
   is_sliding: Bool = false,
@@ -108,7 +125,7 @@ pub fn App.snap(edit self, side: Side) {
 pub fn App.rotate(edit self) {
   turned = (@monitor() else return).rotated()
   outline = placing.nearest_free(turned, @others())
-  if outline != turned.outline() { @warn("{turned.name} was moved, to make room for the turn.") }
+  if outline != turned.outline() { @warn("{turned.name} was moved, to make room.") }
   @put(turned, outline)
 }
 
@@ -126,4 +143,65 @@ pub fn App.make_main(edit self) {
   desk.make_main(@selected)
   @change(desk, 0)
   @tell("{monitor.name} is the main screen.")
+}
+
+fn App.unused_name(self) -> Name {
+  var number = @map.desk.monitors.size + 1
+  while @map.desk.monitors.any(monitor => monitor.name == "Screen {number}") { number += 1 }
+  "Screen {number}"
+}
+
+// A new monitor starts as a twin of the selected one, in the first room to its right.
+pub fn App.start_adding(edit self) {
+  twin = Monitor { ..(@monitor() else first_monitor), name: @unused_name() }
+  place = twin.outline().pushed_clear(:right, @map.desk.monitors.map(other => other.outline()))
+  base = twin.moved_to(place) else return @warn("There's no room that far to the right.")
+  @dialog = :monitor(Form { base, is_new: true })
+}
+
+pub fn App.start_editing(edit self) {
+  if @monitor() is some(base) { @dialog = :monitor(Form { base, is_new: false }) }
+}
+
+// Applies the dialog and closes it, or leaves it open and says what's wrong.
+pub fn App.submit(edit self) {
+  match @dialog {
+    :closed => {}
+    :monitor(form) => @submit_monitor(form)
+    :gap(typed) => @submit_gap(typed)
+  }
+}
+
+fn App.submit_monitor(edit self, form: Form) {
+  typed = form.monitor() catch bad { return @warn("{bad.field.title} {bad.field.rule}.") }
+
+  // A position that was measured is never changed to make room.
+  others = if form.is_new { @map.desk.monitors } else { @others() }
+  outline = if form.gives_position() {
+    typed.outline()
+  } else {
+    placing.nearest_free(typed, others)
+  }
+
+  monitor = typed.moved_to(outline) else return @warn("There's no room for {typed.name} in range.")
+
+  var desk = copy @map.desk
+  (if form.is_new { desk.add(monitor) } else { desk.replace(@selected, monitor) }) catch clash {
+    return @warn("Not done: {clash}.")
+  }
+
+  if monitor != typed { @warn("{monitor.name} was moved, to make room.") }
+  @change(desk, if form.is_new { desk.monitors.size - 1 } else { @selected })
+  @dialog = :closed
+}
+
+fn App.submit_gap(edit self, typed: Str) {
+  if not typed.is_blank() {
+    gap = form.thickness(typed.trim()) else return @warn("The gap {form.Field.frame.rule}.")
+    var desk = copy @map.desk
+    desk.set_widest_gap(gap)
+    @change(desk, @selected)
+  }
+
+  @dialog = :closed
 }

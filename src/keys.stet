@@ -45,6 +45,9 @@ fn desk_keys(edit app: App) {
     if is_moved_far(side) { app.snap(side) }
   }
 
+  if ui.is_pressed(:char('a')) { app.start_adding() }
+  if ui.is_pressed(:char('e')) or ui.is_pressed(:enter) { app.start_editing() }
+  if ui.is_pressed(:char('g')) { app.dialog = :gap("") }
   if ui.is_pressed(:char('r')) { app.rotate() }
   if ui.is_pressed(:char('d')) { app.remove() }
   if ui.is_pressed(:char('m')) { app.make_main() }
@@ -58,9 +61,12 @@ pub fn help(app: App) -> List<(Text, Text)> {
     ("arrows", "move {wording.mm(Mm.units(app.step.size))} mm"),
     ("+-", "step"),
     ("shift-arrows", "snap"),
+    ("a", "add"),
+    ("e", "edit"),
     ("r", "rotate"),
     ("d", "delete"),
     ("m", "main"),
+    ("g", "gap"),
     ("u", "undo"),
     ("q", "quit"),
   ]

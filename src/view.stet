@@ -2,6 +2,7 @@
 import extra/term_ui as ui
 import extra/tui { Run, Style }
 import ./app { App }
+import ./dialogs
 import ./drawing { Mark }
 import ./geometry { Side }
 import ./keys
@@ -18,16 +19,20 @@ pub fn show(edit app: App) {
     edge_details(app, monitor)
   } else {
     ui.spacer()
-    ui.label("The desk is empty.", align: :center)
+    ui.label("The desk is empty. Press a to add a monitor.", align: :center)
     ui.spacer()
   }
 
-  ui.label(
-    app.notice.text,
-    style: if app.notice.is_warning { alarm } else { Style { color: :cyan } },
-  )
+  notice_line(app)
   key_help(app)
   keys.handle(edit app)
+  dialogs.show(edit app)
+}
+
+// An open dialog shows the notice itself.
+fn notice_line(app: App) {
+  style = if app.notice.is_warning { alarm } else { Style { color: :cyan } }
+  ui.text(if app.dialog is :closed { app.notice.text } else { "" }, style: style)
 }
 
 // Each key stays on one row with its words.

@@ -78,3 +78,32 @@ test "undo takes back a deletion, a new main screen, or a whole run of moves" {
   expect monitors_after(pair(), "kk\tkklu") == [coarse("A", 0, 20), fine("B", 520, 100)]
   expect screen_after(pair(), "u").contains("nothing to undo")
 }
+
+test "monitors are added side by side, each like the one before" {
+  [first, second] =
+    monitors_after(Desk(), "aLeft\t2560x1440\t27\t8\ra\r") else panic("two were added")
+  expect first.name == "Left"
+    and wording.measurements(first) == "597.7×336.2 mm, frame 8, 0°, left 0, up 100"
+  expect second == Monitor { ..first, name: "Screen 2", left: 613.7 }
+}
+
+test "keys that are typed into a form aren't commands" {
+  expect monitors_after(pair(), "eqdru\r") == [coarse("qdru", 0, 0), fine("B", 520, 100)]
+  expect monitors_after(pair(), "eZ\x1bk")[0] == coarse("A", 0, 10)
+}
+
+test "a form with a mistake stays open and says what it is" {
+  expect screen_after(pair(), "e\t\t\t\t45\r").contains("Rotation is 0, 90, 180 or 270.")
+  expect screen_after(pair(), "eB\r").contains("two monitors can't both be called B")
+  expect screen_after(pair(), "e\t\t\t\t\t5\r").contains("A would overlap B")
+  expect monitors_after(pair(), "e\t\t\t\t\t5\r\x15-5\r")[0] == coarse("A", -5, 0)
+}
+
+test "a monitor that grows moves to make room" {
+  expect monitors_after(pair(), "e\t\t\t12\r")[0] == Monitor { ..coarse("A", -4, 0), frame: 12 }
+}
+
+test "the widest gap can be changed" {
+  expect screen_after(pair(), "+hhg200\r").contains("Every screen can be reached")
+  expect screen_after(pair(), "g-1\r").contains("The gap is 0 to 100,000 mm")
+}
