@@ -4,10 +4,13 @@ import ./edge_map { EdgeMap }
 import ./form { Form }
 import ./geometry { Rect, Side }
 import ./monitor { Monitor, Name }
+import ./pen { Pen }
 import ./placing
 import ./reach { unreachable_names }
+import ./wording
 
-// How far an arrow moves things. It's in tenths of a millimetre for a monitor.
+// How far an arrow moves things: in tenths of a millimetre for a monitor, and in pixels for the
+// pen.
 pub table Step | size: Int | larger: Step | smaller: Step {
   tiny         | 1         | :small       | :tiny
   small        | 10        | :medium      | :tiny
@@ -17,6 +20,9 @@ pub table Step | size: Int | larger: Step | smaller: Step {
 
 // A line about the last key.
 pub data Notice { text: Text = "", is_warning: Bool = false }
+
+// A change to the desk goes back to placing, so what the other modes hold can't go stale.
+pub type Mode = placing | pen(Pen)
 
 pub type Dialog = closed | monitor(Form) | gap(Text)
 
@@ -41,6 +47,7 @@ pub type App {
   pub readonly unreachable: List<Text>,
   // A screen of the desk, or 0 if it has none.
   pub readonly selected: Size = 0,
+  pub readonly mode: Mode = :placing,
   pub step: Step = :medium,
   pub notice: Notice = Notice {},
   pub dialog: Dialog = :closed,
@@ -65,12 +72,36 @@ pub fn App.select_next(edit self, offset: Int) {
   count = @map.desk.monitors.size
   if count > 0 { @selected = (@selected + offset).floor_mod(count) }
   @is_sliding = false
+  if @mode is :pen(_) { @pick_up_pen() }
+}
+
+pub fn App.go_back_to_placing(edit self) {
+  @mode = :placing
+  @is_sliding = false
+}
+
+pub fn App.pick_up_pen(edit self) {
+  if @monitor() is none { return @warn("Add a monitor first.") }
+  @mode = :pen(Pen(@map, @selected))
+}
+
+pub fn App.move_pen(edit self, side: Side, distance: Int) {
+  if edit @mode is :pen(pen) {
+    outcome = pen.move(@map, side, distance)
+    @selected = pen.spot.screen
+    match outcome {
+      :moved => {}
+      :crossed(from, to) => @tell(wording.crossing(@map, from, to))
+      :stopped(at) => @warn(wording.dead_end(@map, at))
+    }
+  }
 }
 
 fn App.restore(edit self, version: Version) {
   @map = EdgeMap(version.desk)
   @unreachable = unreachable_names(@map)
   @selected = version.selected
+  @mode = :placing
   @is_sliding = false
 }
 

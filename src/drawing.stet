@@ -2,6 +2,9 @@
 import extra/tui { Color, Frame, Style }
 import ./edge_map { EdgeMap, Run }
 import ./geometry { Axis, Rect, Side, Span }
+import ./monitor { Monitor }
+import ./pen { Pen, Spot }
+import ./ruler { Ruler }
 import ./wording
 
 // What a cell of a screen's border says about the edge pixels under it. The lines differ as well
@@ -39,10 +42,15 @@ fn Camera.scale(self, axis: Axis) -> (F64, Int, F64) {
   }
 }
 
+// Where `point` is in the frame, in cells.
+fn Camera.position(self, axis: Axis, point: Int) -> F64 {
+  (middle, centre, units) = @scale(axis)
+  middle + F64(point - centre) / units
+}
+
 // The boundary between cells that's nearest to `point`.
 fn Camera.boundary(self, axis: Axis, point: Int) -> Int {
-  (middle, centre, units) = @scale(axis)
-  (middle + F64(point - centre) / units).round().to_int() else panic("the point is in view")
+  @position(axis, point).round().to_int() else panic("the point is in view")
 }
 
 fn Camera.point_at(self, axis: Axis, boundary: Int) -> Int {
@@ -58,13 +66,43 @@ fn Camera.cells(self, rect: Rect) -> Rect {
 }
 
 // Draws the desk as it stands, with its crossings and dead ends.
-pub fn draw_desk(edit frame: Frame, map: EdgeMap, unreachable: [Text], selected: Size) {
+pub fn draw_desk(edit frame: Frame, map: EdgeMap, unreachable: [Text], selected: Size, pen: Pen?) {
   camera = Camera(map.desk.monitors.map(monitor => monitor.outline()), frame)
+  if pen is some(held) { draw_trail(edit frame, camera, map, held) }
   for screen, monitor in map.desk.monitors {
     box = camera.cells(monitor.outline())
     for side in Side.all { draw_marks(edit frame, camera, box, map, screen, side) }
     draw_corners(edit frame, box)
     draw_label(edit frame, box, label(map, unreachable, screen, selected))
+  }
+
+  if pen is some(held) {
+    (column, row) = camera.cell_of(map, held.spot)
+    frame.put(column, row, "●", Style { color: :cyan, bold: true })
+  }
+}
+
+fn Camera.cell_of(self, map: EdgeMap, spot: Spot) -> (Int, Int) {
+  monitor = map.desk.monitors[spot.screen]
+  (@line_of(monitor, :horizontal, spot.x), @line_of(monitor, :vertical, spot.y))
+}
+
+// The column or row that shows a pixel. It's on the border just when the pixel is on the edge.
+fn Camera.line_of(self, monitor: Monitor, axis: Axis, pixel: Int) -> Int {
+  (ruler, cells) = (Ruler(monitor, axis), inner_cells(@cells(monitor.outline()), axis))
+  if pixel == 0 or cells.is_empty() { return cells.start - 1 }
+  if pixel == ruler.pixels - 1 { return cells.end }
+  @position(axis, ruler.centre(pixel)).floor().to_int_clamped(cells.start, cells.end - 1)
+}
+
+fn draw_trail(edit frame: Frame, camera: Camera, map: EdgeMap, pen: Pen) {
+  for stroke in pen.trail {
+    (from, to) = (camera.cell_of(map, stroke.from), camera.cell_of(map, stroke.to))
+    for column in min(from.0, to.0)..=max(from.0, to.0) {
+      for row in min(from.1, to.1)..=max(from.1, to.1) {
+        frame.put(column, row, "·", Style { color: :cyan })
+      }
+    }
   }
 }
 

@@ -31,7 +31,16 @@ pub fn handle(edit app: App) {
     false
   })
 
-  desk_keys(edit app)
+  match app.mode {
+    :placing => desk_keys(edit app)
+    :pen(_) => pen_keys(edit app)
+  }
+
+  if ui.is_pressed(:char('p')) {
+    if app.mode is :pen(_) { app.go_back_to_placing() } else { app.pick_up_pen() }
+  }
+
+  if ui.is_pressed(:escape) { app.go_back_to_placing() }
   if ui.is_pressed(:tab) { app.select_next(1) }
   if ui.is_pressed(:tab, mods: :shift) { app.select_next(-1) }
   if ui.is_pressed(:char('+')) or ui.is_pressed(:char('=')) { app.step = app.step.larger }
@@ -54,20 +63,36 @@ fn desk_keys(edit app: App) {
   if ui.is_pressed(:char('u')) { app.undo() }
 }
 
+fn pen_keys(edit app: App) {
+  for side in Side.all {
+    if is_moved(side) { app.move_pen(side, app.step.size) }
+    if is_moved_far(side) { app.move_pen(side, Int.max_value()) }
+  }
+}
+
 // The keys that work now, and what each does.
 pub fn help(app: App) -> List<(Text, Text)> {
-  [
-    ("tab", "next"),
-    ("arrows", "move {wording.mm(Mm.units(app.step.size))} mm"),
-    ("+-", "step"),
-    ("shift-arrows", "snap"),
-    ("a", "add"),
-    ("e", "edit"),
-    ("r", "rotate"),
-    ("d", "delete"),
-    ("m", "main"),
-    ("g", "gap"),
-    ("u", "undo"),
-    ("q", "quit"),
-  ]
+  own: List<(Text, Text)> = match app.mode {
+    :placing => [
+      ("arrows", "move {wording.mm(Mm.units(app.step.size))} mm"),
+      ("+-", "step"),
+      ("shift-arrows", "snap"),
+      ("a", "add"),
+      ("e", "edit"),
+      ("r", "rotate"),
+      ("d", "delete"),
+      ("m", "main"),
+      ("g", "gap"),
+      ("u", "undo"),
+    ]
+    :pen(_) => [
+      ("arrows", "move the pen {app.step.size} px"),
+      ("+-", "step"),
+      ("shift-arrows", "run to the edge and cross"),
+      ("esc", "back"),
+    ]
+  }
+
+  shared: List<(Text, Text)> = [("tab", "next"), ("p", "pen"), ("q", "quit")]
+  own + shared
 }

@@ -24,6 +24,11 @@ pub fn Ruler.centre(self, pixel: Int) -> Int {
   @span.start + (2 * pixel + 1) * @span.size() / (2 * @pixels)
 }
 
+// Where a pixel's centre is on the desk in millimetres, to show to a person.
+pub fn Ruler.centre_mm(self, pixel: Int) -> F64 {
+  (F64(@span.start) + (F64(pixel) + 0.5) * F64(@span.size()) / F64(@pixels)) / 10.0
+}
+
 // The first pixel whose centre is at or after `point`.
 pub fn Ruler.first_from(self, point: Int) -> Int {
   require @span.start <= point <= @span.end

@@ -14,7 +14,10 @@ const alarm = Style { color: :red, bold: true }
 pub fn show(edit app: App) {
   title_line()
   if app.monitor() is some(monitor) {
-    ui.canvas((edit frame) => drawing.draw_desk(edit frame, app.map, app.unreachable, app.selected))
+    pen = if app.mode is :pen(held) { held } else { none }
+    ui.canvas(
+      (edit frame) => drawing.draw_desk(edit frame, app.map, app.unreachable, app.selected, pen)
+    )
     reach_line(app)
     edge_details(app, monitor)
   } else {
@@ -85,7 +88,13 @@ fn edge_line(side: Side, parts: [Run]) {
 }
 
 fn edge_details(app: App, monitor: Monitor) {
-  heading(monitor.name, wording.measurements(monitor))
+  about = if app.mode is :pen(pen) {
+    wording.pen_position(app.map, pen.spot)
+  } else {
+    wording.measurements(monitor)
+  }
+
+  heading(monitor.name, about)
   for side in Side.all {
     edge_line(side, app.map.runs(app.selected, side).map(run => {
       mark: Mark = if run.seam is none { :dead_end } else { :crossing }

@@ -107,3 +107,19 @@ test "the widest gap can be changed" {
   expect screen_after(pair(), "+hhg200\r").contains("Every screen can be reached")
   expect screen_after(pair(), "g-1\r").contains("The gap is 0 to 100,000 mm")
 }
+
+test "the pen reports each crossing and dead end, and moves no monitor" {
+  expect screen_after(pair(), "pl")
+    .contains("pen at pixel 600, 300, which is left 310.3, up 159.8 mm")
+  expect screen_after(pair(), "pL")
+    .contains("Crossed A 300 → B 1501, 0.00 mm out of line. Straight back is 300.")
+  expect screen_after(pair(), "pL").contains("[B]") and screen_after(pair(), "pL").contains("···┆●")
+  expect screen_after(pair(), "pjL").contains("Dead end: pixel 400 of the right edge of A")
+  expect monitors_after(pair(), "phkrd") == pair().monitors
+}
+
+test "the pen can be put on another screen, or put away" {
+  expect screen_after(pair(), "p\t").contains("pen at pixel 1500, 900")
+  expect not screen_after(pair(), each("pp", "p\x1b+")).contains("●")
+  expect screen_after(Desk(), "p").contains("Add a monitor first.")
+}

@@ -1,7 +1,8 @@
 // How measurements and runs of pixels are put into words.
-import ./edge_map { EdgeMap, Run }
+import ./edge_map { EdgeMap, EdgePixel, Run }
 import ./geometry { Side }
 import ./monitor { Mm, Monitor }
+import ./pen { Spot }
 
 pub fn mm(length: Mm) -> Text { length.text().without_trailing_zeros() }
 
@@ -19,4 +20,26 @@ pub fn run_text(map: EdgeMap, run: Run, side: Side) -> Text {
   pixels = "{run.pixels.start}-{run.pixels.end - 1}"
   seam = run.seam else return "{pixels} dead end"
   "{pixels} → {map.desk.monitors[seam.entry(side).screen].name}"
+}
+
+pub fn pen_position(map: EdgeMap, spot: Spot) -> Text {
+  left = map.ruler(spot.screen, :top).centre_mm(spot.x)
+  up = -map.ruler(spot.screen, :left).centre_mm(spot.y)
+  "pen at pixel {spot.x}, {spot.y}, which is left {left.to_fixed(1)}, up {up.to_fixed(1)} mm"
+}
+
+fn edge_pixel(map: EdgeMap, at: EdgePixel) -> Text {
+  "{map.desk.monitors[at.screen].name} {at.pixel}"
+}
+
+pub fn crossing(map: EdgeMap, from: EdgePixel, to: EdgePixel) -> Text {
+  slip = map.ruler(to.screen, to.side).centre_mm(to.pixel)
+    - map.ruler(from.screen, from.side).centre_mm(from.pixel)
+  back = map.cross(to) else panic("a crossing can always be undone")
+  route = "{edge_pixel(map, from)} → {edge_pixel(map, to)}"
+  "Crossed {route}, {slip.abs().to_fixed(2)} mm out of line. Straight back is {back.pixel}."
+}
+
+pub fn dead_end(map: EdgeMap, at: EdgePixel) -> Text {
+  "Dead end: pixel {at.pixel} of the {at.side} edge of {map.desk.monitors[at.screen].name} leads nowhere."
 }

@@ -1,0 +1,36 @@
+import ./reach
+import ./samples { coarse, crowded_desk, desk_of, fine }
+
+test "the pen reaches the last pixel, crosses with the next, and comes straight back" {
+  map = EdgeMap(desk_of([coarse("A", 0, 0), fine("B", 520, 100)]))
+  var pen = Pen(map, 0)
+  expect pen.move(map, :right, 499) is :moved and pen.spot == Spot { screen: 0, x: 999, y: 300 }
+  expect pen.move(map, :right, 1) is :crossed(_, _)
+    and pen.spot == Spot { screen: 1, x: 0, y: 1501 }
+  expect pen.move(map, :left, 100) is :crossed(_, _)
+    and pen.spot == Spot { screen: 0, x: 999, y: 300 }
+}
+
+test "the pen crosses upward, and stops at a dead end" {
+  map = EdgeMap(desk_of([coarse("A", 0, 0), fine("B", 100, 320)]))
+  var pen = Pen(map, 0)
+  expect pen.move(map, :top, 1000) is :crossed(_, _)
+    and pen.spot == Spot { screen: 1, x: 901, y: 1799 }
+  expect pen.move(map, :left, 1000) == :stopped(EdgePixel { screen: 1, side: :left, pixel: 1799 })
+  expect pen.spot == Spot { screen: 1, x: 0, y: 1799 }
+}
+
+test "the pen is always on a pixel of a screen that can be reached" (
+  seed: u64,
+  moves: List<(Side, u8)>,
+) {
+  map = EdgeMap(crowded_desk(seed))
+  var pen = Pen(map, 0)
+  for (side, distance) in moves {
+    _ = pen.move(map, side, distance)
+    monitor = map.desk.monitors[pen.spot.screen]
+    expect 0 <= pen.spot.x < monitor.pixels(:horizontal)
+      and 0 <= pen.spot.y < monitor.pixels(:vertical)
+    expect not reach.unreachable_names(map).has(monitor.name)
+  }
+}
