@@ -1,4 +1,5 @@
 // The state of the interface, and what the technician can do to it.
+import ./arrangement { arrange }
 import ./desk { Desk }
 import ./edge_map { EdgeMap }
 import ./form { Form }
@@ -22,7 +23,7 @@ pub table Step | size: Int | larger: Step | smaller: Step {
 pub data Notice { text: Text = "", is_warning: Bool = false }
 
 // A change to the desk goes back to placing, so what the other modes hold can't go stale.
-pub type Mode = placing | pen(Pen)
+pub type Mode = placing | pen(Pen) | pixels(List<Rect>)
 
 pub type Dialog = closed | monitor(Form) | gap(Text)
 
@@ -83,6 +84,11 @@ pub fn App.go_back_to_placing(edit self) {
 pub fn App.pick_up_pen(edit self) {
   if @monitor() is none { return @warn("Add a monitor first.") }
   @mode = :pen(Pen(@map, @selected))
+}
+
+pub fn App.show_pixels(edit self) {
+  if @monitor() is none { return @warn("Add a monitor first.") }
+  @mode = :pixels(arrange(@map))
 }
 
 pub fn App.move_pen(edit self, side: Side, distance: Int) {

@@ -3,6 +3,7 @@
 import ./edge_map { EdgeMap }
 import ./geometry { Rect, Side, is_free_place, same_size }
 import ./monitor { Monitor }
+import ./ruler { Ruler }
 import ./seams { Seam }
 
 // The pixels left empty before a group of screens that the main one doesn't lead to.
@@ -57,6 +58,21 @@ pub fn arrange(map: EdgeMap) -> List<Rect> {
 pub fn is_kept(seam: Seam, rects: [Rect]) -> Bool {
   side: Side = if seam.axis is :horizontal { :right } else { :bottom }
   rects[seam.first.screen].touches(rects[seam.second.screen], side)
+}
+
+// The furthest that the arrangement moves the pointer out of line, in millimetres, as it crosses
+// between a seam's screens. That's at one end of the stretch where they touch. None if they don't.
+pub fn worst_jump(map: EdgeMap, seam: Seam, rects: [Rect]) -> F64? {
+  if not is_kept(seam, rects) { return none }
+
+  (first, second, along) = (seam.first.screen, seam.second.screen, seam.axis.other())
+  (a, b) = (rects[first].span(along), rects[second].span(along))
+  (a_ruler, b_ruler) =
+    (Ruler(map.desk.monitors[first], along), Ruler(map.desk.monitors[second], along))
+  shared = a.intersection(b)
+  [shared.start, shared.end - 1]
+    .map(at => (a_ruler.centre_mm(at - a.start) - b_ruler.centre_mm(at - b.start)).abs())
+    .max_by(jump => jump)
 }
 
 fn taken(places: [Rect?]) -> List<Rect> {

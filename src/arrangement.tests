@@ -45,3 +45,10 @@ test "the same screens can be reached in the arrangement as on the desk" (seed: 
 
   expect found.sorted() == reached(map).sorted()
 }
+
+test "the worst jump is at an end of the shared edge" {
+  // B's middle 100 mm lies along all 300 mm of A.
+  map = EdgeMap(desk_of([coarse("A", 0, 0), fine("B", 520, 0)]))
+  expect worst_jump(map, map.seams[0], arrange(map)).map(jump => jump.to_fixed(1)) == "99.8"
+  expect worst_jump(map, map.seams[0], [Rect(0, 0, 1000, 600), Rect(1001, 0, 3000, 1800)]) is none
+}

@@ -82,6 +82,30 @@ pub fn draw_desk(edit frame: Frame, map: EdgeMap, unreachable: [Text], selected:
   }
 }
 
+// Draws the arrangement that's exported, with each screen to the scale of its pixels.
+pub fn draw_pixels(
+  edit frame: Frame,
+  map: EdgeMap,
+  rects: [Rect],
+  unreachable: [Text],
+  selected: Size,
+) {
+  camera = Camera(rects, frame)
+  for screen, rect in rects {
+    box = camera.cells(rect)
+    for side in Side.all {
+      cells = inner_cells(box, side.axis.other())
+      glyph = if side.axis is :horizontal { "│" } else { "─" }
+      for cell in cells.start..cells.end {
+        put_on_side(edit frame, box, side, cell, glyph, Style {})
+      }
+    }
+
+    draw_corners(edit frame, box)
+    draw_label(edit frame, box, label(map, unreachable, screen, selected))
+  }
+}
+
 fn Camera.cell_of(self, map: EdgeMap, spot: Spot) -> (Int, Int) {
   monitor = map.desk.monitors[spot.screen]
   (@line_of(monitor, :horizontal, spot.x), @line_of(monitor, :vertical, spot.y))

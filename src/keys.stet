@@ -34,10 +34,15 @@ pub fn handle(edit app: App) {
   match app.mode {
     :placing => desk_keys(edit app)
     :pen(_) => pen_keys(edit app)
+    :pixels(_) => {}
   }
 
   if ui.is_pressed(:char('p')) {
     if app.mode is :pen(_) { app.go_back_to_placing() } else { app.pick_up_pen() }
+  }
+
+  if ui.is_pressed(:char('v')) {
+    if app.mode is :pixels(_) { app.go_back_to_placing() } else { app.show_pixels() }
   }
 
   if ui.is_pressed(:escape) { app.go_back_to_placing() }
@@ -91,8 +96,9 @@ pub fn help(app: App) -> List<(Text, Text)> {
       ("shift-arrows", "run to the edge and cross"),
       ("esc", "back"),
     ]
+    :pixels(_) => [("esc", "back")]
   }
 
-  shared: List<(Text, Text)> = [("tab", "next"), ("p", "pen"), ("q", "quit")]
+  shared: List<(Text, Text)> = [("tab", "next"), ("p", "pen"), ("v", "pixels"), ("q", "quit")]
   own + shared
 }

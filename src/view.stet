@@ -2,25 +2,26 @@
 import extra/term_ui as ui
 import extra/tui { Run, Style }
 import ./app { App }
+import ./arrangement { is_kept, worst_jump }
 import ./dialogs
 import ./drawing { Mark }
-import ./geometry { Side }
+import ./geometry { Rect, Side }
 import ./keys
 import ./monitor { Monitor }
+import ./pen { Pen }
 import ./wording
 
 const alarm = Style { color: :red, bold: true }
 
 pub fn show(edit app: App) {
-  title_line()
   if app.monitor() is some(monitor) {
-    pen = if app.mode is :pen(held) { held } else { none }
-    ui.canvas(
-      (edit frame) => drawing.draw_desk(edit frame, app.map, app.unreachable, app.selected, pen)
-    )
-    reach_line(app)
-    edge_details(app, monitor)
+    match app.mode {
+      :placing => desk_page(app, monitor, none)
+      :pen(pen) => desk_page(app, monitor, pen)
+      :pixels(rects) => pixel_page(app, monitor, rects)
+    }
   } else {
+    ui.label("Desk map", style: Style { bold: true })
     ui.spacer()
     ui.label("The desk is empty. Press a to add a monitor.", align: :center)
     ui.spacer()
@@ -49,7 +50,7 @@ fn key_help(app: App) {
   ui.styled_text(runs)
 }
 
-fn title_line() {
+fn title_with_legend(title: Str) {
   var legend = List<Run>()
   for mark in Mark.all {
     legend.push(Run { text: "  {mark.across.repeat(2)}", style: Style { color: mark.color } })
@@ -57,7 +58,7 @@ fn title_line() {
   }
 
   ui.row(() => {
-    ui.label("Desk map", style: Style { bold: true })
+    ui.label(title, style: Style { bold: true })
     ui.spacer()
     ui.styled_text(legend, wraps: false)
   })
@@ -87,18 +88,41 @@ fn edge_line(side: Side, parts: [Run]) {
   ui.styled_text(runs)
 }
 
-fn edge_details(app: App, monitor: Monitor) {
-  about = if app.mode is :pen(pen) {
-    wording.pen_position(app.map, pen.spot)
-  } else {
-    wording.measurements(monitor)
-  }
-
+fn desk_page(app: App, monitor: Monitor, pen: Pen?) {
+  title_with_legend(if pen is none { "Desk map" } else { "Test pen" })
+  ui.canvas(
+    (edit frame) => drawing.draw_desk(edit frame, app.map, app.unreachable, app.selected, pen)
+  )
+  reach_line(app)
+  about =
+    pen.map(held => wording.pen_position(app.map, held.spot)) else wording.measurements(monitor)
   heading(monitor.name, about)
   for side in Side.all {
     edge_line(side, app.map.runs(app.selected, side).map(run => {
       mark: Mark = if run.seam is none { :dead_end } else { :crossing }
       Run { text: wording.run_text(app.map, run, side), style: Style { color: mark.color } }
+    }))
+  }
+}
+
+fn pixel_page(app: App, monitor: Monitor, rects: [Rect]) {
+  kept = app.map.seams.count(seam => is_kept(seam, rects))
+  heading(
+    "Pixel arrangement",
+    "keeps {kept} of {app.map.seams.size.with_noun("crossing", "crossings")}",
+  )
+  ui.canvas(
+    (edit frame) => drawing.draw_pixels(edit frame, app.map, rects, app.unreachable, app.selected)
+  )
+  reach_line(app)
+  rect = rects[app.selected]
+  heading(monitor.name, "{wording.resolution(monitor)} at {rect.x.start}, {rect.y.start}")
+  for side in Side.all {
+    edge_line(side, app.map.runs(app.selected, side).filter_map(run => {
+      seam = try run.seam
+      name = app.map.desk.monitors[seam.entry(side).screen].name
+      jump = worst_jump(app.map, seam, rects) else return Run { text: "{name}: lost", style: alarm }
+      Run { text: "{name}: jumps up to {jump.to_fixed(0)} mm" }
     }))
   }
 }

@@ -123,3 +123,14 @@ test "the pen can be put on another screen, or put away" {
   expect not screen_after(pair(), each("pp", "p\x1b+")).contains("●")
   expect screen_after(Desk(), "p").contains("Add a monitor first.")
 }
+
+test "the pixel arrangement says how near it comes to the edge map" {
+  screen = screen_after(pair(), "v\t")
+  expect screen.contains("keeps 1 of 1 crossing") and screen.contains("3000×1800 at 1000, -1000")
+  expect screen.contains("left    A: jumps up to 133 mm")
+  expect screen_after(pair(), "vv").contains("Desk map")
+
+  grid = desk_of([fine("A", 0, 0), coarse("B", 520, 0), fine("C", 0, 320), coarse("D", 520, 320)])
+  expect screen_after(grid, "v").contains("keeps 3 of 4 crossings")
+  expect screen_after(grid, "v\x1b[Z").contains(": lost")
+}
