@@ -1,57 +1,78 @@
 // deskmap DESK
 //
-// Runs the desk map on the terminal.
+// Runs the desk map on the terminal, and saves the desk as it changes.
 import cli
 import io
 import screen_io { ScreenIo }
 import terminal
 import extra/term_ui as ui
+import extra/tui { Style }
 import ./app { App }
-import ./desk { Desk }
 import ./desk_file
+import ./storage { Storage }
 import ./view
 
 // Works out where the pointer should cross between monitors.
 data Options {
-  desk: cli.File,  // the monitors' measurements
+  desk: cli.File,  // the monitors' measurements, which are saved as you work
 }
 
 Options is cli.Cli { desk as "DESK" }
 
 // How long the program has to finish after a signal such as SIGTERM.
 const time_to_stop = 5s
+const save_interval = 250ms
 
-fn load(path: Path) -> Desk {
-  bytes = io.read(path) catch io.Error { reason: :missing, .. } { return Desk() }
-  desk_file.decode(bytes)
+type State { app: App, storage: Storage, save_problem: Text? = none }
+
+// Work goes on after a failure, under a warning that stays until a save succeeds.
+fn autosave(edit state: State) {
+  if state.storage.holds(state.app.map.desk) { return }
+
+  if ui.every("save", save_interval) {
+    state.save_problem = none
+    state.storage.save(state.app.map.desk) catch e { state.save_problem = "{e}" }
+  }
+
+  if state.save_problem is some(problem) {
+    ui.text("Not saved: {problem}", style: Style { color: :red, bold: true, reverse: true })
+  }
 }
 
 // Takes over the terminal, runs the view until it ends, and then puts the terminal back.
-fn run_on_screen(edit app: App) -> ui.Ending {
+// Returns the exit code.
+fn run_on_screen(edit state: State) -> u8 {
   (ending, received) = terminal.full_screen(time_to_stop, screen => with ScreenIo = screen.io() {
-    ui.run(edit app, (edit draft, edit provider) => with ui.View = edit provider {
-      view.show(edit draft)
+    ui.run(edit state, (edit draft, edit provider) => with ui.View = edit provider {
+      view.show(edit draft.app)
+      autosave(edit draft)
     })
   })
 
   // If a signal stopped the program, it exits by that signal once main has returned.
   if received is some(signal) { Signals.exit_with_signal(signal) }
-  ending
-}
-
-fn main() -> u8 {
-  options = cli.read<Options>("deskmap") catch e { return cli.report(e) }
-  desk = load(options.desk.path()) catch e {
-    return io.report(1, "deskmap: can't read the desk: {e}")
-  }
-
-  var app = App(desk)
-  ending = run_on_screen(edit app) catch e {
-    return io.report(1, "deskmap: can't use the terminal: {e}")
-  }
-
   match ending {
     :quit => 0
     :interrupted => 130  // as a shell reports Ctrl-C
   }
+}
+
+fn main() -> u8 {
+  options = cli.read<Options>("deskmap") catch e { return cli.report(e) }
+  storage = Storage.open(options.desk.path()) catch e {
+    return io.report(1, "deskmap: can't read the desk: {e}")
+  }
+
+  var state = State { app: App(storage.saved), storage }
+  exit_code: u8 = run_on_screen(edit state) catch e {
+    io.report(1, "deskmap: can't use the terminal: {e}")
+  }
+
+  // The desk is saved however the session ended, even if the terminal went away.
+  state.storage.save(state.app.map.desk) catch e {
+    Console.print(desk_file.encode(state.app.map.desk))
+    return io.report(1, "deskmap: can't save the desk, so it's printed above: {e}")
+  }
+
+  exit_code
 }

@@ -41,4 +41,40 @@ test "a file that isn't a desk is refused" {
   Fs.files["desk.json"] = copy "shopping list".bytes
   Stdin.after(1s, "q")
   expect main() == 1 and Log.lines.any(line => line.contains("can't read the desk"))
+  expect Fs.files["desk.json"] == "shopping list"
+}
+
+fn saved_names() -> List<Text> {
+  desk_file.decode(Fs.files["desk.json"]).monitors.map(monitor => "{monitor.name}")
+}
+
+test "a desk is saved, and the next run carries on from it" {
+  run_as_written()
+  Stdin.after(1s, "aLeft\rq")
+  expect main() == 0 and saved_names() == ["Left"]
+  Stdin.after(1s, "aRight\r\x03")
+  expect main() == 130 and saved_names() == ["Left", "Right"]
+}
+
+test "the last change is saved after a signal" {
+  run_as_written()
+  Stdin.after(1s, "aLeft\r")
+  Signals.after(1010ms, each(:term, :hup))
+  _ = main()
+  expect saved_names() == ["Left"]
+}
+
+test "just looking writes nothing" {
+  run_as_written()
+  Stdin.after(1s, "q")
+  expect main() == 0 and not Fs.files.has("desk.json")
+}
+
+test "a desk that can't be saved says so, and is printed at the end" {
+  run_as_written()
+  Fs.free_bytes = 0
+  Stdin.after(1s, "aLeft\r")
+  Stdin.after(2s, "q")
+  expect main() == 1
+  expect Stdout.out.contains("Not saved") and Stdout.out.contains(`"name": "Left"`)
 }

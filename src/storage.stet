@@ -1,0 +1,51 @@
+// Keeps a desk in its file, without overwriting what anyone else has put there.
+import io
+import ./desk { Desk }
+import ./desk_file
+
+// How long to wait for another copy of the program that's saving. The screen is frozen meanwhile.
+const longest_wait = 2s
+
+pub type Storage {
+  path: Path,
+  pub readonly saved: Desk,
+  // What the file may hold if nobody else has touched it. There can be several, since a save that
+  // fails may still have replaced the file.
+  expected: List<List<u8>>,
+  is_in_doubt: Bool = false,
+}
+
+pub data ChangedElsewhere {}
+
+pub ChangedElsewhere is Shown {
+  fn text(self) -> Text { "something else has changed the file" }
+}
+
+// A missing file is an empty desk.
+pub fn Storage.open(path: Path) -> Storage {
+  bytes = io.read(path) catch io.Error { reason: :missing, .. } {
+    return Storage { path, saved: Desk(), expected: [] }
+  }
+
+  Storage { path, saved: desk_file.decode(bytes), expected: [bytes] }
+}
+
+// After a save that failed, even the desk that was last saved has to be written again.
+pub fn Storage.holds(self, desk: Desk) -> Bool { desk == @saved and not @is_in_doubt }
+
+pub fn Storage.save(edit self, desk: Desk) {
+  if @holds(desk) { return }
+
+  bytes = desk_file.encode(desk).into_bytes()
+  @expected.push_unique(bytes)
+  @is_in_doubt = true
+  io.update(@path, wait: longest_wait, contents => {
+    if contents is some(found) and not @expected.any(known => known == found) {
+      fail ChangedElsewhere {}
+    }
+
+    bytes
+  })
+
+  (@saved, @expected, @is_in_doubt) = (desk, [bytes], false)
+}

@@ -1,0 +1,36 @@
+import sim
+import system { FakeDisk }
+import tasks
+import ./samples { coarse, desk_of }
+
+with Fs, Disk, FileInfo, FileControl = FakeDisk.new()
+
+test "of two copies that save at once, one wins and the other is told" {
+  io.save("desk.json", desk_file.encode(desk_of([coarse("A", 0, 0)])))
+  desks = [desk_of([coarse("B", 0, 0)]), desk_of([coarse("C", 0, 0)])]
+  opened = Storage.open("desk.json")
+  outcomes = tasks.map(desks, desk => {
+    var storage = copy opened
+    storage.save(desk) catch ChangedElsewhere(_) { return false }
+    true
+  })
+
+  expect outcomes.count(is_saved => is_saved) == 1
+  expect Storage.open("desk.json").saved == desks[if outcomes[0] { 0 } else { 1 }]
+}
+
+test "a failing disk leaves a whole desk, and is never taken for another writer" {
+  desks = [desk_of([coarse("A", 0, 0)]), desk_of([coarse("B", 0, 0)]), desk_of([coarse("C", 0, 0)])]
+  var storage = Storage.open("desk.json")
+  storage.save(desks[0])
+  simulate(() => {
+    for desk in desks[1..] {
+      storage.save(desk) catch io.Error(_) {}
+    }
+  })
+
+  expect desks.has(Storage.open("desk.json").saved)
+  last = desks[each(0..3)]
+  storage.save(last)
+  expect Storage.open("desk.json").saved == last
+}
