@@ -74,3 +74,7 @@ fn Export.new(map: EdgeMap) -> Export {
 }
 
 pub fn to_json(map: EdgeMap) -> Text { json.pretty(json.encode(Export(map))) + "\n" }
+
+pub fn is_export(bytes: [u8]) -> Bool {
+  bytes.utf8() is some(text) and json.try_decode<Export>(text) is not none
+}

@@ -99,6 +99,12 @@ pub fn help(app: App) -> List<(Text, Text)> {
     :pixels(_) => [("esc", "back")]
   }
 
-  shared: List<(Text, Text)> = [("tab", "next"), ("p", "pen"), ("v", "pixels"), ("q", "quit")]
+  shared: List<(Text, Text)> = [
+    ("tab", "next"),
+    ("p", "pen"),
+    ("v", "pixels"),
+    ("x", "export"),
+    ("q", "quit"),
+  ]
   own + shared
 }

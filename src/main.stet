@@ -1,4 +1,4 @@
-// deskmap DESK
+// deskmap DESK EXPORT
 //
 // Runs the desk map on the terminal, and saves the desk as it changes.
 import cli
@@ -14,10 +14,11 @@ import ./view
 
 // Works out where the pointer should cross between monitors.
 data Options {
-  desk: cli.File,  // the monitors' measurements, which are saved as you work
+  desk: cli.File,    // the monitors' measurements, which are saved as you work
+  export: cli.File,  // where the x key writes the edge mappings and the pixel arrangement
 }
 
-Options is cli.Cli { desk as "DESK" }
+Options is cli.Cli { desk as "DESK", export as "EXPORT" }
 
 // How long the program has to finish after a signal such as SIGTERM.
 const time_to_stop = 5s
@@ -39,12 +40,24 @@ fn autosave(edit state: State) {
   }
 }
 
+fn export_to(path: Path, edit app: App) {
+  if app.monitor() is none { return app.warn("Add a monitor first.") }
+  storage.write_export(path, app.map) catch e { return app.warn("Not exported: {e}.") }
+
+  if app.unreachable.is_empty() {
+    app.tell("Exported to {path.display()}.")
+  } else {
+    app.warn("Exported to {path.display()}, with {app.unreachable.join(", ")} unreachable.")
+  }
+}
+
 // Takes over the terminal, runs the view until it ends, and then puts the terminal back.
 // Returns the exit code.
-fn run_on_screen(edit state: State) -> u8 {
+fn run_on_screen(edit state: State, export_path: Path) -> u8 {
   (ending, received) = terminal.full_screen(time_to_stop, screen => with ScreenIo = screen.io() {
     ui.run(edit state, (edit draft, edit provider) => with ui.View = edit provider {
       view.show(edit draft.app)
+      if ui.is_pressed(:char('x')) { export_to(export_path, edit draft.app) }
       autosave(edit draft)
     })
   })
@@ -64,7 +77,7 @@ fn main() -> u8 {
   }
 
   var state = State { app: App(storage.saved), storage }
-  exit_code: u8 = run_on_screen(edit state) catch e {
+  exit_code: u8 = run_on_screen(edit state, options.export.path()) catch e {
     io.report(1, "deskmap: can't use the terminal: {e}")
   }
 

@@ -1,9 +1,11 @@
 // These tests run the real main on a fake terminal. Time is simulated, so waiting takes no time.
+import json
 import sockets { FakeSignals }
 import system { FakeDisk, FakeEnv, FakeLog, FakeStdin, FakeStdout }
 import unix { FakeTerminal }
+import ./samples { coarse, desk_of }
 
-with Env = FakeEnv { vars: Map(), arguments: ["desk.json"] },
+with Env = FakeEnv { vars: Map(), arguments: ["desk.json", "out.json"] },
   Fs, Disk = FakeDisk.new(),
   Log = FakeLog.new(),
   Signals = FakeSignals.new(),
@@ -77,4 +79,24 @@ test "a desk that can't be saved says so, and is printed at the end" {
   Stdin.after(2s, "q")
   expect main() == 1
   expect Stdout.out.contains("Not saved") and Stdout.out.contains(`"name": "Left"`)
+}
+
+test "x exports from any page, and replaces the last export" {
+  run_as_written()
+  Stdin.after(1s, "ax\rxaFar\t\t\t\t\t5000\r" + each("", "p", "v") + "x")
+  Stdin.after(2s, "q")
+  expect main() == 0 and Stdout.out.contains("Exported")
+  exported = json.parse(Fs.files["out.json"])
+  expect exported.at("unreachable").item(0).text() == "Far"
+  expect exported.at("arrangement").item(0).at("name").text() == "x"
+}
+
+test "an export never replaces a desk" {
+  run_as_written()
+  other = desk_file.encode(desk_of([coarse("A", 0, 0)]))
+  Fs.files["out.json"] = copy other.bytes
+  Stdin.after(1s, "a\rx")
+  Stdin.after(2s, "q")
+  expect main() == 0 and Stdout.out.contains("Not exported")
+  expect Fs.files["out.json"] == other
 }

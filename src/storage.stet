@@ -1,7 +1,9 @@
-// Keeps a desk in its file, without overwriting what anyone else has put there.
+// Writes the desk's file and the export, without overwriting anything else that's there.
 import io
 import ./desk { Desk }
 import ./desk_file
+import ./edge_map { EdgeMap }
+import ./export
 
 // How long to wait for another copy of the program that's saving. The screen is frozen meanwhile.
 const longest_wait = 2s
@@ -48,4 +50,22 @@ pub fn Storage.save(edit self, desk: Desk) {
   })
 
   (@saved, @expected, @is_in_doubt) = (desk, [bytes], false)
+}
+
+pub data NotAnExport {}
+
+pub NotAnExport is Shown {
+  fn text(self) -> Text { "that file holds something other than an export" }
+}
+
+// Only replaces an earlier export, so that a slip on the command line can't cost a desk.
+pub fn write_export(path: Path, map: EdgeMap) {
+  bytes = export.to_json(map).into_bytes()
+  io.update(path, wait: longest_wait, contents => {
+    if contents is some(found) and not found.is_empty() and not export.is_export(found) {
+      fail NotAnExport {}
+    }
+
+    bytes
+  })
 }

@@ -1,7 +1,6 @@
 // Types into the built program, PROGRAM, on a terminal of its own, and checks what it draws.
-//
-// Keep this to starting, a key or two and quitting. Test whole screens with a ui.Session.
 import exec
+import io
 import net
 import settings
 import tasks
@@ -25,13 +24,22 @@ fn main() {
     input_permit: exec.any_input(),
   }
 
-  :started(child) = exec.start("{program} desk.json", options) else panic("it didn't start")
+  :started(child) =
+    exec.start("{program} desk.json out.json", options) else panic("it didn't start")
   terminal = Exec.stream(child, :input) else panic("it has no terminal")
   var screen = tui.Pane.new(80, 24, 0)
   wait_for(terminal, edit screen, "The desk is empty")
+  terminal.add("aLeft\raRight\t3840x2160\r".bytes)
+  wait_for(terminal, edit screen, "0-2159 → Left")
+  terminal.add("p\x1b[1;2D".bytes)
+  wait_for(terminal, edit screen, "Crossed Right 1080 → Left 540")
+  terminal.add("x".bytes)
+  wait_for(terminal, edit screen, "Exported to out.json")
   terminal.add("q".bytes)
 
   // Read to the end, since it can't end while the terminal's buffer is full.
   while tasks.limit_waits(10s, () => terminal.next()) is not none {}
   if not exec.wait_for_end(child) is :exited(0) { panic("it didn't end cleanly") }
+  if not io.read_text("desk.json").contains("Right") { panic("the desk wasn't saved") }
+  if not io.read_text("out.json").contains("crossings") { panic("the export wasn't written") }
 }
