@@ -1,5 +1,7 @@
 import ./desk { Desk }
-import ./samples { coarse, desk_of, fine }
+import ./edge_map { EdgeMap }
+import ./reach
+import ./samples { coarse, crowded_desk, desk_of, fine }
 
 // B stands 100 mm higher than A.
 fn pair() -> Desk { desk_of([coarse("A", 0, 0), fine("B", 520, 100)]) }
@@ -133,4 +135,30 @@ test "the pixel arrangement says how near it comes to the edge map" {
   grid = desk_of([fine("A", 0, 0), coarse("B", 520, 0), fine("C", 0, 320), coarse("D", 520, 320)])
   expect screen_after(grid, "v").contains("keeps 3 of 4 crossings")
   expect screen_after(grid, "v\x1b[Z").contains(": lost")
+}
+
+// Keys, and whole forms that make monitors of extreme sizes in extreme places.
+const moves: List<Text> = [
+  "h", "j", "k", "l", "H", "J", "K", "L", "\t", "+", "-", "r", "d", "m", "u", "p", "v", "\x1b",
+  "a", "e", "g", "\r", "0", "a\r",
+  "a\t1x1\t1x1\t0\r",
+  "a\t1000000x1000000\t100000x100000\t100000\r",
+  "e\t1000000x1\t1x100000\r",
+  "a\t\t\t\t\t1000000\t-1000000\r",
+  "e\t\t\t\t\t-1000000\t1000000\r",
+  "e漢字の長い長い長い名前\r",
+  "g100000\r",
+]
+
+const terminal_sizes = [(80, 24), (200, 60), (20, 14), (1, 1), (0, 0)]
+
+test "no keys upset it, on any size of terminal" (seed: u64, size: u8, choices: List<u8>) {
+  var app = App(crowded_desk(seed))
+  var session = ui.Session.new(terminal_sizes[size % terminal_sizes.size])
+  for choice in choices.first_items(40) {
+    session.send_keys(moves[choice % moves.size], uses_alt: false)
+    _ = session.render((edit provider) => with ui.View = edit provider { show(edit app) })
+    expect app.map.desk.monitors.is_empty() or app.monitor() is not none
+    expect app.unreachable == reach.unreachable_names(EdgeMap(app.map.desk))
+  }
 }

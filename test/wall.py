@@ -1,0 +1,49 @@
+#!/usr/bin/env python3
+"""Exports a wall of 400 mismatched monitors from the built program, and checks the file."""
+import fcntl, itertools, json, os, pty, random, select, struct, termios, time
+
+SIDE = 20
+MODELS = [(597.7, 336.2, 2560, 1440), (597.7, 336.2, 3840, 2160), (531.3, 298.9, 1920, 1080)]
+
+random.seed(1)
+monitors = []
+for row, column in itertools.product(range(SIDE), range(SIDE)):
+    width, height, columns, rows = random.choice(MODELS)
+    monitors.append(dict(name=f"R{row}C{column}", width_mm=width, height_mm=height, columns=columns,
+                         rows=rows, frame_mm=8, rotation=0, left_mm=630 * column,
+                         bottom_mm=370 * row + random.randrange(15)))
+monitors.append(dict(monitors[0], name="Lost", left_mm=-2000))
+with open("desk.json", "w") as file:
+    json.dump(dict(widest_gap_mm=100, monitors=monitors), file)
+
+pid, terminal = pty.fork()
+if pid == 0:
+    fcntl.ioctl(0, termios.TIOCSWINSZ, struct.pack("HHHH", 60, 200, 0, 0))
+    program = os.environ["PROGRAM"]
+    os.execve(program, [program, "desk.json", "out.json"], dict(os.environ, TERM="xterm"))
+
+
+def press(keys, expected):
+    start, shown = time.monotonic(), b""
+    os.write(terminal, keys)
+    while expected not in shown:
+        assert select.select([terminal], [], [], 60)[0], f"it didn't show {expected}"
+        shown += os.read(terminal, 1 << 16)
+    print(f"{keys}: {time.monotonic() - start:.2f} s")
+
+
+press(b"", b"quit")
+press(b"h", b"-10")
+press(b"v", b"keeps")
+press(b"x", b"Exported")
+press(b"q", b"\x1b[?1049l")
+assert os.waitpid(pid, 0)[1] == 0
+
+with open("out.json") as file:
+    export = json.load(file)
+assert export["unreachable"] == ["Lost"]
+assert len(export["arrangement"]) == len(monitors)
+assert len(export["crossings"]) == 4 * SIDE * (SIDE - 1)
+for a, b in itertools.combinations(export["arrangement"], 2):
+    assert (a["x"] + a["width"] <= b["x"] or b["x"] + b["width"] <= a["x"]
+            or a["y"] + a["height"] <= b["y"] or b["y"] + b["height"] <= a["y"]), (a, b)
