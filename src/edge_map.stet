@@ -37,6 +37,11 @@ pub fn EdgeMap.cross(self, from: EdgePixel) -> EdgePixel? {
   claim never panics
   claim terminates
   claim (result is not none) == any seam in @seams { leaves_by(from, seam) }
+  claim if result is some(to) {
+    any seam in @seams {
+      leaves_by(from, seam) and to.screen == seam.entry(from.side).screen
+    }
+  }
 
   seam = try @seams.first_where(seam => leaves_by(from, seam))
   (exit, entry) = (seam.exit(from.side), seam.entry(from.side))

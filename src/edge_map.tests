@@ -128,3 +128,7 @@ test "every edge pixel leads where a straight line from it does" (seed: u64) {
     }
   }
 }
+
+test "the generated desks have plenty of seams to check" {
+  expect List.filled_by(100, seed => EdgeMap(crowded_desk(u64(seed))).seams.size).sum() > 300
+}

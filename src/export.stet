@@ -42,6 +42,14 @@ fn screen_at(map: EdgeMap, index: Size, rect: Rect) -> Screen {
 
 fn Export.new(map: EdgeMap) -> Export {
   claim result.unreachable == unreachable_names(map)
+  claim result.arrangement.size == map.desk.monitors.size
+  claim every i, monitor in map.desk.monitors {
+    screen = result.arrangement[i]
+    screen.name == monitor.name
+      and screen.width == monitor.pixels(:horizontal)
+      and screen.height == monitor.pixels(:vertical)
+  }
+
   claim every i, a in result.arrangement {
     every j, b in result.arrangement {
       i == j
