@@ -24,6 +24,9 @@ Options is cli.Cli { desk as "DESK", export as "EXPORT" }
 const time_to_stop = 5s
 const save_interval = 250ms
 
+// With the mouse off, text can be selected as usual. Without Alt, a key can follow Esc at once.
+const keys_only = ui.Options { uses_mouse: false, uses_alt: false }
+
 type State { app: App, storage: Storage, save_problem: Text? = none }
 
 // Work goes on after a failure, under a warning that stays until a save succeeds.
@@ -55,7 +58,7 @@ fn export_to(path: Path, edit app: App) {
 // Returns the exit code.
 fn run_on_screen(edit state: State, export_path: Path) -> u8 {
   (ending, received) = terminal.full_screen(time_to_stop, screen => with ScreenIo = screen.io() {
-    ui.run(edit state, (edit draft, edit provider) => with ui.View = edit provider {
+    ui.run(edit state, keys_only, (edit draft, edit provider) => with ui.View = edit provider {
       view.show(edit draft.app)
       if ui.is_pressed(:char('x')) { export_to(export_path, edit draft.app) }
       autosave(edit draft)
