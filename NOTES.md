@@ -19,3 +19,24 @@
 5. Every screen that I can't reach is named, and no other is.
 6. No two monitors stand in the same place on the desk, frames included.
 7. A desk that I've measured isn't lost or overwritten without my being told.
+
+## Other rules that a user would notice
+- An edge pixel faces whatever is straight out from its centre. If that's a frame, or nothing, it's
+  a dead end: the pointer isn't pulled up or down to the nearest picture.
+- A facing stretch with under three pixels on either screen is a dead end, since rounding on one so
+  short could break rule 2.
+- A frame has one width on all four sides. Monitors stand in one plane, and turn by quarter turns
+  about their lower left corner.
+- Lengths are in tenths of a millimetre. So that sums can't overflow, a picture's side is 1 mm to
+  100 m and 1 to 1,000,000 pixels, a frame or the widest gap is at most 100 m, and a position is
+  within 1 km of 0.
+- An arrow stops a monitor against another's frame. One that has no room to turn or grow is moved
+  to the nearest free place, with a warning. A typed position that overlaps is refused instead.
+- A new monitor starts as a copy of the selected one, in the first room to its right.
+- Making a screen the main one swaps it with the first in Tab's order.
+- A run of arrow moves is undone as one. Undo doesn't outlast the session.
+- A move of the pen ends as soon as it has crossed, so the opposite arrow comes straight back.
+- In the arrangement, screens that can't be reached stand 200 pixels to the right of the rest.
+- If the desk can't be saved, or something else has changed its file, a warning stays on the screen.
+  If that's still so on quitting, the desk is printed, and the exit code is 1.
+- An export only replaces an empty file or an earlier export. An empty desk isn't exported.
