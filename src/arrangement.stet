@@ -108,8 +108,6 @@ fn arrange_group(map: EdgeMap, start: Size) -> Places {
   var places: Places = List.filled(map.desk.monitors.size, none)
   places[start] = screen_rect(map.desk.monitors[start])
   loop {
-    invariant is_tidy(places, map.desk.monitors)
-
     ties = loose_ties(map, places)
 
     // Side-by-side screens go first, since a jump in height is what loses the pointer.
@@ -153,8 +151,6 @@ fn Tie.proposals(self, rect: Rect, obstacles: [Rect]) -> List<Rect> {
   ideal = rect.against(@anchor, @side).shifted(@side.axis.other(), @error(rect))
   var proposals: List<Rect> = [ideal]
   for side in Side.all.filter(side => side.axis != @side.axis) {
-    invariant every place in proposals { same_size(place, rect) }
-
     slid = obstacles.map(obstacle => ideal.against(obstacle, side))
     proposals.append(slid.filter(place => @anchor.touches(place, @side)))
   }
@@ -177,8 +173,6 @@ fn best_place(rect: Rect, ties: [Tie], obstacles: [Rect]) -> Rect {
     invariant every place in places { is_free_place(place, rect, obstacles) }
 
     for proposal in tie.proposals(rect, obstacles) {
-      invariant every place in places { is_free_place(place, rect, obstacles) }
-
       places.push(proposal.pushed_clear(tie.side, obstacles))
     }
   }

@@ -116,8 +116,6 @@ pub fn Rect.pushed_clear(self, side: Side, obstacles: [Rect]) -> Rect {
 
   var rect = self
   while obstacles.first_where(obstacle => rect.overlaps(obstacle)) is some(obstacle) {
-    invariant same_size(rect, self)
-
     rect = rect.against(obstacle, side)
   }
 

@@ -25,8 +25,6 @@ pub fn reached(map: EdgeMap) -> List<Size> {
 
   var screens: List<Size> = [0], is_reached = List.filled_by(map.desk.monitors.size, at => at == 0)
   loop {
-    invariant screens.first() == 0 and is_chain(screens, map.seams)
-    invariant is_reached.size == map.desk.monitors.size
     invariant every screen in 0..is_reached.size { is_reached[screen] == screens.has(screen) }
 
     way_on = map.seams.first_where(

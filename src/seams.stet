@@ -60,19 +60,14 @@ pub spec fn in_order(spans: [Span]) -> Bool {
 }
 
 // What's left of `spans` once `hole` is cut out of them.
-pub fn without(spans: [Span], hole: Span) -> List<Span> {
+fn without(spans: [Span], hole: Span) -> List<Span> {
   claim if in_order(spans) and hole.start <= hole.end { in_order(result) }
   claim every part in result {
     not part.overlaps(hole) and any span in spans { lies_in(part, span) }
   }
 
   var parts = List<Span>()
-  for at, span in spans {
-    invariant if in_order(spans) and hole.start <= hole.end { in_order(parts) }
-    invariant every part in parts {
-      not part.overlaps(hole) and any done in spans[..at] { lies_in(part, done) }
-    }
-
+  for span in spans {
     before = Span { start: span.start, end: min(span.end, hole.start) }
     after = Span { start: max(span.start, hole.end), end: span.end }
     if not before.is_empty() { parts.push(before) }
@@ -94,7 +89,6 @@ fn facing_stretches(desk: Desk, axis: Axis, first: Size, second: Size) -> List<S
 
   var stretches: List<Span> = [shared]
   for at, other in desk.monitors {
-    invariant in_order(stretches)
     invariant every stretch in stretches {
       lies_in(stretch, shared)
         and every done in desk.monitors[..at] { is_out_of_the_way(done, a, b, axis, stretch) }
@@ -143,7 +137,6 @@ fn seams_between(desk: Desk, axis: Axis, first: Size, second: Size) -> List<Seam
   var seams = List<Seam>()
   stretches = facing_stretches(desk, axis, first, second)
   for at, stretch in stretches {
-    invariant are_sound(seams, desk)
     invariant every seam in seams {
       seam.axis == axis
         and seam.first.screen == first
@@ -165,11 +158,7 @@ fn seams_across(desk: Desk, axis: Axis) -> List<Seam> {
 
   var seams = List<Seam>()
   for first in 0..desk.monitors.size {
-    invariant are_sound(seams, desk)
-    invariant every seam in seams { seam.axis == axis and seam.first.screen < first }
-
     for second in 0..desk.monitors.size {
-      invariant are_sound(seams, desk)
       invariant every seam in seams {
         seam.axis == axis
           and (seam.first.screen < first

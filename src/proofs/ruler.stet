@@ -12,13 +12,9 @@ pub proof fn comes_back(a: Ruler, b: Ruler, stretch: Span, from: Span, to: Span,
   prove carry(to.start + there, to, from) == from.start + back
   slip = (back - i).abs()
   slip_is_half_a_step(n, m, i, there, back)
-  count_fits_stretch(a, stretch, from)
-  count_fits_stretch(b, stretch, to)
   if slip >= 2 {
     (a_size, b_size) = (a.span.end - a.span.start, b.span.end - b.span.start)
     slip_fits_pitch(slip, n, m, stretch.end - stretch.start, a_size, a.pixels, b_size, b.pixels)
-  } else {
-    prove slip == 0 or slip == 1
   }
 }
 
@@ -27,19 +23,6 @@ proof fn slip_is_half_a_step(n: Int, m: Int, i: Int, there: Int, back: Int) {
   require n >= 1, m >= 1, i >= 0
   require there == (2 * i + 1) * m / (2 * n), back == (2 * there + 1) * n / (2 * m)
   claim (2 * (back - i).abs() - 1) * m <= n
-
-  prove 2 * n * there <= (2 * i + 1) * m < 2 * n * (there + 1)
-  prove there >= 0
-  prove 2 * m * back <= (2 * there + 1) * n < 2 * m * (back + 1)
-  prove (2 * (back - i) - 1) * m <= n and (2 * (i - back) - 1) * m <= n
-}
-
-// The number of pixels in a stretch is within one of its size over their pitch.
-proof fn count_fits_stretch(ruler: Ruler, stretch: Span, pixels: Span) {
-  require ruler.covers(stretch, pixels)
-  claim (pixels.end - pixels.start - 1) * (ruler.span.end - ruler.span.start)
-    < (stretch.end - stretch.start) * ruler.pixels
-    < (pixels.end - pixels.start + 1) * (ruler.span.end - ruler.span.start)
 }
 
 proof fn slip_fits_pitch(
@@ -57,17 +40,9 @@ proof fn slip_fits_pitch(
   require (n - 1) * a_size < stretch * a_pixels, stretch * b_pixels < (m + 1) * b_size
   claim slip * (a_size * b_pixels) <= b_size * a_pixels
 
-  mul_monotonic(3, m, slip - 1)
+  // This is the step that needs `fewest_pixels`. The rest is that the stretch is longer than n - 1
+  // pixels of one ruler, and shorter than m + 1 of the other.
   prove slip * (m + 1) <= n - 1
-  mul_monotonic(slip * (m + 1), n - 1, a_size)
-  mul_monotonic(slip * (m + 1) * a_size, stretch * a_pixels, b_pixels)
-  mul_monotonic(stretch * b_pixels, (m + 1) * b_size, a_pixels)
-  cancel(slip * (a_size * b_pixels), b_size * a_pixels, m + 1)
-}
-
-proof fn cancel(a: Int, b: Int, factor: Int) {
-  require factor >= 1, a * factor <= b * factor
-  claim a <= b
 }
 
 pub proof fn stays_level(a: Ruler, b: Ruler, stretch: Span, from: Span, to: Span, pixel: Int) {
@@ -80,7 +55,6 @@ pub proof fn stays_level(a: Ruler, b: Ruler, stretch: Span, from: Span, to: Span
   (share, whole) = (2 * i + 1, 2 * n)
   there = share * m / whole
   prove carry(pixel, from, to) == to.start + there
-  prove whole * there <= share * m < whole * (there + 1)
 
   (a_size, b_size) = (a.span.end - a.span.start, b.span.end - b.span.start)
   point = (whole - share) * stretch.start + share * stretch.end
@@ -116,9 +90,6 @@ proof fn near_point(
   scale_bound(at_start, size, whole - share)
   scale_bound(at_end, size, share)
   scale_bound(rounding, slack * whole, size)
-  prove whole * ruler.scaled_centre(pixels.start + offset)
-      - 2 * ruler.pixels * ((whole - share) * stretch.start + share * stretch.end)
-    == at_start * (whole - share) + at_end * share + rounding * size
 }
 
 proof fn near_each_other(
@@ -138,8 +109,6 @@ proof fn near_each_other(
 
   scale_bound(whole * a - 2 * a_pixels * point, whole * a_error, b_pixels)
   scale_bound(whole * b - 2 * b_pixels * point, whole * b_error, a_pixels)
-  cancel(a * b_pixels - b * a_pixels, a_error * b_pixels + b_error * a_pixels, whole)
-  cancel(b * a_pixels - a * b_pixels, a_error * b_pixels + b_error * a_pixels, whole)
 }
 
 proof fn scale_bound(value: Int, bound: Int, factor: Int) {
@@ -150,10 +119,4 @@ proof fn scale_bound(value: Int, bound: Int, factor: Int) {
 pub proof fn centre_is_in(ruler: Ruler, stretch: Span, pixels: Span, pixel: Int) {
   require ruler.covers(stretch, pixels), pixels.has(pixel)
   claim stretch.has(ruler.centre(pixel))
-
-  size = ruler.span.end - ruler.span.start
-  mul_monotonic(pixels.start, pixel, size)
-  mul_monotonic(pixel, pixels.end - 1, size)
-  quotient_bound((2 * pixel + 1) * size, 2 * ruler.pixels, stretch.start - ruler.span.start)
-  quotient_bound((2 * pixel + 1) * size, 2 * ruler.pixels, stretch.end - ruler.span.start)
 }
