@@ -48,6 +48,7 @@ fn Export.new(map: EdgeMap) -> Export {
     screen.name == monitor.name
       and screen.width == monitor.pixels(:horizontal)
       and screen.height == monitor.pixels(:vertical)
+      and screen.rotation == monitor.rotation
   }
 
   claim every i, a in result.arrangement {

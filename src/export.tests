@@ -1,4 +1,6 @@
+import ./desk_file
 import ./edge_map { EdgePixel }
+import ./monitor { Monitor }
 import ./samples { coarse, crowded_desk, desk_of, fine }
 
 test "the export has the arrangement, both ways of each crossing, the dead ends and the names" {
@@ -11,6 +13,28 @@ test "the export has the arrangement, both ways of each crossing, the dead ends 
   expect compact.contains(`"crossings":[{"from":` + a + `,"to":` + b + `,"is_in_arrangement":true}`)
   expect compact.contains(`{"from":` + b + `,"to":` + a + `,"is_in_arrangement":true}]`)
   expect compact.contains(`{"screen":"A","side":"right","start":400,"count":200}`)
+}
+
+test "a screen is exported with its rotation, and its size as it stands" {
+  (rotation, width, height) =
+    each((0, 1000, 600), (90, 600, 1000), (180, 1000, 600), (270, 600, 1000))
+  text = to_json(EdgeMap(desk_of([Monitor { ..coarse("A", 0, 0), rotation }])))
+  expect json.decode<Export>(text).arrangement
+    == [Screen { name: "A", x: 0, y: 0, width, height, rotation }]
+}
+
+const trader: [u8] = embed "../examples/trader.json"
+
+test "the trader's Chat screen is exported turned, with its long edge against Orders" {
+  export = json.decode<Export>(to_json(EdgeMap(desk_file.decode(trader))))
+  expect export.arrangement.map(screen => screen.rotation) == [0, 90, 0, 0, 0, 0]
+
+  // Orders' picture runs from 95.9 to 494.4 mm below the top of Chat's, which is 531.4 mm tall.
+  from = Stretch { screen: "Chat", side: :right, start: 346, count: 1440 }
+  to = Stretch { screen: "Orders", side: :left, start: 0, count: 2160 }
+  expect export.crossings.has(Crossing { from, to, is_in_arrangement: true })
+  expect export.arrangement[1]
+    == Screen { name: "Chat", x: -1080, y: 14, width: 1080, height: 1920, rotation: 90 }
 }
 
 test "a crossing that the arrangement can't keep says so" {
