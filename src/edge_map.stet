@@ -21,6 +21,9 @@ pub fn EdgeMap.new(take desk: Desk) -> EdgeMap {
 }
 
 pub fn EdgeMap.ruler(self, screen: Size, side: Side) -> Ruler {
+  require screen < @desk.monitors.size
+  claim never panics
+
   Ruler(@desk.monitors[screen], side.axis.other())
 }
 

@@ -17,8 +17,16 @@ pub proof fn leads_one_way(map: EdgeMap, from: EdgePixel, i: Size, j: Size) {
   prove a.entry(from.side).screen == b.entry(from.side).screen
 }
 
+// A claim says nothing of a call that doesn't return. This shows that the rules below leave out no
+// crossing that way.
+pub proof fn always_answers(map: EdgeMap, from: EdgePixel) {
+  claim map.cross(from) returns _
+  claim if from.screen < map.desk.monitors.size { map.ruler(from.screen, from.side) returns _ }
+}
+
 // A crossing can always be undone, and that lands within one pixel of the coarser screen.
 pub proof fn comes_straight_back(map: EdgeMap, from: EdgePixel) {
+  claim if map.cross(from) returns some(to) { map.cross(to) returns _ }
   claim if map.cross(from) returns some(to) and map.cross(to) returns answer {
     answer is some(back)
       and back.screen == from.screen
@@ -31,7 +39,9 @@ pub proof fn comes_straight_back(map: EdgeMap, from: EdgePixel) {
       )
   }
 
-  if map.cross(from) returns some(to) and map.cross(to) returns answer {
+  if map.cross(from) returns some(to) {
+    always_answers(map, from)
+    always_answers(map, to)
     i = map.seams.find_where(seam => leaves_by(from, seam)) else return
     seam = map.seams[i]
     (exit, entry) = (seam.exit(from.side), seam.entry(from.side))
@@ -40,7 +50,7 @@ pub proof fn comes_straight_back(map: EdgeMap, from: EdgePixel) {
     prove leaves_by(to, seam)
     j = map.seams.find_where(other => leaves_by(to, other)) else return
     leads_one_way(map, to, i, j)
-    prove answer is some(back) and back.pixel == carry(to.pixel, entry.pixels, exit.pixels)
+    prove map.cross(to) is some(back) and back.pixel == carry(to.pixel, entry.pixels, exit.pixels)
     (here, there) = (map.ruler(from.screen, from.side), map.ruler(to.screen, to.side))
     comes_back(here, there, seam.stretch, exit.pixels, entry.pixels, from.pixel)
   }
@@ -49,7 +59,7 @@ pub proof fn comes_straight_back(map: EdgeMap, from: EdgePixel) {
 // A crossing lands on a real pixel of another screen's facing edge, at the same real height to
 // within one and a half pixels of the coarser screen.
 pub proof fn keeps_its_height(map: EdgeMap, from: EdgePixel) {
-  claim if map.cross(from) is some(to) {
+  claim if map.cross(from) returns some(to) {
     to.screen != from.screen
       and to.screen < map.desk.monitors.size
       and to.side == from.side.opposite()
@@ -62,6 +72,8 @@ pub proof fn keeps_its_height(map: EdgeMap, from: EdgePixel) {
       )
   }
 
+  always_answers(map, from)
+  if map.cross(from) is some(to) { always_answers(map, to) }
   seam = map.seams.first_where(seam => leaves_by(from, seam)) else return
   (exit, entry) = (seam.exit(from.side), seam.entry(from.side))
   (here, there) = (map.ruler(exit.screen, from.side), map.ruler(entry.screen, from.side))

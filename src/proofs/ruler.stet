@@ -3,7 +3,9 @@ part of ruler
 
 pub proof fn comes_back(a: Ruler, b: Ruler, stretch: Span, from: Span, to: Span, pixel: Int) {
   require a.covers(stretch, from), b.covers(stretch, to), from.has(pixel)
-  claim is_within_a_pixel(a, b, pixel, carry(carry(pixel, from, to), to, from))
+  claim if carry(pixel, from, to) returns landing and carry(landing, to, from) returns home {
+    is_within_a_pixel(a, b, pixel, home)
+  }
 
   (n, m, i) = (from.end - from.start, to.end - to.start, pixel - from.start)
   there = (2 * i + 1) * m / (2 * n)
@@ -47,7 +49,7 @@ proof fn slip_fits_pitch(
 
 pub proof fn stays_level(a: Ruler, b: Ruler, stretch: Span, from: Span, to: Span, pixel: Int) {
   require a.covers(stretch, from), b.covers(stretch, to), from.has(pixel)
-  claim is_level(a, pixel, b, carry(pixel, from, to))
+  claim if carry(pixel, from, to) returns landing { is_level(a, pixel, b, landing) }
 
   // The pixel's centre is `share / whole` of the way along `from`. Both it and the pixel that it's
   // carried to are near the point that's as far along the stretch.
