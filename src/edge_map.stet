@@ -2,7 +2,7 @@
 part proofs/edge_map
 
 import ./desk { Desk }
-import ./geometry { Side, Span }
+import ./geometry { Rect, Side, Span }
 import ./ruler { Ruler, carry, centre_is_in, comes_back, is_level, is_within_a_pixel, stays_level }
 import ./seams { Seam, are_sound, find_seams }
 
@@ -23,6 +23,10 @@ pub fn EdgeMap.new(take desk: Desk) -> EdgeMap {
 pub fn EdgeMap.ruler(self, screen: Size, side: Side) -> Ruler {
   require screen < @desk.monitors.size
   claim never panics
+  claim result == match side {
+    :left | :right => Ruler(@desk.monitors[screen], :vertical)
+    :top | :bottom => Ruler(@desk.monitors[screen], :horizontal)
+  }
 
   Ruler(@desk.monitors[screen], side.axis.other())
 }

@@ -47,22 +47,45 @@ fn Monitor.has_width_along(self, axis: Axis) -> Bool {
   (axis is :horizontal) == (@rotation == 0 or @rotation == 180)
 }
 
+spec fn Monitor.is_on_its_side(self) -> Bool { @rotation == 90 or @rotation == 270 }
+
 pub fn Monitor.length(self, axis: Axis) -> Length {
+  claim result == match axis {
+    :horizontal => if @is_on_its_side() { @height } else { @width }
+    :vertical => if @is_on_its_side() { @width } else { @height }
+  }
+
   if @has_width_along(axis) { @width } else { @height }
 }
 
 pub fn Monitor.pixels(self, axis: Axis) -> PixelCount {
+  claim result == match axis {
+    :horizontal => if @is_on_its_side() { @rows } else { @columns }
+    :vertical => if @is_on_its_side() { @columns } else { @rows }
+  }
+
   if @has_width_along(axis) { @columns } else { @rows }
 }
 
 // Where the lit area is on the desk.
 pub fn Monitor.picture(self) -> Rect {
+  claim result.x.start == @left.units + @frame.units
+    and result.x.end - result.x.start == @length(:horizontal).units
+  claim -result.y.end == @bottom.units + @frame.units
+    and result.y.end - result.y.start == @length(:vertical).units
+
   (width, height) = (@length(:horizontal).units, @length(:vertical).units)
   Rect(@left.units + @frame.units, -(@bottom.units + @frame.units + height), width, height)
 }
 
 // Where the whole monitor is on the desk, with its frame.
 pub fn Monitor.outline(self) -> Rect {
+  spec picture = @picture()
+  claim picture.x.start - result.x.start == @frame.units
+    and result.x.end - picture.x.end == @frame.units
+  claim picture.y.start - result.y.start == @frame.units
+    and result.y.end - picture.y.end == @frame.units
+
   width = @length(:horizontal).units + 2 * @frame.units
   height = @length(:vertical).units + 2 * @frame.units
   Rect(@left.units, -(@bottom.units + height), width, height)

@@ -9,6 +9,9 @@ pub data Ruler { span: Span, pixels: PixelCount }
   where -100_000_000 <= span.start < span.end <= 100_000_000
 
 pub fn Ruler.new(monitor: Monitor, axis: Axis) -> Ruler {
+  claim result.span == if axis is :horizontal { monitor.picture().x } else { monitor.picture().y }
+  claim result.pixels == monitor.pixels(axis)
+
   Ruler { span: monitor.picture().span(axis), pixels: monitor.pixels(axis) }
 }
 

@@ -79,3 +79,55 @@ pub proof fn keeps_its_height(map: EdgeMap, from: EdgePixel) {
   (here, there) = (map.ruler(exit.screen, from.side), map.ruler(entry.screen, from.side))
   stays_level(here, there, seam.stretch, exit.pixels, entry.pixels, from.pixel)
 }
+
+// The next rule spells out the four sides, so that it doesn't share a slip in geometry's helpers.
+// This is how far `to` lies beyond that side of `from`.
+spec fn distance(from: Rect, side: Side, to: Rect) -> Int {
+  match side {
+    :left => from.x.start - to.x.end
+    :right => to.x.start - from.x.end
+    :top => from.y.start - to.y.end
+    :bottom => to.y.start - from.y.end
+  }
+}
+
+// Whether a line that runs towards `side`, level with `point`, meets `rect`.
+spec fn is_in_line(rect: Rect, side: Side, point: Int) -> Bool {
+  match side {
+    :left | :right => rect.y.start <= point < rect.y.end
+    :top | :bottom => rect.x.start <= point < rect.x.end
+  }
+}
+
+// Whether `to`'s picture is the first thing straight out from a point on `from`'s side, and its
+// frame is within the widest gap.
+spec fn is_in_sight(desk: Desk, from: Size, side: Side, point: Int, to: Size) -> Bool {
+  if from >= desk.monitors.size or to >= desk.monitors.size { return false }
+  (here, there) = (desk.monitors[from].outline(), desk.monitors[to].outline())
+  0 <= distance(here, side, there) <= desk.widest_gap.units
+    and is_in_line(desk.monitors[from].picture(), side, point)
+    and is_in_line(desk.monitors[to].picture(), side, point)
+    and every other in desk.monitors {
+      not is_in_line(other.outline(), side, point)
+        or distance(other.outline(), side, there) >= distance(here, side, there)
+        or distance(here, side, other.outline()) >= distance(here, side, there)
+    }
+}
+
+// A crossing goes the way that the pointer was pushed, and never through a monitor or its frame,
+// or over more than the widest gap.
+pub proof fn jumps_over_nothing(map: EdgeMap, from: EdgePixel) {
+  claim if map.cross(from) returns some(to) {
+    centre = map.ruler(from.screen, from.side).centre(from.pixel)
+    is_in_sight(map.desk, from.screen, from.side, centre, to.screen)
+  }
+
+  always_answers(map, from)
+  seam = map.seams.first_where(seam => leaves_by(from, seam)) else return
+  centre_is_in(
+    map.ruler(from.screen, from.side),
+    seam.stretch,
+    seam.exit(from.side).pixels,
+    from.pixel,
+  )
+}
