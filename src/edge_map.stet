@@ -10,7 +10,7 @@ import ./seams { Seam, are_sound, find_seams }
 pub data EdgePixel { screen: Size, side: Side, pixel: Int }
 
 // A run of pixels along one edge, and the seam that it leads through, or none for a dead end.
-pub data Run { pixels: Span, seam: Seam? }
+pub data Run { screen: Size, side: Side, pixels: Span, seam: Seam? }
 
 pub type EdgeMap { pub readonly desk: Desk, pub readonly seams: List<Seam> }
   claim are_sound(@seams, @desk)
@@ -59,22 +59,106 @@ pub fn EdgeMap.cross(self, from: EdgePixel) -> EdgePixel? {
   }
 }
 
+// The run is on the desk, and is either a whole gate of its seam or a dead end with no way out.
+pub spec fn Run.is_sound(self, map: EdgeMap) -> Bool {
+  @screen < map.desk.monitors.size
+    and 0 <= @pixels.start < @pixels.end <= map.desk.monitors[@screen].pixels(@side.axis.other())
+    and if @seam is some(seam) {
+      map.seams.has(seam)
+        and is_on_edge(seam, @screen, @side)
+        and seam.exit(@side).pixels == @pixels
+    } else {
+      every seam in map.seams {
+        if is_on_edge(seam, @screen, @side) { not seam.exit(@side).pixels.overlaps(@pixels) }
+      }
+    }
+}
+
+pub spec fn Run.has(self, screen: Int, side: Side, pixel: Int) -> Bool {
+  @screen == screen and @side == side and @pixels.start <= pixel < @pixels.end
+}
+
+// The seams that lead out of an edge, in order along it.
+fn EdgeMap.seams_on(self, screen: Size, side: Side) -> List<Seam> {
+  claim every seam in result { @seams.has(seam) and is_on_edge(seam, screen, side) }
+  claim every seam in @seams {
+    if is_on_edge(seam, screen, side) { result.has(seam) }
+  }
+
+  claim every j in 0..result.size {
+    every i in 0..j {
+      result[i].exit(side).pixels.end <= result[j].exit(side).pixels.start
+    }
+  }
+
+  var seams = @seams.filter(seam => is_on_edge(seam, screen, side))
+  prove every j in 0..seams.size {
+    every i in 0..j { seams[i] != seams[j] }
+  }
+
+  seams.sort_by(seam => seam.exit(side).pixels.start)
+  prove every j in 0..seams.size {
+    every i in 0..j { seams[i] != seams[j] }
+  }
+
+  prove every seam in seams { @seams.has(seam) and is_on_edge(seam, screen, side) }
+  prove every j in 0..seams.size {
+    every i in 0..j {
+      seams[i].exit(side).pixels.end <= seams[j].exit(side).pixels.start
+    }
+  } by {
+    gates_are_apart(self, screen, side, seams[i], seams[j])
+  }
+
+  seams
+}
+
 // The whole of an edge, in order.
 pub fn EdgeMap.runs(self, screen: Size, side: Side) -> List<Run> {
-  var seams = @seams.filter(seam => is_on_edge(seam, screen, side))
-  seams.sort_by(seam => seam.exit(side).pixels.start)
+  require screen < @desk.monitors.size
+  claim every run in result {
+    run.screen == screen and run.side == side and run.is_sound(self)
+  }
+
+  claim every j in 0..result.size {
+    every i in 0..j { result[i].pixels.end <= result[j].pixels.start }
+  }
+
+  claim every pixel in 0..@desk.monitors[screen].pixels(side.axis.other()) {
+    any run in result { run.has(screen, side, pixel) }
+  }
 
   var runs = List<Run>(), done = 0
-  for seam in seams {
+  seams = @seams_on(screen, side)
+  end = @ruler(screen, side).pixels
+  prove every seam in seams {
+    0 <= seam.exit(side).pixels.start < seam.exit(side).pixels.end <= end
+  }
+
+  for at, seam in seams {
+    invariant done == if at == 0 { 0 } else { seams[at - 1].exit(side).pixels.end }
+    invariant every run in runs {
+      run.screen == screen and run.side == side and run.is_sound(self) and run.pixels.end <= done
+    }
+
+    invariant every j in 0..runs.size {
+      every i in 0..j { runs[i].pixels.end <= runs[j].pixels.start }
+    }
+
+    invariant every pixel in 0..done {
+      any run in runs { run.has(screen, side, pixel) }
+    }
+
     pixels = seam.exit(side).pixels
-    if done < pixels.start { runs.push(dead_end(done, pixels.start)) }
-    runs.push(Run { pixels, seam })
+    if done < pixels.start { runs.push(dead_end(screen, side, done, pixels.start)) }
+    runs.push(Run { screen, side, pixels, seam })
     done = pixels.end
   }
 
-  end = @ruler(screen, side).pixels
-  if done < end { runs.push(dead_end(done, end)) }
+  if done < end { runs.push(dead_end(screen, side, done, end)) }
   runs
 }
 
-fn dead_end(start: Int, end: Int) -> Run { Run { pixels: Span { start, end }, seam: none } }
+fn dead_end(screen: Size, side: Side, start: Int, end: Int) -> Run {
+  Run { screen, side, pixels: Span { start, end }, seam: none }
+}

@@ -15,7 +15,7 @@ test "an edge is made of crossings and dead ends" {
   map = EdgeMap(desk_of([coarse("A", 0, 0).rotated(), coarse("B", 320, 0), fine("C", 320, 320)]))
   expect map.runs(0, :right).map(run => (run.pixels.start, run.pixels.end, run.seam is none))
     == [(0, 360, false), (360, 400, true), (400, 1000, false)]
-  expect map.runs(0, :left) == [dead_end(0, 1000)]
+  expect map.runs(0, :left) == [dead_end(0, :left, 0, 1000)]
 }
 
 // A plain model, in tenths of a millimetre, made from the monitors' measurements alone. `along`

@@ -17,6 +17,18 @@ pub proof fn leads_one_way(map: EdgeMap, from: EdgePixel, i: Size, j: Size) {
   prove a.entry(from.side).screen == b.entry(from.side).screen
 }
 
+proof fn gates_are_apart(map: EdgeMap, screen: Size, side: Side, a: Seam, b: Seam) {
+  require map.seams.has(a), map.seams.has(b), a != b
+  require is_on_edge(a, screen, side), is_on_edge(b, screen, side)
+  require a.exit(side).pixels.start <= b.exit(side).pixels.start
+  claim a.exit(side).pixels.end <= b.exit(side).pixels.start
+
+  i = map.seams.find(a) else return
+  j = map.seams.find(b) else return
+  from = EdgePixel { screen, side, pixel: b.exit(side).pixels.start }
+  if leaves_by(from, a) { leads_one_way(map, from, i, j) }
+}
+
 // A claim says nothing of a call that doesn't return. This shows that the rules below leave out no
 // crossing that way.
 pub proof fn always_answers(map: EdgeMap, from: EdgePixel) {
