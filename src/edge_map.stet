@@ -3,6 +3,7 @@ part proofs/edge_map
 
 import ./desk { Desk }
 import ./geometry { Rect, Side, Span }
+import ./monitor { Monitor }
 import ./ruler { Ruler, carry, centre_is_in, comes_back, is_level, is_within_a_pixel, stays_level }
 import ./seams { Seam, are_sound, find_seams }
 
@@ -156,6 +157,50 @@ pub fn EdgeMap.runs(self, screen: Size, side: Side) -> List<Run> {
   }
 
   if done < end { runs.push(dead_end(screen, side, done, end)) }
+  runs
+}
+
+pub spec fn are_apart(runs: [Run]) -> Bool {
+  every j in 0..runs.size {
+    every i in 0..j {
+      runs[i].screen != runs[j].screen
+        or runs[i].side != runs[j].side
+        or runs[i].pixels.end <= runs[j].pixels.start
+    }
+  }
+}
+
+pub spec fn go_around(runs: [Run], screen: Int, monitor: Monitor) -> Bool {
+  every side: Side {
+    every pixel in 0..monitor.pixels(side.axis.other()) {
+      any run in runs { run.has(screen, side, pixel) }
+    }
+  }
+}
+
+fn EdgeMap.runs_around(self, screen: Size) -> List<Run> {
+  require screen < @desk.monitors.size
+  claim every run in result { run.screen == screen and run.is_sound(self) }
+  claim are_apart(result) and go_around(result, screen, @desk.monitors[screen])
+
+  @runs(screen, :left) + @runs(screen, :right) + @runs(screen, :top) + @runs(screen, :bottom)
+}
+
+// Every edge of every screen.
+pub fn EdgeMap.all_runs(self) -> List<Run> {
+  claim every run in result { run.is_sound(self) }
+  claim are_apart(result)
+  claim every screen, monitor in @desk.monitors { go_around(result, screen, monitor) }
+
+  var runs = List<Run>()
+  for screen in 0..@desk.monitors.size {
+    invariant every run in runs { run.screen < screen and run.is_sound(self) }
+    invariant are_apart(runs)
+    invariant every done in 0..screen { go_around(runs, done, @desk.monitors[done]) }
+
+    runs.append(@runs_around(screen))
+  }
+
   runs
 }
 

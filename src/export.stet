@@ -1,9 +1,12 @@
 // The file that the technician hands on: the edge mappings, and the arrangement that's like them.
+part proofs/export
+
 import json { Json }
 import ./arrangement { arrange, is_kept }
-import ./edge_map { EdgeMap }
+import ./edge_map { EdgeMap, EdgePixel, Run, are_apart, go_around }
 import ./geometry { Rect, Side, Span }
 import ./reach { unreachable_names }
+import ./seams { Seam }
 
 data Export is Json {
   unreachable: List<Text>,
@@ -19,6 +22,10 @@ data Stretch { screen: Text, side: Side, start: Int, count: Int }
 
 data Crossing { from: Stretch, to: Stretch, is_in_arrangement: Bool }
 
+spec fn Stretch.holds(self, name: Str, side: Side, pixel: Int) -> Bool {
+  @screen == name and @side == side and @start <= pixel < @start + @count
+}
+
 fn stretch(map: EdgeMap, screen: Size, side: Side, pixels: Span) -> Stretch {
   Stretch {
     screen: map.desk.monitors[screen].name,
@@ -26,6 +33,69 @@ fn stretch(map: EdgeMap, screen: Size, side: Side, pixels: Span) -> Stretch {
     start: pixels.start,
     count: pixels.size(),
   }
+}
+
+fn crossings_in(map: EdgeMap, runs: [Run], rects: [Rect]) -> List<Crossing> {
+  proved require are_apart(runs), every run in runs { run.is_sound(map) }
+  claim every crossing in result {
+    any run in runs { crossing.stands_for(map, run) }
+  }
+
+  claim every run in runs {
+    if run.seam is not none {
+      any crossing in result { crossing.stands_for(map, run) }
+    }
+  }
+
+  claim every j in 0..result.size {
+    every i in 0..j { result[i].from.is_apart_from(result[j].from) }
+  }
+
+  var crossings = List<Crossing>()
+  for at, run in runs {
+    invariant every crossing in crossings {
+      any done in 0..at { crossing.stands_for(map, runs[done]) }
+    }
+
+    invariant every done in 0..at {
+      if runs[done].seam is not none {
+        any crossing in crossings { crossing.stands_for(map, runs[done]) }
+      }
+    }
+
+    invariant every j in 0..crossings.size {
+      every i in 0..j { crossings[i].from.is_apart_from(crossings[j].from) }
+    }
+
+    seam = run.seam else continue
+    entry = seam.entry(run.side)
+    crossings.push(Crossing {
+      from: stretch(map, run.screen, run.side, run.pixels),
+      to: stretch(map, entry.screen, run.side.opposite(), entry.pixels),
+      is_in_arrangement: is_kept(seam, rects),
+    })
+  }
+
+  crossings
+}
+
+fn dead_ends_in(map: EdgeMap, runs: [Run]) -> List<Stretch> {
+  proved require are_apart(runs), every run in runs { run.is_sound(map) }
+  claim every dead_end in result {
+    any run in runs { dead_end.is_dead_end_for(map, run) }
+  }
+
+  claim every run in runs {
+    if run.seam is none {
+      any dead_end in result { dead_end.is_dead_end_for(map, run) }
+    }
+  }
+
+  claim every j in 0..result.size {
+    every i in 0..j { result[i].is_apart_from(result[j]) }
+  }
+
+  runs.filter(run => run.seam is none).map(run => stretch(map, run.screen, run.side, run.pixels))
 }
 
 fn screen_at(map: EdgeMap, index: Size, rect: Rect) -> Screen {
@@ -61,25 +131,17 @@ fn Export.new(map: EdgeMap) -> Export {
     }
   }
 
-  rects = arrange(map)
-  var crossings = List<Crossing>(), dead_ends = List<Stretch>()
-  for screen in 0..rects.size {
-    for side in Side.all {
-      for run in map.runs(screen, side) {
-        from = stretch(map, screen, side, run.pixels)
-        if run.seam is some(seam) {
-          entry = seam.entry(side)
-          to = stretch(map, entry.screen, side.opposite(), entry.pixels)
-          crossings.push(Crossing { from, to, is_in_arrangement: is_kept(seam, rects) })
-        } else {
-          dead_ends.push(from)
-        }
-      }
-    }
-  }
+  claim result.lists_no_pixel_twice()
+  claim result.lists_only_real_runs(map)
+  claim result.lists_every_pixel(map)
 
-  arrangement = List.filled_by(rects.size, screen => screen_at(map, screen, rects[screen]))
-  Export { unreachable: unreachable_names(map), arrangement, crossings, dead_ends }
+  (rects, runs) = (arrange(map), map.all_runs())
+  Export {
+    unreachable: unreachable_names(map),
+    arrangement: List.filled_by(rects.size, screen => screen_at(map, screen, rects[screen])),
+    crossings: crossings_in(map, runs, rects),
+    dead_ends: dead_ends_in(map, runs),
+  }
 }
 
 pub fn to_json(map: EdgeMap) -> Text { json.pretty(json.encode(Export(map))) + "\n" }
