@@ -4,7 +4,9 @@ part proofs/edge_map
 import ./desk { Desk }
 import ./geometry { Rect, Side, Span }
 import ./monitor { Monitor }
-import ./ruler { Ruler, carry, centre_is_in, comes_back, is_level, is_within_a_pixel, stays_level }
+import ./ruler {
+  Ruler, carried, carry, centre_is_in, comes_back, is_level, is_within_a_pixel, stays_level,
+}
 import ./seams { Seam, are_sound, find_seams }
 
 // `pixel` counts along the edge, from the top or the left of the screen as it stands.

@@ -3,9 +3,12 @@ part proofs/export
 
 import json { Json }
 import ./arrangement { arrange, is_kept }
-import ./edge_map { EdgeMap, EdgePixel, Run, are_apart, go_around }
+import ./edge_map {
+  EdgeMap, EdgePixel, Run, always_answers, are_apart, follows_its_run, gates_are_apart,
+}
 import ./geometry { Rect, Side, Span }
 import ./reach { unreachable_names }
+import ./ruler { carried, comes_back, is_within_a_pixel }
 import ./seams { Seam }
 
 data Export is Json {
@@ -21,10 +24,6 @@ data Screen { name: Text, x: Int, y: Int, width: Int, height: Int, rotation: Int
 data Stretch { screen: Text, side: Side, start: Int, count: Int }
 
 data Crossing { from: Stretch, to: Stretch, is_in_arrangement: Bool }
-
-spec fn Stretch.holds(self, name: Str, side: Side, pixel: Int) -> Bool {
-  @screen == name and @side == side and @start <= pixel < @start + @count
-}
 
 fn stretch(map: EdgeMap, screen: Size, side: Side, pixels: Span) -> Stretch {
   Stretch {
@@ -131,6 +130,7 @@ fn Export.new(map: EdgeMap) -> Export {
     }
   }
 
+  // proofs/export.stet goes on from these three to the rules of crossing.
   claim result.lists_no_pixel_twice()
   claim result.lists_only_real_runs(map)
   claim result.lists_every_pixel(map)
@@ -144,7 +144,11 @@ fn Export.new(map: EdgeMap) -> Export {
   }
 }
 
-pub fn to_json(map: EdgeMap) -> Text { json.pretty(json.encode(Export(map))) + "\n" }
+pub fn to_json(map: EdgeMap) -> Text {
+  claim json.means(result, Export(map))
+
+  json.pretty(json.encode(Export(map))) + "\n"
+}
 
 pub fn is_export(bytes: [u8]) -> Bool {
   bytes.utf8() is some(text) and json.try_decode<Export>(text) is not none

@@ -51,10 +51,17 @@ pub fn Ruler.pixels_in(self, stretch: Span) -> Span {
   Span { start: @first_from(stretch.start), end: @first_from(stretch.end) }
 }
 
+// What `carry` gives, in arithmetic that can't overflow.
+pub spec fn carried(pixel: Int, from: Span, to: Span) -> Int {
+  require from.start < from.end
+
+  to.start + (2 * (pixel - from.start) + 1) * (to.end - to.start) / (2 * (from.end - from.start))
+}
+
 // Spreads the pixels of `from` evenly over those of `to`, and returns the one under `pixel`.
 pub fn carry(pixel: Int, from: Span, to: Span) -> Int {
   require from.has(pixel) and not to.is_empty()
-  claim to.has(result)
+  claim to.has(result) and result == carried(pixel, from, to)
 
   to.start + (2 * (pixel - from.start) + 1) * to.size() / (2 * from.size())
 }

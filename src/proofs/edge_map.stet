@@ -17,7 +17,7 @@ pub proof fn leads_one_way(map: EdgeMap, from: EdgePixel, i: Size, j: Size) {
   prove a.entry(from.side).screen == b.entry(from.side).screen
 }
 
-proof fn gates_are_apart(map: EdgeMap, screen: Size, side: Side, a: Seam, b: Seam) {
+pub proof fn gates_are_apart(map: EdgeMap, screen: Size, side: Side, a: Seam, b: Seam) {
   require map.seams.has(a), map.seams.has(b), a != b
   require is_on_edge(a, screen, side), is_on_edge(b, screen, side)
   require a.exit(side).pixels.start <= b.exit(side).pixels.start
@@ -34,6 +34,28 @@ proof fn gates_are_apart(map: EdgeMap, screen: Size, side: Side, a: Seam, b: Sea
 pub proof fn always_answers(map: EdgeMap, from: EdgePixel) {
   claim map.cross(from) returns _
   claim if from.screen < map.desk.monitors.size { map.ruler(from.screen, from.side) returns _ }
+}
+
+// A pixel leads wherever its run says that it does.
+pub proof fn follows_its_run(map: EdgeMap, from: EdgePixel, run: Run) {
+  require run.is_sound(map), run.has(from.screen, from.side, from.pixel)
+  claim if map.cross(from) returns answer {
+    if run.seam is some(seam) {
+      answer is some(to)
+        and to.screen == seam.entry(from.side).screen
+        and to.side == from.side.opposite()
+        and seam.entry(from.side).pixels.has(to.pixel)
+        and to.pixel == carried(from.pixel, run.pixels, seam.entry(from.side).pixels)
+    } else {
+      answer is none
+    }
+  }
+
+  always_answers(map, from)
+  own = run.seam else return
+  i = map.seams.find(own) else return
+  j = map.seams.find_where(seam => leaves_by(from, seam)) else return
+  leads_one_way(map, from, i, j)
 }
 
 // A crossing can always be undone, and that lands within one pixel of the coarser screen.

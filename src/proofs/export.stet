@@ -1,6 +1,10 @@
 // The rules of crossing, as they hold of the exported file.
 part of export
 
+spec fn Stretch.holds(self, name: Str, side: Side, pixel: Int) -> Bool {
+  @screen == name and @side == side and @start <= pixel < @start + @count
+}
+
 spec fn Stretch.is_apart_from(self, other: Stretch) -> Bool {
   @screen != other.screen
     or @side != other.side
@@ -59,6 +63,141 @@ spec fn Export.lists_every_pixel(self, map: EdgeMap) -> Bool {
         (any crossing in @crossings { crossing.from.holds(monitor.name, side, pixel) })
           or any dead_end in @dead_ends { dead_end.holds(monitor.name, side, pixel) }
       }
+    }
+  }
+}
+
+// The formula that README.md gives to whoever reads the file.
+spec fn Crossing.landing(self, pixel: Int) -> Int {
+  require @from.count > 0
+
+  @to.start + (2 * (pixel - @from.start) + 1) * @to.count / (2 * @from.count)
+}
+
+// An exported crossing takes each of its pixels just where the pen goes.
+pub proof fn crossing_matches_the_pen(
+  map: EdgeMap,
+  export: Export,
+  crossing: Crossing,
+  from: EdgePixel,
+) {
+  require export.lists_only_real_runs(map), export.crossings.has(crossing)
+  require from.screen < map.desk.monitors.size
+  require crossing.from.holds(map.desk.monitors[from.screen].name, from.side, from.pixel)
+  claim if map.cross(from) returns answer {
+    answer is some(to)
+      and crossing.to.holds(map.desk.monitors[to.screen].name, to.side, to.pixel)
+      and to.pixel == crossing.landing(from.pixel)
+  }
+
+  always_answers(map, from)
+  prove every run: Run {
+    if run.is_sound(map) and crossing.stands_for(map, run) {
+      map.cross(from) is some(to)
+        and crossing.to.holds(map.desk.monitors[to.screen].name, to.side, to.pixel)
+        and to.pixel == crossing.landing(from.pixel)
+    }
+  } by {
+    follows_its_run(map, from, run)
+  }
+}
+
+// The pen stops at every pixel of an exported dead end.
+pub proof fn dead_end_matches_the_pen(
+  map: EdgeMap,
+  export: Export,
+  dead_end: Stretch,
+  from: EdgePixel,
+) {
+  require export.lists_only_real_runs(map), export.dead_ends.has(dead_end)
+  require from.screen < map.desk.monitors.size
+  require dead_end.holds(map.desk.monitors[from.screen].name, from.side, from.pixel)
+  claim if map.cross(from) returns answer { answer is none }
+}
+
+// Each crossing is also exported in the other direction.
+pub proof fn has_a_way_back(map: EdgeMap, export: Export, out: Crossing) {
+  require export.lists_only_real_runs(map), export.lists_every_pixel(map)
+  require export.crossings.has(out)
+  claim any back in export.crossings { back.from == out.to and back.to == out.from }
+
+  prove every run: Run {
+    if run.is_sound(map) and out.stands_for(map, run) {
+      any back in export.crossings { back.from == out.to and back.to == out.from }
+    }
+  } by {
+    if run.seam is some(seam) { lists_seam(map, export, seam, run.side.opposite()) }
+  }
+}
+
+// The first pixel of the gate is listed, and the only sound run that has it is this seam's.
+proof fn lists_seam(map: EdgeMap, export: Export, seam: Seam, side: Side) {
+  require export.lists_only_real_runs(map), export.lists_every_pixel(map)
+  require map.seams.has(seam), seam.axis == side.axis
+
+  spec exit = seam.exit(side)
+  spec entry = seam.entry(side)
+  claim any crossing in export.crossings {
+    crossing.from.names(map, exit.screen, side, exit.pixels)
+      and crossing.to.names(map, entry.screen, side.opposite(), entry.pixels)
+  }
+
+  gate = seam.exit(side)
+  monitor = map.desk.monitors[gate.screen]
+  prove 0 <= gate.pixels.start < monitor.pixels(side.axis.other())
+  prove every run: Run {
+    if run.is_sound(map) and run.has(gate.screen, side, gate.pixels.start) { run.seam == seam }
+  } by {
+    if run.seam is some(other) and other != seam {
+      gates_are_apart(map, gate.screen, side, other, seam)
+    }
+  }
+
+  prove every dead_end in export.dead_ends {
+    not dead_end.holds(monitor.name, side, gate.pixels.start)
+  }
+
+  prove any crossing in export.crossings {
+    crossing.from.holds(monitor.name, side, gate.pixels.start)
+  }
+}
+
+// By the formula, going out and straight back lands within one pixel of the coarser screen.
+pub proof fn lands_within_a_pixel(
+  map: EdgeMap,
+  export: Export,
+  out: Crossing,
+  back: Crossing,
+  from: EdgePixel,
+  to: Size,
+) {
+  require export.lists_only_real_runs(map), export.crossings.has(out)
+  require back.from == out.to, back.to == out.from
+  require from.screen < map.desk.monitors.size, to < map.desk.monitors.size
+  require out.from.holds(map.desk.monitors[from.screen].name, from.side, from.pixel)
+  require out.to.screen == map.desk.monitors[to].name
+  claim back.from.count > 0
+    and is_within_a_pixel(
+      map.ruler(from.screen, out.from.side),
+      map.ruler(to, out.to.side),
+      from.pixel,
+      back.landing(out.landing(from.pixel)),
+    )
+
+  (here, there) = (map.ruler(from.screen, out.from.side), map.ruler(to, out.to.side))
+  prove back.from.count > 0
+  prove every run: Run {
+    if run.is_sound(map) and out.stands_for(map, run) {
+      is_within_a_pixel(here, there, from.pixel, back.landing(out.landing(from.pixel)))
+    }
+  } by {
+    if run.seam is some(seam) {
+      entry = seam.entry(run.side)
+      prove run.screen == from.screen and entry.screen == to
+      comes_back(here, there, seam.stretch, run.pixels, entry.pixels, from.pixel)
+      landing = carried(from.pixel, run.pixels, entry.pixels)
+      prove landing == out.landing(from.pixel)
+      prove carried(landing, entry.pixels, run.pixels) == back.landing(landing)
     }
   }
 }

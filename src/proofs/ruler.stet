@@ -3,15 +3,13 @@ part of ruler
 
 pub proof fn comes_back(a: Ruler, b: Ruler, stretch: Span, from: Span, to: Span, pixel: Int) {
   require a.covers(stretch, from), b.covers(stretch, to), from.has(pixel)
-  claim if carry(pixel, from, to) returns landing and carry(landing, to, from) returns home {
-    is_within_a_pixel(a, b, pixel, home)
-  }
+  claim is_within_a_pixel(a, b, pixel, carried(carried(pixel, from, to), to, from))
 
   (n, m, i) = (from.end - from.start, to.end - to.start, pixel - from.start)
   there = (2 * i + 1) * m / (2 * n)
   back = (2 * there + 1) * n / (2 * m)
-  prove carry(pixel, from, to) == to.start + there
-  prove carry(to.start + there, to, from) == from.start + back
+  prove carried(pixel, from, to) == to.start + there
+  prove carried(to.start + there, to, from) == from.start + back
   slip = (back - i).abs()
   slip_is_half_a_step(n, m, i, there, back)
   if slip >= 2 {
@@ -49,14 +47,14 @@ proof fn slip_fits_pitch(
 
 pub proof fn stays_level(a: Ruler, b: Ruler, stretch: Span, from: Span, to: Span, pixel: Int) {
   require a.covers(stretch, from), b.covers(stretch, to), from.has(pixel)
-  claim if carry(pixel, from, to) returns landing { is_level(a, pixel, b, landing) }
+  claim is_level(a, pixel, b, carried(pixel, from, to))
 
   // The pixel's centre is `share / whole` of the way along `from`. Both it and the pixel that it's
   // carried to are near the point that's as far along the stretch.
   (n, m, i) = (from.end - from.start, to.end - to.start, pixel - from.start)
   (share, whole) = (2 * i + 1, 2 * n)
   there = share * m / whole
-  prove carry(pixel, from, to) == to.start + there
+  prove carried(pixel, from, to) == to.start + there
 
   (a_size, b_size) = (a.span.end - a.span.start, b.span.end - b.span.start)
   point = (whole - share) * stretch.start + share * stretch.end
