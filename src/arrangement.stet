@@ -34,6 +34,7 @@ spec fn is_tidy(places: [Rect?], monitors: [Monitor]) -> Bool {
 
 // Returns each screen's rectangle. The main screen's upper left corner is at 0, 0.
 pub fn arrange(map: EdgeMap) -> List<Rect> {
+  claim terminates
   claim result.size == map.desk.monitors.size
   claim every i in 0..result.size { is_screen_sized(result[i], map.desk.monitors[i]) }
   claim every i in 0..result.size {
@@ -108,6 +109,8 @@ fn arrange_group(map: EdgeMap, start: Size) -> Places {
   var places: Places = List.filled(map.desk.monitors.size, none)
   places[start] = screen_rect(map.desk.monitors[start])
   loop {
+    decreases places.count(place => place is none)
+
     ties = loose_ties(map, places)
 
     // Side-by-side screens go first, since a jump in height is what loses the pointer.
@@ -119,7 +122,19 @@ fn arrange_group(map: EdgeMap, start: Size) -> Places {
   }
 }
 
+spec fn Tie.is_loose(self, map: EdgeMap, places: [Rect?]) -> Bool {
+  (from, to) = (@seam.exit(@side).screen, @seam.entry(@side).screen)
+  map.seams.has(@seam)
+    and @seam.axis == @side.axis
+    and from < places.size
+    and to < places.size
+    and places[from] == @anchor
+    and places[to] is none
+}
+
 fn loose_ties(map: EdgeMap, places: [Rect?]) -> List<Tie> {
+  claim every tie in result { tie.is_loose(map, places) }
+
   var ties = List<Tie>()
   for seam in map.seams {
     for side in Side.all {

@@ -2,7 +2,7 @@
 part proofs/edge_map
 
 import ./desk { Desk }
-import ./geometry { Rect, Side, Span }
+import ./geometry { Rect, Side, Span, distance }
 import ./monitor { Monitor }
 import ./ruler {
   Ruler, carried, carry, centre_is_in, comes_back, is_level, is_within_a_pixel, stays_level,

@@ -85,9 +85,22 @@ pub fn Rect.shifted(self, axis: Axis, distance: Int) -> Rect {
   }
 }
 
+// How far `to` lies beyond that side of `from`. It spells out the four sides, so that claims don't
+// share a slip in Side's table.
+pub spec fn distance(from: Rect, side: Side, to: Rect) -> Int {
+  match side {
+    :left => from.x.start - to.x.end
+    :right => to.x.start - from.x.end
+    :top => from.y.start - to.y.end
+    :bottom => to.y.start - from.y.end
+  }
+}
+
 // The distance from this rectangle's `side` to the opposite side of `other`. It's negative unless
 // `other` lies wholly beyond that side.
 pub fn Rect.gap_to(self, other: Rect, side: Side) -> Int {
+  claim result == distance(self, side, other)
+
   (own, theirs) = (@span(side.axis), other.span(side.axis))
   if side.is_forward { theirs.start - own.end } else { own.start - theirs.end }
 }
@@ -110,13 +123,26 @@ pub spec fn is_free_place(place: Rect, rect: Rect, obstacles: [Rect]) -> Bool {
   same_size(place, rect) and every obstacle in obstacles { not place.overlaps(obstacle) }
 }
 
+spec fn is_past(rect: Rect, obstacle: Rect, side: Side) -> Bool {
+  distance(obstacle, side, rect) >= 0
+}
+
 // The same rectangle, moved towards `side` no further than it takes to overlap none of `obstacles`.
 pub fn Rect.pushed_clear(self, side: Side, obstacles: [Rect]) -> Rect {
+  claim terminates
   claim is_free_place(result, self, obstacles)
 
   var rect = self
   while obstacles.first_where(obstacle => rect.overlaps(obstacle)) is some(obstacle) {
+    // Each push takes it past one more obstacle, and it never goes back.
+    decreases obstacles.count(other => not is_past(rect, other, side))
+
+    spec before = rect
     rect = rect.against(obstacle, side)
+    prove is_past(rect, obstacle, side) and not is_past(before, obstacle, side)
+    prove every other in obstacles {
+      if is_past(before, other, side) { is_past(rect, other, side) }
+    }
   }
 
   rect

@@ -18,6 +18,8 @@ pub spec fn is_chain(screens: [Size], seams: [Seam]) -> Bool {
 
 // The main screen, and then all that can be reached from it.
 pub fn reached(map: EdgeMap) -> List<Size> {
+  claim terminates
+  claim never panics
   claim result.first() == 0 and is_chain(result, map.seams)
   claim every seam in map.seams {
     result.has(seam.first.screen) == result.has(seam.second.screen)
@@ -26,6 +28,7 @@ pub fn reached(map: EdgeMap) -> List<Size> {
   var screens: List<Size> = [0], is_reached = List.filled_by(map.desk.monitors.size, at => at == 0)
   loop {
     invariant every screen in 0..is_reached.size { is_reached[screen] == screens.has(screen) }
+    decreases is_reached.count(is_found => not is_found)
 
     way_on = map.seams.first_where(
       seam => is_reached[seam.first.screen] != is_reached[seam.second.screen]
@@ -37,6 +40,12 @@ pub fn reached(map: EdgeMap) -> List<Size> {
 }
 
 pub fn unreachable_names(map: EdgeMap) -> List<Text> {
+  claim terminates
+  claim never panics
+  claim every name in result {
+    any monitor in map.desk.monitors { monitor.name == name }
+  }
+
   claim every screen, monitor in map.desk.monitors {
     result.has(monitor.name) == not reached(map).has(screen)
   }

@@ -114,17 +114,6 @@ pub proof fn keeps_its_height(map: EdgeMap, from: EdgePixel) {
   stays_level(here, there, seam.stretch, exit.pixels, entry.pixels, from.pixel)
 }
 
-// The next rule spells out the four sides, so that it doesn't share a slip in geometry's helpers.
-// This is how far `to` lies beyond that side of `from`.
-spec fn distance(from: Rect, side: Side, to: Rect) -> Int {
-  match side {
-    :left => from.x.start - to.x.end
-    :right => to.x.start - from.x.end
-    :top => from.y.start - to.y.end
-    :bottom => to.y.start - from.y.end
-  }
-}
-
 // Whether a line that runs towards `side`, level with `point`, meets `rect`.
 spec fn is_in_line(rect: Rect, side: Side, point: Int) -> Bool {
   match side {
