@@ -1,7 +1,9 @@
 // Approximates the seams by one rectangle of pixels for each screen, which is all that an operating
 // system's display settings can hold.
+part proofs/arrangement
+
 import ./edge_map { EdgeMap }
-import ./geometry { Rect, Side, is_free_place, same_size }
+import ./geometry { Rect, Side, are_touching, is_flush, is_free_place, same_size }
 import ./monitor { Monitor }
 import ./ruler { Ruler }
 import ./seams { Seam }
@@ -32,6 +34,27 @@ spec fn is_tidy(places: [Rect?], monitors: [Monitor]) -> Bool {
     }
 }
 
+// A split divides the screens in two, by giving a Bool for each.
+pub spec fn cuts_no_seam(split: [Bool], seams: [Seam]) -> Bool {
+  every seam in seams {
+    split.get(seam.first.screen) == split.get(seam.second.screen)
+  }
+}
+
+pub spec fn cuts_no_contact(split: [Bool], rects: [Rect]) -> Bool {
+  every i, a in rects {
+    every j, b in rects {
+      if are_touching(a, b) { split.get(i) == split.get(j) }
+    }
+  }
+}
+
+// However the screens are split, the two parts touch just if a seam joins them. So a chain of
+// touching rectangles leads from one screen to another just if a chain of seams does.
+pub spec fn joins_the_same_screens(rects: [Rect], seams: [Seam]) -> Bool {
+  every split: List<Bool> { cuts_no_seam(split, seams) == cuts_no_contact(split, rects) }
+}
+
 // Returns each screen's rectangle. The main screen's upper left corner is at 0, 0.
 pub fn arrange(map: EdgeMap) -> List<Rect> {
   claim terminates
@@ -43,20 +66,53 @@ pub fn arrange(map: EdgeMap) -> List<Rect> {
     }
   }
 
+  claim if result.first() is some(main) { main.x.start == 0 and main.y.start == 0 }
+  claim joins_the_same_screens(result, map.seams)
+
   var places: Places = List.filled(map.desk.monitors.size, none)
   for screen in 0..places.size {
     invariant is_tidy(places, map.desk.monitors)
+    invariant every done in 0..screen { is_placed(places, done) }
+    invariant if screen == 0 {
+      every place in places { place is none }
+    } else {
+      is_at_origin(places[0])
+    }
+
+    invariant is_closed(places, map.seams)
+    invariant every split: List<Bool> { is_faithful(split, places, map.seams) }
 
     if places[screen] is none {
-      places = side_by_side(places, arrange_group(map, screen), map.desk.monitors)
+      group = arrange_group(map, screen)
+      proof group_is_new(map, places, group, screen)
+      spec before = places
+      places = side_by_side(places, group, map.desk.monitors)
+      prove every split: List<Bool> { is_faithful(split, places, map.seams) } by {
+        stays_faithful(split, before, group, places, screen, map.seams)
+      }
     }
   }
 
-  places.map(place => place else panic("a screen is in its own group"))
+  rects = places.map(place => place else panic("a screen is in its own group"))
+  prove every split: List<Bool> {
+    cuts_no_seam(split, map.seams) == cuts_no_contact(split, rects)
+  } by {
+    faithful_when_full(split, places, rects, map)
+  }
+
+  rects
 }
 
 // Whether a pointer can cross between a seam's two screens, that way, in the arrangement.
 pub fn is_kept(seam: Seam, rects: [Rect]) -> Bool {
+  spec first = rects[seam.first.screen]
+  spec second = rects[seam.second.screen]
+  require seam.first.screen < rects.size, seam.second.screen < rects.size
+  claim result == match seam.axis {
+    :horizontal => is_flush(first, :right, second)
+    :vertical => is_flush(first, :bottom, second)
+  }
+
   side: Side = if seam.axis is :horizontal { :right } else { :bottom }
   rects[seam.first.screen].touches(rects[seam.second.screen], side)
 }
@@ -81,6 +137,10 @@ fn taken(places: [Rect?]) -> List<Rect> {
     if place is some(rect) { result.has(rect) }
   }
 
+  claim every rect in result {
+    any place in places { place == rect }
+  }
+
   places.filter_map(place => place)
 }
 
@@ -88,9 +148,23 @@ fn taken(places: [Rect?]) -> List<Rect> {
 fn side_by_side(places: [Rect?], group: [Rect?], monitors: [Monitor]) -> Places {
   require group.size == places.size
   claim if is_tidy(places, monitors) and is_tidy(group, monitors) { is_tidy(result, monitors) }
+  claim if every place in places { place is none } { result == group }
+  claim if is_tidy(places, monitors)
+      and is_tidy(group, monitors)
+      and share_no_screen(places, group) {
+    is_union(result, places, group)
+  }
 
   right = taken(places).map(rect => rect.x.end).max() else return group
   left = taken(group).map(rect => rect.x.start).min() else return places
+  prove every place in places {
+    if place is some(rect) { rect.x.end <= right }
+  }
+
+  prove every place in group {
+    if place is some(rect) { rect.x.start >= left }
+  }
+
   shift = right + island_gap - left
   List.filled_by(places.size, screen => {
     if group[screen] is some(rect) { rect.shifted(:horizontal, shift) } else { places[screen] }
@@ -105,10 +179,14 @@ fn screen_rect(monitor: Monitor) -> Rect {
 fn arrange_group(map: EdgeMap, start: Size) -> Places {
   require start < map.desk.monitors.size
   claim is_tidy(result, map.desk.monitors)
+  claim is_at_origin(result[start]) and is_closed(result, map.seams)
+  claim every split: List<Bool> { holds_together(split, result, start, map.seams) }
 
   var places: Places = List.filled(map.desk.monitors.size, none)
   places[start] = screen_rect(map.desk.monitors[start])
   loop {
+    invariant is_tidy(places, map.desk.monitors) and is_at_origin(places[start])
+    invariant every split: List<Bool> { holds_together(split, places, start, map.seams) }
     decreases places.count(place => place is none)
 
     ties = loose_ties(map, places)
@@ -118,26 +196,33 @@ fn arrange_group(map: EdgeMap, start: Size) -> Places {
       ties.max_by(tie => (tie.seam.axis is :horizontal, tie.seam.stretch.size())) else return places
     screen = strongest.screen()
     own_ties = ties.filter(tie => tie.screen() == screen)
-    places[screen] = best_place(screen_rect(map.desk.monitors[screen]), own_ties, taken(places))
+    place = best_place(screen_rect(map.desk.monitors[screen]), own_ties, taken(places))
+    spec before = places
+    places[screen] = place
+    prove every split: List<Bool> { holds_together(split, places, start, map.seams) } by {
+      still_holds_together(split, map, before, places, start, strongest, place)
+    }
   }
 }
 
-spec fn Tie.is_loose(self, map: EdgeMap, places: [Rect?]) -> Bool {
-  (from, to) = (@seam.exit(@side).screen, @seam.entry(@side).screen)
-  map.seams.has(@seam)
-    and @seam.axis == @side.axis
-    and from < places.size
-    and to < places.size
-    and places[from] == @anchor
-    and places[to] is none
-}
-
 fn loose_ties(map: EdgeMap, places: [Rect?]) -> List<Tie> {
+  require places.size == map.desk.monitors.size
   claim every tie in result { tie.is_loose(map, places) }
+  claim if result.is_empty() { is_closed(places, map.seams) }
 
   var ties = List<Tie>()
-  for seam in map.seams {
-    for side in Side.all {
+  for at, seam in map.seams {
+    invariant if ties.is_empty() { is_closed(places, map.seams[..at]) }
+
+    for tried, side in Side.all {
+      invariant if ties.is_empty() {
+        is_closed(places, map.seams[..at]) and every way in Side.all[..tried] {
+          way.axis != seam.axis
+            or not is_placed(places, seam.exit(way).screen)
+            or is_placed(places, seam.entry(way).screen)
+        }
+      }
+
       if side.axis == seam.axis
           and places[seam.exit(side).screen] is some(anchor)
           and places[seam.entry(side).screen] is none {
@@ -162,6 +247,9 @@ fn Tie.error(self, rect: Rect) -> Int {
 // where it would rest against an obstacle.
 fn Tie.proposals(self, rect: Rect, obstacles: [Rect]) -> List<Rect> {
   claim every place in result { same_size(place, rect) }
+  claim if @fits(rect) {
+    every place in result { are_touching(@anchor, place) }
+  }
 
   ideal = rect.against(@anchor, @side).shifted(@side.axis.other(), @error(rect))
   var proposals: List<Rect> = [ideal]
@@ -181,11 +269,17 @@ fn cost(place: Rect, ties: [Tie]) -> (Int, Int) {
 }
 
 fn best_place(rect: Rect, ties: [Tie], obstacles: [Rect]) -> Rect {
+  proved require not ties.is_empty()
+  proved require every tie in ties { tie.fits(rect) and obstacles.has(tie.anchor) }
   claim is_free_place(result, rect, obstacles)
+  claim any obstacle in obstacles { are_touching(obstacle, result) }
 
   var places = List<Rect>()
   for tie in ties {
     invariant every place in places { is_free_place(place, rect, obstacles) }
+    invariant every place in places {
+      any obstacle in obstacles { are_touching(obstacle, place) }
+    }
 
     for proposal in tie.proposals(rect, obstacles) {
       places.push(proposal.pushed_clear(tie.side, obstacles))

@@ -110,8 +110,21 @@ pub fn Rect.against(self, anchor: Rect, side: Side) -> Rect {
   @shifted(side.axis, -side.sign() * anchor.gap_to(self, side))
 }
 
+pub spec fn is_flush(a: Rect, side: Side, b: Rect) -> Bool {
+  distance(a, side, b) == 0 and match side {
+    :left | :right => a.y.start < b.y.end and b.y.start < a.y.end
+    :top | :bottom => a.x.start < b.x.end and b.x.start < a.x.end
+  }
+}
+
+pub spec fn are_touching(a: Rect, b: Rect) -> Bool {
+  is_flush(a, :left, b) or is_flush(a, :right, b) or is_flush(a, :top, b) or is_flush(a, :bottom, b)
+}
+
 // Whether `other` shares a stretch of this rectangle's `side`, and not just a corner.
 pub fn Rect.touches(self, other: Rect, side: Side) -> Bool {
+  claim result == is_flush(self, side, other)
+
   @gap_to(other, side) == 0 and @span(side.axis.other()).overlaps(other.span(side.axis.other()))
 }
 
@@ -131,9 +144,12 @@ spec fn is_past(rect: Rect, obstacle: Rect, side: Side) -> Bool {
 pub fn Rect.pushed_clear(self, side: Side, obstacles: [Rect]) -> Rect {
   claim terminates
   claim is_free_place(result, self, obstacles)
+  claim result == self or any obstacle in obstacles { are_touching(obstacle, result) }
 
   var rect = self
   while obstacles.first_where(obstacle => rect.overlaps(obstacle)) is some(obstacle) {
+    invariant rect == self or any other in obstacles { are_touching(other, rect) }
+
     // Each push takes it past one more obstacle, and it never goes back.
     decreases obstacles.count(other => not is_past(rect, other, side))
 
