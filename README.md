@@ -55,16 +55,31 @@ Pixel `p` of `from` leads to this pixel of `to`, with the division rounded down:
     to.start + (2 * (p - from.start) + 1) * to.count / (2 * from.count)
 
 ## What's proved
-For every desk:
+These hold for every desk.
+
+**Crossing**
 - A pixel of an edge is in at most one crossing, so it leads to at most one other screen.
-- After any crossing there's a way straight back, which lands on the same edge within one pixel of the coarser screen.
-- A crossing keeps the pointer's real height (or, going up or down, its real position along the desk) to within one and a half pixels of the coarser screen. It never passes through another monitor or its frame, or over more than the widest gap.
-- The arrangement to be exported has every screen at its full resolution, and no two overlap.
+- After any crossing there's a way straight back, which lands on the same edge within one pixel of the coarser screen. Both lookups always give an answer: neither can panic or run forever.
+- A crossing keeps the pointer's real height (or, going up or down, its real position along the desk) to within one and a half pixels of the coarser screen. It leads to the picture that's straight out from the pixel, never through another monitor or its frame, or over more than the widest gap. Pictures and frames are where the monitors' measurements put them.
 - The screens named as unreachable are exactly those that no chain of crossings joins to the main one.
+
+All of that is about the crossings that were found. That none is missed is only tested.
+
+**The arrangement**
+- It has every screen at its full resolution, with the main one at 0, 0, and no two overlap.
+- A chain of touching screens leads from one screen to another just if a chain of crossings does. So the main screen is joined to every screen that isn't named as unreachable, and to none that is. The two chains may go by different screens.
+- Working it out always finishes, and finds a place for every screen. It can't panic, except in the helpers that add up pixel positions, where overflow is checked at run time.
+
+**The export**
+- Every edge pixel is listed exactly once, in a crossing or a dead end.
+- The formula above takes each pixel of a crossing to where the program's own lookup does, and a dead end's pixels lead nowhere. Each crossing is also listed in the other direction, and the formula comes back by it within one pixel of the coarser screen.
+- Each screen has its own name, size and rotation, no two overlap, and the unreachable screens are those above.
+- The JSON text stands for exactly those values. Writing it to the file is only tested.
+
+**The desk**
 - No two monitors overlap on the desk or share a name, even in a file that was edited by hand.
 
 ## What's only tested
-- That every stretch that should be a crossing is one, and that a monitor's measurements put its picture in the right place. Every edge pixel of generated desks is compared with a plain model that looks straight out from it.
-- The list of dead ends, writing the export as JSON, and that the formula above gives what the pen does.
-- That the arrangement lines up the crossings well, and joins the same screens as they do. It's built a screen at a time, so it isn't always the best possible.
+- That every stretch that should be a crossing is one. Every edge pixel of generated desks is compared with a plain model that looks straight out from it.
+- That the arrangement lines up the crossings well. It's built a screen at a time, so it isn't always the best possible.
 - The screen, the keys, the forms, the pen, and saving, including a failing disk and two copies at once.

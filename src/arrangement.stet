@@ -3,7 +3,7 @@
 part proofs/arrangement
 
 import ./edge_map { EdgeMap }
-import ./geometry { Rect, Side, are_touching, is_flush, is_free_place, same_size }
+import ./geometry { Rect, Side, Span, are_touching, is_flush, is_free_place, same_size }
 import ./monitor { Monitor }
 import ./ruler { Ruler }
 import ./seams { Seam }
@@ -58,6 +58,20 @@ pub spec fn joins_the_same_screens(rects: [Rect], seams: [Seam]) -> Bool {
 // Returns each screen's rectangle. The main screen's upper left corner is at 0, 0.
 pub fn arrange(map: EdgeMap) -> List<Rect> {
   claim terminates
+
+  // These add up pixel positions, and keep their guards against overflowing 64 bits.
+  claim never panics except [
+    Rect.against,
+    Rect.gap_to,
+    Span.shifted,
+    Span.size,
+    Span.middle,
+    Tie.error,
+    cost,
+    side_by_side,
+    prelude.Int.abs,
+    prelude.Slice.sum,
+  ]
   claim result.size == map.desk.monitors.size
   claim every i in 0..result.size { is_screen_sized(result[i], map.desk.monitors[i]) }
   claim every i in 0..result.size {
@@ -246,6 +260,7 @@ fn Tie.error(self, rect: Rect) -> Int {
 // Where the screen would go for this seam alone, and then the places further along the same side
 // where it would rest against an obstacle.
 fn Tie.proposals(self, rect: Rect, obstacles: [Rect]) -> List<Rect> {
+  claim not result.is_empty()
   claim every place in result { same_size(place, rect) }
   claim if @fits(rect) {
     every place in result { are_touching(@anchor, place) }
@@ -275,13 +290,16 @@ fn best_place(rect: Rect, ties: [Tie], obstacles: [Rect]) -> Rect {
   claim any obstacle in obstacles { are_touching(obstacle, result) }
 
   var places = List<Rect>()
-  for tie in ties {
+  for done, tie in ties {
+    invariant done == 0 or not places.is_empty()
     invariant every place in places { is_free_place(place, rect, obstacles) }
     invariant every place in places {
       any obstacle in obstacles { are_touching(obstacle, place) }
     }
 
-    for proposal in tie.proposals(rect, obstacles) {
+    for tried, proposal in tie.proposals(rect, obstacles) {
+      invariant tried == 0 or not places.is_empty()
+
       places.push(proposal.pushed_clear(tie.side, obstacles))
     }
   }
