@@ -39,4 +39,6 @@
 - In the arrangement, screens that can't be reached stand 200 pixels to the right of the rest.
 - If the desk can't be saved, or something else has changed its file, a warning stays on the screen.
   If that's still so on quitting, the desk is printed, and the exit code is 1.
+- A change to the file by something else is noticed at the next save, and on quitting a session that
+  saved anything. A file that has been removed is then written again.
 - An export only replaces an empty file or an earlier export. An empty desk isn't exported.

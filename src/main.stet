@@ -85,7 +85,7 @@ fn main() -> u8 {
   }
 
   // The desk is saved however the session ended, even if the terminal went away.
-  state.storage.save(state.app.map.desk) catch e {
+  state.storage.finish(state.app.map.desk) catch e {
     Console.print(desk_file.encode(state.app.map.desk))
     return io.report(1, "deskmap: can't save the desk, so it's printed above: {e}")
   }

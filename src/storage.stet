@@ -15,6 +15,7 @@ pub type Storage {
   // fails may still have replaced the file.
   expected: List<List<u8>>,
   is_in_doubt: Bool = false,
+  has_saved: Bool = false,
 }
 
 pub data ChangedElsewhere {}
@@ -49,7 +50,14 @@ pub fn Storage.save(edit self, desk: Desk) {
     bytes
   })
 
-  (@saved, @expected, @is_in_doubt) = (desk, [bytes], false)
+  (@saved, @expected, @is_in_doubt, @has_saved) = (desk, [bytes], false, true)
+}
+
+// The session's last save. Work that was saved earlier may have been overwritten since, so this
+// looks at the file even if the desk hasn't changed again.
+pub fn Storage.finish(edit self, desk: Desk) {
+  if @has_saved { @is_in_doubt = true }
+  @save(desk)
 }
 
 pub data NotAnExport {}
