@@ -78,6 +78,8 @@ All of that is about the crossings that were found. That none is missed is only 
 
 **The desk**
 - No two monitors overlap on the desk or share a name, even in a file that was edited by hand.
+- Adding, replacing or deleting a monitor, or making it the main one, loses and alters no other. Which monitor a key acts on is only tested.
+- The interface's list of unreachable screens is never out of date. Drawing it is only tested.
 
 ## What's only tested
 - That every stretch that should be a crossing is one. Every edge pixel of generated desks is compared with a plain model that looks straight out from it.

@@ -56,6 +56,8 @@ pub type App {
   // Whether the last change was a slide of the selected monitor. A run of those is undone as one.
   is_sliding: Bool = false,
 }
+  // The names that the screen shows are never out of date.
+  claim @unreachable == unreachable_names(@map)
 
 pub fn App.new(desk: Desk) -> App {
   map = EdgeMap(desk)

@@ -33,6 +33,10 @@ pub Clash is Shown {
 pub fn Desk.new() -> Desk { Desk {} }
 
 pub fn Desk.of(monitors: [Monitor], widest_gap: Thickness = usual_widest_gap) -> Desk {
+  claim if succeeds {
+    result.monitors == monitors and result.widest_gap == widest_gap
+  }
+
   var desk = Desk { widest_gap }
   for monitor in monitors { desk.add(monitor) }
   desk
@@ -61,6 +65,9 @@ pub fn Desk.add(edit self, monitor: Monitor) {
 
 pub fn Desk.replace(edit self, index: Size, monitor: Monitor) {
   require index < @monitors.size
+  claim succeeds == every i, other in old @monitors { i == index or can_share_desk(monitor, other) }
+  claim @monitors
+    == if succeeds { (old @monitors).with_item_at(index, monitor) } else { old @monitors }
 
   @check_room(monitor, replacing: index)
   @monitors[index] = monitor
@@ -68,12 +75,14 @@ pub fn Desk.replace(edit self, index: Size, monitor: Monitor) {
 
 pub fn Desk.remove(edit self, index: Size) {
   require index < @monitors.size
+  claim @monitors == (old @monitors).without(index)
 
   _ = @monitors.remove(index)
 }
 
 pub fn Desk.make_main(edit self, index: Size) {
   require index < @monitors.size
+  claim is_permutation(@monitors, old @monitors) and @monitors[0] == (old @monitors)[index]
 
   @monitors.swap(0, index)
 }
