@@ -73,7 +73,7 @@ All of that is about the crossings that were found. That none is missed is only 
 **The export**
 - Every edge pixel is listed exactly once, in a crossing or a dead end.
 - The formula above takes each pixel of a crossing to where the program's own lookup does, and a dead end's pixels lead nowhere. Each crossing is also listed in the other direction, and the formula comes back by it within one pixel of the coarser screen.
-- Each screen has its own name, size and rotation, no two overlap, and the unreachable screens are those above.
+- Each screen has its own name, size and rotation, and the exported positions keep the arrangement's rules above. `unreachable` has the screens described above, and `is_in_arrangement` is true just where the two screens touch on that side.
 - The JSON text stands for exactly those values. Writing it to the file is only tested.
 
 **The desk**

@@ -2,11 +2,11 @@
 part proofs/export
 
 import json { Json }
-import ./arrangement { arrange, is_kept }
+import ./arrangement { arrange, is_kept, joins_the_same_screens }
 import ./edge_map {
   EdgeMap, EdgePixel, Run, always_answers, are_apart, follows_its_run, gates_are_apart,
 }
-import ./geometry { Rect, Side, Span }
+import ./geometry { Rect, Side, Span, is_flush }
 import ./reach { unreachable_names }
 import ./ruler { carried, comes_back, is_within_a_pixel }
 import ./seams { Seam }
@@ -50,8 +50,11 @@ fn crossings_in(map: EdgeMap, runs: [Run], rects: [Rect]) -> List<Crossing> {
     every i in 0..j { result[i].from.is_apart_from(result[j].from) }
   }
 
+  claim every crossing in result { crossing.is_flagged_by(map, rects) }
+
   var crossings = List<Crossing>()
   for at, run in runs {
+    invariant every crossing in crossings { crossing.is_flagged_by(map, rects) }
     invariant every crossing in crossings {
       any done in 0..at { crossing.stands_for(map, runs[done]) }
     }
@@ -130,18 +133,28 @@ fn Export.new(map: EdgeMap) -> Export {
     }
   }
 
+  claim if result.arrangement.first() is some(main) { main.x == 0 and main.y == 0 }
+  claim any rects: List<Rect> {
+    result.places_screens_at(rects)
+      and joins_the_same_screens(rects, map.seams)
+      and every crossing in result.crossings { crossing.is_flagged_by(map, rects) }
+  }
+
   // proofs/export.stet goes on from these three to the rules of crossing.
   claim result.lists_no_pixel_twice()
   claim result.lists_only_real_runs(map)
   claim result.lists_every_pixel(map)
 
   (rects, runs) = (arrange(map), map.all_runs())
-  Export {
+  export = Export {
     unreachable: unreachable_names(map),
     arrangement: List.filled_by(rects.size, screen => screen_at(map, screen, rects[screen])),
     crossings: crossings_in(map, runs, rects),
     dead_ends: dead_ends_in(map, runs),
   }
+
+  prove export.places_screens_at(rects)
+  export
 }
 
 pub fn to_json(map: EdgeMap) -> Text {

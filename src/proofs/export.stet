@@ -35,6 +35,27 @@ spec fn Crossing.stands_for(self, map: EdgeMap, run: Run) -> Bool {
     )
 }
 
+// `is_in_arrangement` is true just if the crossing's two screens touch, on that side.
+spec fn Crossing.is_flagged_by(self, map: EdgeMap, rects: [Rect]) -> Bool {
+  every i, a in rects {
+    every j, b in rects {
+      if i < map.desk.monitors.size
+          and j < map.desk.monitors.size
+          and map.desk.monitors[i].name == @from.screen
+          and map.desk.monitors[j].name == @to.screen {
+        @is_in_arrangement == is_flush(a, @from.side, b)
+      }
+    }
+  }
+}
+
+spec fn Export.places_screens_at(self, rects: [Rect]) -> Bool {
+  rects.size == @arrangement.size and every i, screen in @arrangement {
+    (rects[i].x.start, rects[i].x.end) == (screen.x, screen.x + screen.width)
+      and (rects[i].y.start, rects[i].y.end) == (screen.y, screen.y + screen.height)
+  }
+}
+
 spec fn Export.lists_no_pixel_twice(self) -> Bool {
   (every j in 0..@crossings.size {
     every i in 0..j { @crossings[i].from.is_apart_from(@crossings[j].from) }
