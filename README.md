@@ -84,4 +84,6 @@ All of that is about the crossings that were found. That none is missed is only 
 ## What's only tested
 - That every stretch that should be a crossing is one. Every edge pixel of generated desks is compared with a plain model that looks straight out from it.
 - That the arrangement lines up the crossings well. It's built a screen at a time, so it isn't always the best possible.
-- The screen, the keys, the forms, the pen, and saving, including a failing disk and two copies at once.
+- That pixel positions don't overflow, on a wall of 400 monitors and on mixes of the largest and smallest resolutions.
+- The screen, the keys, the forms and the pen.
+- Saving the desk and reading it back, including a failing disk, a power cut after a save, two copies at once, and a file that's overwritten or removed during the session.

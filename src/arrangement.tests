@@ -1,3 +1,4 @@
+import ./monitor { Mm }
 import ./reach { reached }
 import ./samples { coarse, crowded_desk, desk_of, fine }
 
@@ -51,4 +52,24 @@ test "the worst jump is at an end of the shared edge" {
   map = EdgeMap(desk_of([coarse("A", 0, 0), fine("B", 520, 0)]))
   expect worst_jump(map, map.seams[0], arrange(map)).map(jump => jump.to_fixed(1)) == "99.8"
   expect worst_jump(map, map.seams[0], [Rect(0, 0, 1000, 600), Rect(1001, 0, 3000, 1800)]) is none
+}
+
+// The proofs leave out overflow, so this has the widest mix of resolutions, at the desk's far
+// corner.
+test "the largest and smallest resolutions can be arranged together" (sizes: [(Bool, Bool); 16]) {
+  wall = List.filled_by(sizes.size, at => Monitor {
+    ..coarse(
+      "M{at}",
+      Mm.units(10_000_000 - 5200 * (at % 4)),
+      Mm.units(3200 * (at / 4) - 10_000_000),
+    ),
+    columns: if sizes[at].0 { 1_000_000 } else { 3 },
+    rows: if sizes[at].1 { 1_000_000 } else { 3 },
+  })
+
+  rects = arrange(EdgeMap(desk_of(wall)))
+  for rect in rects {
+    expect rects.count(other => rect.overlaps(other)) == 1
+    expect rects.any(other => Side.all.any(side => rect.touches(other, side)))
+  }
 }

@@ -34,3 +34,18 @@ test "a failing disk leaves a whole desk, and is never taken for another writer"
   storage.save(last)
   expect Storage.open("desk.json").saved == last
 }
+
+test "a desk that has been saved survives a power cut" {
+  var storage = Storage.open("desk.json")
+  storage.save(desk_of([coarse("A", 0, 0)]))
+  storage.save(desk_of([coarse("B", 0, 0)]))
+  Disk.restart(each(0..9))
+  expect Storage.open("desk.json").saved == desk_of([coarse("B", 0, 0)])
+}
+
+test "a copy that only looked leaves another's work alone" {
+  var (looking, working) = (Storage.open("desk.json"), Storage.open("desk.json"))
+  working.save(desk_of([coarse("A", 0, 0)]))
+  expect looking.finish(Desk()) succeeds
+  expect Storage.open("desk.json").saved == working.saved
+}

@@ -95,8 +95,8 @@ spec fn Crossing.landing(self, pixel: Int) -> Int {
   @to.start + (2 * (pixel - @from.start) + 1) * @to.count / (2 * @from.count)
 }
 
-// An exported crossing takes each of its pixels just where the pen goes.
-pub proof fn crossing_matches_the_pen(
+// An exported crossing takes each of its pixels just where the edge map does.
+pub proof fn crossing_matches_the_map(
   map: EdgeMap,
   export: Export,
   crossing: Crossing,
@@ -123,8 +123,8 @@ pub proof fn crossing_matches_the_pen(
   }
 }
 
-// The pen stops at every pixel of an exported dead end.
-pub proof fn dead_end_matches_the_pen(
+// No pixel of an exported dead end leads anywhere.
+pub proof fn dead_end_matches_the_map(
   map: EdgeMap,
   export: Export,
   dead_end: Stretch,
