@@ -4,7 +4,7 @@ part proofs/export
 import json { Json }
 import ./arrangement { arrange, is_kept, joins_the_same_screens }
 import ./edge_map {
-  EdgeMap, EdgePixel, Run, always_answers, are_apart, follows_its_run, gates_are_apart,
+  EdgeMap, EdgePixel, Run, always_answers, are_apart, follows_its_run, gates_are_apart, go_around,
 }
 import ./geometry { Rect, Side, Span, is_flush }
 import ./reach { unreachable_names }
@@ -154,6 +154,7 @@ fn Export.new(map: EdgeMap) -> Export {
   }
 
   prove export.places_screens_at(rects)
+  proof misses_no_pixel(map, export, runs)
   export
 }
 

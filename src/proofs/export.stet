@@ -88,6 +88,19 @@ spec fn Export.lists_every_pixel(self, map: EdgeMap) -> Bool {
   }
 }
 
+proof fn misses_no_pixel(map: EdgeMap, export: Export, runs: [Run]) {
+  require every screen, monitor in map.desk.monitors { go_around(runs, screen, monitor) }
+  require every run in runs {
+    if run.seam is none {
+      any dead_end in export.dead_ends { dead_end.is_dead_end_for(map, run) }
+    } else {
+      any crossing in export.crossings { crossing.stands_for(map, run) }
+    }
+  }
+
+  claim export.lists_every_pixel(map)
+}
+
 // The formula that README.md gives to whoever reads the file.
 spec fn Crossing.landing(self, pixel: Int) -> Int {
   require @from.count > 0
