@@ -93,8 +93,9 @@ pub fn arrange(map: EdgeMap) -> List<Rect> {
       is_at_origin(places[0])
     }
 
+    // Only whole groups have been placed, and each is joined up by its own contacts.
     invariant is_closed(places, map.seams)
-    invariant every split: List<Bool> { is_faithful(split, places, map.seams) }
+      and every split: List<Bool> { is_faithful(split, places, map.seams) }
 
     if places[screen] is none {
       group = arrange_group(map, screen)
@@ -110,8 +111,6 @@ pub fn arrange(map: EdgeMap) -> List<Rect> {
   rects = places.map(place => place else panic("a screen is in its own group"))
   prove every split: List<Bool> {
     cuts_no_seam(split, map.seams) == cuts_no_contact(split, rects)
-  } by {
-    faithful_when_full(split, places, rects, map)
   }
 
   rects
@@ -226,8 +225,6 @@ fn loose_ties(map: EdgeMap, places: [Rect?]) -> List<Tie> {
 
   var ties = List<Tie>()
   for at, seam in map.seams {
-    invariant if ties.is_empty() { is_closed(places, map.seams[..at]) }
-
     for tried, side in Side.all {
       invariant if ties.is_empty() {
         is_closed(places, map.seams[..at]) and every way in Side.all[..tried] {
@@ -290,16 +287,13 @@ fn best_place(rect: Rect, ties: [Tie], obstacles: [Rect]) -> Rect {
   claim any obstacle in obstacles { are_touching(obstacle, result) }
 
   var places = List<Rect>()
-  for done, tie in ties {
-    invariant done == 0 or not places.is_empty()
+  for tie in ties {
     invariant every place in places { is_free_place(place, rect, obstacles) }
     invariant every place in places {
       any obstacle in obstacles { are_touching(obstacle, place) }
     }
 
-    for tried, proposal in tie.proposals(rect, obstacles) {
-      invariant tried == 0 or not places.is_empty()
-
+    for proposal in tie.proposals(rect, obstacles) {
       places.push(proposal.pushed_clear(tie.side, obstacles))
     }
   }

@@ -100,11 +100,7 @@ fn EdgeMap.seams_on(self, screen: Size, side: Side) -> List<Seam> {
   }
 
   seams.sort_by(seam => seam.exit(side).pixels.start)
-  prove every j in 0..seams.size {
-    every i in 0..j { seams[i] != seams[j] }
-  }
 
-  prove every seam in seams { @seams.has(seam) and is_on_edge(seam, screen, side) }
   prove every j in 0..seams.size {
     every i in 0..j {
       seams[i].exit(side).pixels.end <= seams[j].exit(side).pixels.start
@@ -142,10 +138,6 @@ pub fn EdgeMap.runs(self, screen: Size, side: Side) -> List<Run> {
     invariant done == if at == 0 { 0 } else { seams[at - 1].exit(side).pixels.end }
     invariant every run in runs {
       run.screen == screen and run.side == side and run.is_sound(self) and run.pixels.end <= done
-    }
-
-    invariant every j in 0..runs.size {
-      every i in 0..j { runs[i].pixels.end <= runs[j].pixels.start }
     }
 
     invariant every pixel in 0..done {
@@ -197,8 +189,6 @@ pub fn EdgeMap.all_runs(self) -> List<Run> {
   var runs = List<Run>()
   for screen in 0..@desk.monitors.size {
     invariant every run in runs { run.screen < screen and run.is_sound(self) }
-    invariant are_apart(runs)
-    invariant every done in 0..screen { go_around(runs, done, @desk.monitors[done]) }
 
     runs.append(@runs_around(screen))
   }

@@ -59,12 +59,6 @@ fn crossings_in(map: EdgeMap, runs: [Run], rects: [Rect]) -> List<Crossing> {
       any done in 0..at { crossing.stands_for(map, runs[done]) }
     }
 
-    invariant every done in 0..at {
-      if runs[done].seam is not none {
-        any crossing in crossings { crossing.stands_for(map, runs[done]) }
-      }
-    }
-
     invariant every j in 0..crossings.size {
       every i in 0..j { crossings[i].from.is_apart_from(crossings[j].from) }
     }

@@ -148,17 +148,10 @@ pub fn Rect.pushed_clear(self, side: Side, obstacles: [Rect]) -> Rect {
 
   var rect = self
   while obstacles.first_where(obstacle => rect.overlaps(obstacle)) is some(obstacle) {
-    invariant rect == self or any other in obstacles { are_touching(other, rect) }
-
     // Each push takes it past one more obstacle, and it never goes back.
     decreases obstacles.count(other => not is_past(rect, other, side))
 
-    spec before = rect
     rect = rect.against(obstacle, side)
-    prove is_past(rect, obstacle, side) and not is_past(before, obstacle, side)
-    prove every other in obstacles {
-      if is_past(before, other, side) { is_past(rect, other, side) }
-    }
   }
 
   rect

@@ -101,14 +101,6 @@ proof fn still_holds_together(
   require after == before.with_item_at(tie.screen(), place)
   require any other in before { are_in_contact(other, place) }
   claim holds_together(split, after, start, map.seams)
-
-  neighbour = before.find_where(other => are_in_contact(other, place)) else return
-  prove are_in_contact(after[neighbour], after[tie.screen()])
-  prove every i, other in before {
-    if other is not none { after[i] == other }
-  }
-
-  prove if keeps_contacts(split, after) { keeps_contacts(split, before) }
 }
 
 proof fn group_is_new(map: EdgeMap, places: [Rect?], group: [Rect?], start: Size) {
@@ -133,16 +125,4 @@ proof fn stays_faithful(
   require is_faithful(split, places, seams), is_union(both, places, group)
   require holds_together(split, group, start, seams), is_closed(group, seams)
   claim is_faithful(split, both, seams)
-
-  prove keeps_contacts(split, both)
-    == (keeps_contacts(split, places) and keeps_contacts(split, group))
-}
-
-proof fn faithful_when_full(split: [Bool], places: [Rect?], rects: [Rect], map: EdgeMap) {
-  require places.size == map.desk.monitors.size, rects.size == places.size
-  require every i, rect in rects { places[i] == rect }
-  require is_faithful(split, places, map.seams)
-  claim cuts_no_seam(split, map.seams) == cuts_no_contact(split, rects)
-
-  prove keeps_contacts(split, places) == cuts_no_contact(split, rects)
 }

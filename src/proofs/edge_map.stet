@@ -51,7 +51,6 @@ pub proof fn follows_its_run(map: EdgeMap, from: EdgePixel, run: Run) {
     }
   }
 
-  always_answers(map, from)
   own = run.seam else return
   i = map.seams.find(own) else return
   j = map.seams.find_where(seam => leaves_by(from, seam)) else return

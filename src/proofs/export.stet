@@ -178,7 +178,6 @@ proof fn lists_seam(map: EdgeMap, export: Export, seam: Seam, side: Side) {
 
   gate = seam.exit(side)
   monitor = map.desk.monitors[gate.screen]
-  prove 0 <= gate.pixels.start < monitor.pixels(side.axis.other())
   prove every run: Run {
     if run.is_sound(map) and run.has(gate.screen, side, gate.pixels.start) { run.seam == seam }
   } by {

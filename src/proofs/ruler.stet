@@ -8,9 +8,9 @@ pub proof fn comes_back(a: Ruler, b: Ruler, stretch: Span, from: Span, to: Span,
   (n, m, i) = (from.end - from.start, to.end - to.start, pixel - from.start)
   there = (2 * i + 1) * m / (2 * n)
   back = (2 * there + 1) * n / (2 * m)
-  prove carried(pixel, from, to) == to.start + there
-  prove carried(to.start + there, to, from) == from.start + back
   slip = (back - i).abs()
+
+  // This bounds the slip in pixels, and the next step turns that into real lengths.
   slip_is_half_a_step(n, m, i, there, back)
   if slip >= 2 {
     (a_size, b_size) = (a.span.end - a.span.start, b.span.end - b.span.start)
@@ -54,7 +54,6 @@ pub proof fn stays_level(a: Ruler, b: Ruler, stretch: Span, from: Span, to: Span
   (n, m, i) = (from.end - from.start, to.end - to.start, pixel - from.start)
   (share, whole) = (2 * i + 1, 2 * n)
   there = share * m / whole
-  prove carried(pixel, from, to) == to.start + there
 
   (a_size, b_size) = (a.span.end - a.span.start, b.span.end - b.span.start)
   point = (whole - share) * stretch.start + share * stretch.end
