@@ -55,7 +55,7 @@ Pixel `p` of `from` leads to this pixel of `to`, with the division rounded down:
     to.start + (2 * (p - from.start) + 1) * to.count / (2 * from.count)
 
 ## What's proved
-These hold for every desk.
+These hold for every desk, unless memory runs out.
 
 **Crossing**
 - A pixel of an edge is in at most one crossing, so it leads to at most one other screen.
@@ -74,7 +74,7 @@ All of that is about the crossings that were found. That none is missed is only 
 - Every edge pixel is listed exactly once, in a crossing or a dead end.
 - The formula above takes each pixel of a crossing to where the program's own lookup does, and a dead end's pixels lead nowhere. Each crossing is also listed in the other direction, and the formula comes back by it within one pixel of the coarser screen.
 - Each screen has its own name, size and rotation, and the exported positions keep the arrangement's rules above. `unreachable` has the screens described above, and `is_in_arrangement` is true just where the two screens touch on that side.
-- The JSON text stands for exactly those values. Writing it to the file is only tested.
+- The JSON text stands for exactly those values. That making the export doesn't panic is only tested, and so is writing it to the file.
 
 **The desk**
 - No two monitors overlap on the desk or share a name, even in a file that was edited by hand.
