@@ -25,6 +25,19 @@ test "a screen slides along its seam to make room for a fine neighbour" {
   expect map.seams.all(seam => is_kept(seam, rects))
 }
 
+test "a wall that's a millimetre or two out of level has no slit between neighbours" {
+  map = EdgeMap(desk_of([
+    coarse("A", 0, 0),
+    coarse("B", 522, 1),
+    coarse("C", 1053, 2),
+    coarse("D", 8, 330),
+    coarse("E", 534, 331),
+    coarse("F", 1055, 331),
+  ]))
+  rects = arrange(map)
+  expect map.seams.filter(seam => not is_kept(seam, rects)) == []
+}
+
 test "screens that can't be reached stand apart, and keep their own seams" {
   expect corners([coarse("A", 0, 0), coarse("B", 2520, 0), coarse("C", 2000, 0)])
     == [(0, 0), (2200, 0), (1200, 0)]
