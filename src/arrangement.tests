@@ -1,3 +1,4 @@
+import random
 import ./monitor { Mm }
 import ./reach { reached }
 import ./samples { coarse, crowded_desk, desk_of, fine }
@@ -36,6 +37,37 @@ test "a wall that's a millimetre or two out of level has no slit between neighbo
   ]))
   rects = arrange(map)
   expect map.seams.filter(seam => not is_kept(seam, rects)) == []
+}
+
+// Up to four rows of up to four equal monitors, each up to 10 mm out of its place in a grid. Any
+// of them may be the main one.
+fn uneven_wall(seed: u64) -> List<Monitor> {
+  var rng = random.new(seed)
+  (columns, rows, is_turned) = (1 + rng.below(4), 1 + rng.below(4), rng.below(2) == 0)
+  (across, up) = if is_turned { (3300, 5300) } else { (5300, 3300) }
+  var wall = List.filled_by(columns * rows, at => {
+    left = Mm.units(across * (at % columns) + rng.below(101))
+    bottom = Mm.units(up * (at / columns) + rng.below(101))
+    Monitor { ..coarse("M{at}", left, bottom), rotation: if is_turned { 90 } else { 0 } }
+  })
+
+  rng.shuffle(edit wall)
+  wall
+}
+
+test "a wall of equal monitors keeps every crossing, and the pointer stays near its height" (
+  seed: u64,
+) {
+  map = EdgeMap(desk_of(uneven_wall(seed)))
+  rects = arrange(map)
+  for seam in map.seams {
+    expect is_kept(seam, rects)
+
+    // A plain grid would be out by no more than the monitors are.
+    if seam.axis is :horizontal and worst_jump(map, seam, rects) is some(jump) {
+      expect jump <= 11.0
+    }
+  }
 }
 
 test "screens that can't be reached stand apart, and keep their own seams" {
