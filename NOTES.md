@@ -36,6 +36,8 @@
 - Making a screen the main one swaps it with the first in Tab's order.
 - A run of arrow moves is undone as one. Undo doesn't outlast the session.
 - A move of the pen ends as soon as it has crossed, so the opposite arrow comes straight back.
+- In the arrangement, side-by-side screens whose tops or bottoms are within a tenth of their height
+  of each other are made flush, if that loses less of the crossings or lines them up better.
 - In the arrangement, screens that can't be reached stand 200 pixels to the right of the rest.
 - If the desk can't be saved, or something else has changed its file, a warning stays on the screen.
   If that's still so on quitting, the desk is printed, and the exit code is 1.

@@ -83,7 +83,7 @@ All of that is about the crossings that were found. That none is missed is only 
 
 ## What's only tested
 - That every stretch that should be a crossing is one. Every edge pixel of generated desks is compared with a plain model that looks straight out from it.
-- That the arrangement lines up the crossings well. It's built a screen at a time, so it isn't always the best possible.
+- That the arrangement lines up the crossings well. Generated grids of equal monitors, each up to 10 mm out of place, keep every crossing. Mismatched monitors often lose some, which `v` shows. It's built a screen at a time, so it isn't always the best possible.
 - That pixel positions don't overflow, on a wall of 400 monitors and on mixes of the largest and smallest resolutions.
 - The screen, the keys, the forms and the pen.
 - Saving the desk and reading it back, including a failing disk, a power cut after a save, two copies at once, and a file that's overwritten or removed during the session.

@@ -14,8 +14,12 @@ const island_gap = 200
 // A place for each screen, or none if it hasn't been placed yet.
 type Places = List<Rect?>
 
+// How screens that stand side by side are lined up: just as they stand, or with their tops or
+// bottoms made flush where they nearly are.
+type Lineup = exact | flush
+
 // A seam from a screen that has its place, `anchor`, to one that's looking for its own.
-data Tie { seam: Seam, side: Side, anchor: Rect }
+data Tie { seam: Seam, side: Side, anchor: Rect, lineup: Lineup }
 
 pub spec fn is_screen_sized(rect: Rect, monitor: Monitor) -> Bool {
   rect.x.end - rect.x.start == monitor.pixels(:horizontal)
@@ -98,7 +102,7 @@ pub fn arrange(map: EdgeMap) -> List<Rect> {
       and every split: List<Bool> { is_faithful(split, places, map.seams) }
 
     if places[screen] is none {
-      group = arrange_group(map, screen)
+      group = best_group(map, screen)
       proof group_is_new(map, places, group, screen)
       spec before = places
       places = side_by_side(places, group, map.desk.monitors)
@@ -126,8 +130,7 @@ pub fn is_kept(seam: Seam, rects: [Rect]) -> Bool {
     :vertical => is_flush(first, :bottom, second)
   }
 
-  side: Side = if seam.axis is :horizontal { :right } else { :bottom }
-  rects[seam.first.screen].touches(rects[seam.second.screen], side)
+  rects[seam.first.screen].touches(rects[seam.second.screen], seam.axis.forward())
 }
 
 // The furthest that the arrangement moves the pointer out of line, in millimetres, as it crosses
@@ -188,8 +191,36 @@ fn screen_rect(monitor: Monitor) -> Rect {
   Rect(0, 0, monitor.pixels(:horizontal), monitor.pixels(:vertical))
 }
 
+// A row that's a little out of level has a stepped edge, which the next row can't always rest
+// against without coming apart. So both lineups are tried.
+fn best_group(map: EdgeMap, start: Size) -> Places {
+  require start < map.desk.monitors.size
+
+  (exact, flush) = (arrange_group(map, start, :exact), arrange_group(map, start, :flush))
+  if group_cost(map, flush) < group_cost(map, exact) { flush } else { exact }
+}
+
+// The real length of the seams that a group loses, and then the worst slip in height on the rest.
+fn group_cost(map: EdgeMap, group: [Rect?]) -> (Int, Int) {
+  require group.size == map.desk.monitors.size
+
+  var lost = List<Seam>(), worst_slip = 0
+  for seam in map.seams {
+    anchor = group[seam.first.screen] else continue
+    place = group[seam.second.screen] else continue
+    tie = Tie { seam, side: seam.axis.forward(), anchor, lineup: :exact }
+    if not anchor.touches(place, tie.side) {
+      lost.push(seam)
+    } else if seam.axis is :horizontal {
+      worst_slip = max(worst_slip, tie.error(place).abs())
+    }
+  }
+
+  (lost.sum(seam => seam.stretch.size()), worst_slip)
+}
+
 // Places `start` and the screens that it leads to, one at a time, each against an earlier one.
-fn arrange_group(map: EdgeMap, start: Size) -> Places {
+fn arrange_group(map: EdgeMap, start: Size, lineup: Lineup) -> Places {
   require start < map.desk.monitors.size
   claim is_tidy(result, map.desk.monitors)
   claim is_at_origin(result[start]) and is_closed(result, map.seams)
@@ -202,7 +233,7 @@ fn arrange_group(map: EdgeMap, start: Size) -> Places {
     invariant every split: List<Bool> { holds_together(split, places, start, map.seams) }
     decreases places.count(place => place is none)
 
-    ties = loose_ties(map, places)
+    ties = loose_ties(map, places, lineup)
 
     // Side-by-side screens go first, since a jump in height is what loses the pointer.
     strongest =
@@ -218,7 +249,7 @@ fn arrange_group(map: EdgeMap, start: Size) -> Places {
   }
 }
 
-fn loose_ties(map: EdgeMap, places: [Rect?]) -> List<Tie> {
+fn loose_ties(map: EdgeMap, places: [Rect?], lineup: Lineup) -> List<Tie> {
   require places.size == map.desk.monitors.size
   claim every tie in result { tie.is_loose(map, places) }
   claim if result.is_empty() { is_closed(places, map.seams) }
@@ -237,7 +268,7 @@ fn loose_ties(map: EdgeMap, places: [Rect?]) -> List<Tie> {
       if side.axis == seam.axis
           and places[seam.exit(side).screen] is some(anchor)
           and places[seam.entry(side).screen] is none {
-        ties.push(Tie { seam, side, anchor })
+        ties.push(Tie { seam, side, anchor, lineup })
       }
     }
   }
@@ -247,11 +278,17 @@ fn loose_ties(map: EdgeMap, places: [Rect?]) -> List<Tie> {
 
 fn Tie.screen(self) -> Size { @seam.entry(@side).screen }
 
-// How far `rect` would have to slide for the middles of the seam's two gates to meet.
+// How far `rect` would have to slide for the middles of the seam's two gates to meet. A flush
+// lineup may stray from that by a tenth of the screen's height.
 fn Tie.error(self, rect: Rect) -> Int {
   along = @side.axis.other()
   exit = @anchor.span(along).start + @seam.exit(@side).pixels.middle()
-  exit - (rect.span(along).start + @seam.entry(@side).pixels.middle())
+  exact = exit - (rect.span(along).start + @seam.entry(@side).pixels.middle())
+  if @lineup is :exact or @side.axis is :vertical { return exact }
+
+  (tops, bottoms) = (@anchor.y.start - rect.y.start, @anchor.y.end - rect.y.end)
+  flush = if (tops - exact).abs() <= (bottoms - exact).abs() { tops } else { bottoms }
+  if (flush - exact).abs() <= rect.y.size() / 10 { flush } else { exact }
 }
 
 // Where the screen would go for this seam alone, and then the places further along the same side

@@ -17,6 +17,12 @@ pub table Side | axis: Axis  | is_forward: Bool {
   bottom       | :vertical   | true
 }
 
+// The side by which you leave as the coordinate grows.
+pub table Axis.forward(self) -> Side {
+  :horizontal => :right
+  :vertical   => :bottom
+}
+
 pub table Side.opposite(self) -> Side {
   :left   => :right
   :right  => :left
