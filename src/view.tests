@@ -105,6 +105,12 @@ test "a monitor that grows moves to make room" {
   expect monitors_after(pair(), "e\t\t\t12\r")[0] == Monitor { ..coarse("A", -4, 0), frame: 12 }
 }
 
+test "a monitor that grows in the corner of a grid stays in that corner" {
+  grid =
+    desk_of([coarse("A", 0, 0), coarse("B", 520, 0), coarse("C", 0, 320), coarse("D", 520, 320)])
+  expect monitors_after(grid, "e\t\t\t10.5\r")[0] == Monitor { ..coarse("A", -1, -1), frame: 10.5 }
+}
+
 test "the widest gap can be changed" {
   expect screen_after(pair(), "+hhg200\r").contains("Every screen can be reached")
   expect screen_after(pair(), "g-1\r").contains("The gap is 0 to 100,000 mm")
