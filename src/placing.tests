@@ -1,3 +1,5 @@
+import random
+import ./monitor { Mm }
 import ./samples { coarse }
 
 test "a slide stops against a frame, however long the step" {
@@ -25,4 +27,33 @@ test "a snap levels the bottoms, the middles and the tops of two pictures" {
 test "a monitor with no room goes to the nearest place that has some" {
   expect nearest_free(coarse("A", 0, 0), [coarse("B", 500, 0)]) == coarse("A", -20, 0).outline()
   expect nearest_free(coarse("A", 0, 0), [coarse("B", 520, 0)]) == coarse("A", 0, 0).outline()
+}
+
+// A frameless monitor of 1 to 8 whole millimetres each way, so that a test can try every place.
+fn tiny(edit rng: random.Rng) -> Monitor {
+  Monitor {
+    ..coarse("M", Mm.units(10 * rng.below(16)), Mm.units(10 * rng.below(16))),
+    width: Mm.units(10 + 10 * rng.below(8)),
+    height: Mm.units(10 + 10 * rng.below(8)),
+    frame: 0,
+  }
+}
+
+test "no free place is nearer than the one that's chosen" (seed: u64) {
+  var rng = random.new(seed)
+  monitor = tiny(edit rng)
+  others = List.filled_by(rng.below(12), _ => tiny(edit rng))
+  (start, chosen) = (monitor.outline(), nearest_free(monitor, others))
+  expect (chosen.x.size(), chosen.y.size()) == (start.x.size(), start.y.size())
+  expect not others.any(other => chosen.overlaps(other.outline()))
+
+  moved = (chosen.x.start - start.x.start).abs() + (chosen.y.start - start.y.start).abs()
+  for across in -240..=240 by 10 {
+    for down in -240..=240 by 10 {
+      place = start.shifted(:horizontal, across).shifted(:vertical, down)
+      if across.abs() + down.abs() < moved {
+        expect others.any(other => place.overlaps(other.outline()))
+      }
+    }
+  }
 }
