@@ -31,7 +31,8 @@
   100 m and 1 to 1,000,000 pixels, a frame or the widest gap is at most 100 m, and a position is
   within 1 km of 0.
 - An arrow stops a monitor against another's frame. One that has no room to turn or grow is moved
-  to the nearest free place, with a warning. A typed position that overlaps is refused instead.
+  to the nearest free place, by distance across plus distance up or down, with a warning. A typed
+  position that overlaps is refused instead.
 - A new monitor starts as a copy of the selected one, in the first room to its right.
 - Making a screen the main one swaps it with the first in Tab's order.
 - A run of arrow moves is undone as one. Undo doesn't outlast the session.

@@ -40,14 +40,23 @@ fn level_shifts(own: Span, other: Span) -> List<Int> {
   [other.start - own.start, other.middle() - own.middle(), other.end - own.end]
 }
 
-// Where the monitor is if there's room there, and otherwise the nearest free place straight up,
-// down, left or right of it.
+// Where the monitor is if there's room there, and otherwise the free place that it takes the least
+// moving across, plus up or down, to get to.
 pub fn nearest_free(monitor: Monitor, others: [Monitor]) -> Rect {
   (outline, obstacles) = (monitor.outline(), others.map(other => other.outline()))
-  Side.all
-      .map(side => outline.pushed_clear(side, obstacles))
-      .min_by(
-        place => (place.x.start - outline.x.start).abs() + (place.y.start - outline.y.start).abs()
-      )
-    else panic("there are four sides")
+
+  // Unless that place is straight up or down, a frame at its side stops it from being nearer.
+  var shifts: List<Int> = [0]
+  for obstacle in obstacles { shifts.append(flush_shifts(outline.x, obstacle.x)) }
+
+  var places = List<Rect>()
+  for shift in shifts {
+    moved = outline.shifted(:horizontal, shift)
+    places.push(moved.pushed_clear(:top, obstacles))
+    places.push(moved.pushed_clear(:bottom, obstacles))
+  }
+
+  places.min_by(
+    place => (place.x.start - outline.x.start).abs() + (place.y.start - outline.y.start).abs()
+  ) else panic("there's always room above")
 }
