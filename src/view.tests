@@ -1,5 +1,6 @@
 import ./desk { Desk }
 import ./edge_map { EdgeMap }
+import ./monitor { Mm }
 import ./reach
 import ./samples { coarse, crowded_desk, desk_of, fine }
 
@@ -33,6 +34,15 @@ test "screens that can't be reached are named" {
   expect screen_after(pair(), "").contains("Every screen can be reached from A.")
   apart = desk_of([coarse("A", 0, 0), coarse("B", 700, 0), coarse("C", 1220, 0)])
   expect screen_after(apart, "").contains("Can't be reached from A: B, C")
+}
+
+test "five long names that can't be reached are all shown" {
+  places = ["centre", "far-left", "left", "right", "far-right", "above"]
+  desk = desk_of(List.filled_by(places.size, at => {
+    coarse("Dell UltraSharp U2720Q, Bloomberg terminal ({places[at]})", Mm.units(7000 * at), 0)
+  }))
+
+  for place in places { expect screen_after(desk, "").contains("({place})") }
 }
 
 test "an empty desk says so" {
