@@ -45,6 +45,24 @@ test "five long names that can't be reached are all shown" {
   for place in places { expect screen_after(desk, "").contains("({place})") }
 }
 
+test "every page names each screen that can't be reached, if the terminal has room" (
+  seed: u64,
+  length: u8,
+) {
+  crowded = crowded_desk(seed)
+  monitors = crowded.monitors.map(monitor => {
+    Monitor { ..monitor, name: "<{"w".repeat(length % 30)}{monitor.name}>" }
+  })
+
+  var app = App(Desk.of(monitors, crowded.widest_gap))
+  screen = play(edit app, each("", "p", "v"), (80, 40))
+
+  // The map's labels and the selected screen's edges have names too, so only the list is read.
+  (_, list) = screen.cut_text("Can't be reached from")
+  named = (list else "").cut_text("\n{monitors[0].name}  ").0
+  for name in app.unreachable { expect named.contains(name) }
+}
+
 test "an empty desk says so" {
   expect screen_after(Desk(), "\t").contains("The desk is empty.")
 }
