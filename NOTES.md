@@ -37,6 +37,8 @@
 - Making a screen the main one swaps it with the first in Tab's order.
 - A run of arrow moves is undone as one. Undo doesn't outlast the session.
 - A move of the pen ends as soon as it has crossed, so the opposite arrow comes straight back.
+- The list of unreachable screens takes the rows that it needs from the map. If the terminal is too
+  small even so, it ends in an ellipsis, and the export has the whole list.
 - In the arrangement, side-by-side screens whose tops or bottoms are within a tenth of their height
   of each other are made flush, if that loses less of the crossings or lines them up better.
 - In the arrangement, screens that can't be reached stand 200 pixels to the right of the rest.

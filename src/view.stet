@@ -70,9 +70,7 @@ fn reach_line(app: App) {
     return ui.label("Every screen can be reached from {main}.", style: Style { color: :green })
   }
 
-  ui.column(height: :at_most(3), () => {
-    ui.text("Can't be reached from {main}: {app.unreachable.join(", ")}", style: alarm)
-  })
+  ui.text("Can't be reached from {main}: {app.unreachable.join(", ")}", style: alarm)
 }
 
 fn heading(name: Str, rest: Str) {
