@@ -129,6 +129,12 @@ test "a form with a mistake stays open and says what it is" {
   expect monitors_after(pair(), "e\t\t\t\t\t5\r\x15-5\r")[0] == coarse("A", -5, 0)
 }
 
+test "the form says that a picture is measured unrotated, to a tenth of a millimetre" {
+  screen = screen_after(pair(), "re\t\t596.74x335.66\r")
+  expect screen.lines().any(line => line.contains("596.74") and line.contains("unrotated"))
+  expect screen.contains("decimal")
+}
+
 test "a monitor that grows moves to make room" {
   expect monitors_after(pair(), "e\t\t\t12\r")[0] == Monitor { ..coarse("A", -4, 0), frame: 12 }
 }
