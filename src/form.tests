@@ -35,3 +35,20 @@ test "a value that's malformed or out of range names its field" {
   expect filled([(:rotation, each("45", "360", "-90"))]) fails BadField { field: :rotation }
   expect filled([(:left, "99999999999999999999")]) fails BadField { field: :left }
 }
+
+test "a field that takes a width and a height says that they're unrotated" {
+  field = each(Field.all)
+  if field.value(coarse("A", 0, 0).rotated()).has('x') { expect field.hint.contains("unrotated") }
+}
+
+fn accepts(field: Field, text: Str) -> Bool {
+  _ = filled([(field, text)]) catch BadField(_) { return false }
+  true
+}
+
+test "a field that takes one decimal place, and not two, says so" {
+  (field, ending) = (each(Field.all), each("", "x20"))
+  if accepts(field, "20.5{ending}") and not accepts(field, "20.55{ending}") {
+    expect field.rule.contains("one decimal place")
+  }
+}
