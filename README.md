@@ -32,7 +32,7 @@ The first file is the desk, which is saved as you work. Name a new file to start
 
 | Key | What it does |
 |-|-|
-| `a`, `e`, `d` | Add, edit or delete a monitor. Give its picture's size as a diagonal in inches (`27`) or in millimetres (`597.7x336.2`) |
+| `a`, `e`, `d` | Add, edit or delete a monitor. Give its picture's size as a diagonal in inches (`27`) or in millimetres (`597.7x336.2`). Size and resolution are as on the data sheet, before any rotation |
 | Tab, Shift-Tab | Select another monitor |
 | Arrows or `hjkl` | Move it by a step, which `+` and `-` change |
 | Shift-arrows or `HJKL` | Snap it flush or level with the next monitor, jumping over any in the way |

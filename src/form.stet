@@ -4,14 +4,14 @@ import ./monitor { Length, Mm, Monitor, Name, PixelCount, Position, Rotation, Th
 import ./wording { mm }
 
 // The resolution comes before the size, since a diagonal takes its shape from it.
-pub table Field | title: Str   | hint: Str                | rule: Str {
-  called        | "Name"       | ""                       | "can't hold control characters"
-  resolution    | "Resolution" | "pixels, unrotated"      | "is like 2560x1440, each 1 to 1,000,000"
-  size          | "Picture"    | "inches, or W x H in mm" | "is like 27 or 597.7x336.2, each side 1 to 100,000 mm"
-  frame         | "Frame"      | "mm wide"                | "is 0 to 100,000 mm, to one decimal place"
-  rotation      | "Rotation"   | "degrees clockwise"      | "is 0, 90, 180 or 270"
-  left          | "Left"       | "mm along the desk"      | "is within 1,000,000 mm, to one decimal place"
-  bottom        | "Up"         | "mm above the desk"      | "is within 1,000,000 mm, to one decimal place"
+pub table Field | title: Str   | hint: Str                 | rule: Str {
+  called        | "Name"       | ""                        | "can't hold control characters"
+  resolution    | "Resolution" | "pixels, unrotated"       | "is like 2560x1440, each 1 to 1,000,000"
+  size          | "Picture"    | "inches, or mm unrotated" | "is like 27 or 597.7x336.2, each side 1 to 100,000 mm, to one decimal place"
+  frame         | "Frame"      | "mm wide"                 | "is 0 to 100,000 mm, to one decimal place"
+  rotation      | "Rotation"   | "degrees clockwise"       | "is 0, 90, 180 or 270"
+  left          | "Left"       | "mm along the desk"       | "is within 1,000,000 mm, to one decimal place"
+  bottom        | "Up"         | "mm above the desk"       | "is within 1,000,000 mm, to one decimal place"
 }
 
 // A field that's left blank keeps the value in `base`, so there's nothing to erase before typing.
