@@ -135,6 +135,11 @@ test "the form says that a picture is measured unrotated, to a tenth of a millim
   expect screen.contains("decimal")
 }
 
+test "the form shows a whole value on a terminal of 40 columns" {
+  var app = App(desk_of([coarse("A", 360, 0)]))
+  expect play(edit app, "e", (40, 24)).contains("Left       360")
+}
+
 test "a monitor that grows moves to make room" {
   expect monitors_after(pair(), "e\t\t\t12\r")[0] == Monitor { ..coarse("A", -4, 0), frame: 12 }
 }
