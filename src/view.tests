@@ -1,5 +1,6 @@
 import ./desk { Desk }
 import ./edge_map { EdgeMap }
+import ./form { Field }
 import ./monitor { Mm }
 import ./reach
 import ./samples { coarse, crowded_desk, desk_of, fine }
@@ -138,6 +139,15 @@ test "the form says that a picture is measured unrotated, to a tenth of a millim
 test "the form shows a whole value on a terminal of 40 columns" {
   var app = App(desk_of([coarse("A", 360, 0)]))
   expect play(edit app, "e", (40, 24)).contains("Left       360")
+}
+
+test "the form shows every value of an ordinary monitor, from 40 columns up" {
+  monitor = Monitor { ..fine("Left upper", -1234.5, 506.5), width: 708.5, height: 398.5 }
+  var app = App(desk_of([monitor]))
+  screen = play(edit app, "e", (each(40..=80), 24))
+  for field in Field.all {
+    expect screen.contains("{field.title.pad_end(10)} {field.value(monitor)}")
+  }
 }
 
 test "a monitor that grows moves to make room" {
