@@ -45,7 +45,7 @@ fn input(title: Str, edit typed: Text, current: Str, hint: Str) -> Bool {
   ui.row(gap: 1, () => {
     ui.label(title, style: Style { bold: ui.has_focus(title) }, width: :fixed(10))
     is_entered = ui.text_input(title, edit typed, placeholder: current)
-    ui.label(hint, style: Style { dim: true }, width: :fixed(23))
+    ui.label(hint, style: Style { dim: true }, width: :fill)
   })
 
   is_entered
