@@ -33,6 +33,10 @@ pub Clash is Shown {
 pub fn Desk.new() -> Desk { Desk {} }
 
 pub fn Desk.of(monitors: [Monitor], widest_gap: Thickness = usual_widest_gap) -> Desk {
+  claim succeeds == every j in 0..monitors.size {
+    every i in 0..j { can_share_desk(monitors[i], monitors[j]) }
+  }
+
   claim if succeeds {
     result.monitors == monitors and result.widest_gap == widest_gap
   }
