@@ -9,6 +9,18 @@
   each desk has a *widest gap*, measured between frames, which starts at 100 mm and can be changed.
 - **Reached from where?** From the main screen, which is the first in the desk.
 - **What reads the export?** No format is named, so it's JSON, which README.md describes.
+- **Which matters more in the arrangement, height or every crossing?** Height does, so rows of
+  mismatched monitors often lose a crossing between them: the trader's example keeps 7 of 9. Lining
+  the rows up along their shared edge would keep more, with bigger jumps from side to side.
+- **Should the arrangement's other differences be reported?** Only lost crossings and jumps are.
+  Screens may also touch where the desk has a dead end, and a short crossing counts as kept even if
+  its two screens only touch further along.
+- **Should the desk's file be watched?** It isn't. If something overwrites it after the last save and
+  the terminal is then closed, the desk is printed to nobody, against rule 7. Watching would warn at
+  once, and a rescue copy would need leave to write a third file.
+- **Should a monitor that has no room to grow be refused?** It's moved, with a warning, and between
+  close neighbours the nearest room can be a whole screen away. Undo brings it back.
+- **Should quitting warn that the export is older than the desk?** It doesn't.
 
 ## Rules that must always hold
 1. An edge pixel never leads to two screens.

@@ -58,7 +58,7 @@ Pixel `p` of `from` leads to this pixel of `to`, with the division rounded down:
 These hold for every desk, unless memory runs out.
 
 **Crossing**
-- A pixel of an edge is in at most one crossing, so it leads to at most one other screen.
+- A pixel of an edge is in at most one crossing, so it leads to at most one other screen. A corner pixel is on two edges, and can lead to a different screen by each.
 - After any crossing there's a way straight back, which lands on the same edge within one pixel of the coarser screen. Both lookups always give an answer: neither can panic or run forever.
 - A crossing keeps the pointer's real height (or, going up or down, its real position along the desk) to within one and a half pixels of the coarser screen. It leads to the picture that's straight out from the pixel, never through another monitor or its frame, or over more than the widest gap. Pictures and frames are where the monitors' measurements put them.
 - The screens named as unreachable are exactly those that no chain of crossings joins to the main one.
@@ -67,13 +67,13 @@ All of that is about the crossings that were found. That none is missed is only 
 
 **The arrangement**
 - It has every screen at its full resolution, with the main one at 0, 0, and no two overlap.
-- A chain of touching screens leads from one screen to another just if a chain of crossings does. So the main screen is joined to every screen that isn't named as unreachable, and to none that is. The two chains may go by different screens.
+- A chain of touching screens leads from one screen to another just if a chain of crossings does. So the main screen is joined to every screen that isn't named as unreachable, and to none that is. The two chains may go by different screens, so a crossing can be lost, and screens can touch at a dead end.
 - Working it out always finishes, and finds a place for every screen. It can't panic, except in the helpers that add up pixel positions, where overflow is checked at run time.
 
 **The export**
 - Every edge pixel is listed exactly once, in a crossing or a dead end.
 - The formula above takes each pixel of a crossing to where the program's own lookup does, and a dead end's pixels lead nowhere. Each crossing is also listed in the other direction, and the formula comes back by it within one pixel of the coarser screen.
-- Each screen has its own name, size and rotation, and the exported positions keep the arrangement's rules above. `unreachable` has the screens described above, and `is_in_arrangement` is true just where the two screens touch on that side.
+- Each screen has its own name, size and rotation, and the exported positions keep the arrangement's rules above. `unreachable` has the screens described above, and `is_in_arrangement` is true just where the two screens touch on that side, though perhaps not at the crossing's own pixels.
 - The JSON text stands for exactly those values. That making the export doesn't panic is only tested, and so is writing it to the file.
 
 **The desk**
@@ -85,5 +85,5 @@ All of that is about the crossings that were found. That none is missed is only 
 - That every stretch that should be a crossing is one. Every edge pixel of generated desks is compared with a plain model that looks straight out from it.
 - That the arrangement lines up the crossings well. Generated grids of equal monitors, each up to 10 mm out of place, keep every crossing. Mismatched monitors often lose some, which `v` shows. It's built a screen at a time, so it isn't always the best possible.
 - That pixel positions don't overflow, on a wall of 400 monitors and on mixes of the largest and smallest resolutions.
-- The screen, the keys, the forms and the pen.
+- The screen, the keys, the forms and the pen, and where a monitor goes when it has no room.
 - Saving the desk and reading it back, including a failing disk, a power cut after a save, two copies at once, and a file that's overwritten or removed during the session.
