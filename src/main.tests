@@ -14,6 +14,9 @@ with Env = FakeEnv { vars: Map(), arguments: ["desk.json", "out.json"] },
   Stdout, Console = FakeStdout.new(),
   Terminal = FakeTerminal.new()
 
+// For watching.tests, whose scenarios can't share a file with these fakes.
+pub fn run_main() -> u8 { main() }
+
 test "q quits, and the terminal is put back" {
   // If the q were lost, the program would rightly keep running.
   run_as_written()

@@ -1,0 +1,84 @@
+// These tests run the real main on a simulated machine, while something else changes its file.
+import extra/tui
+import server/scenarios { HostProcess, main_host, read_file, remove_file, wait, write_file }
+import ./desk_file
+import ./main { run_main }
+import ./samples { coarse, desk_of }
+
+const trader: Str = embed "../examples/trader.json"
+
+// A running copy of the program, and the size of its terminal.
+data Session { process: HostProcess, columns: tui.Dimension, rows: tui.Dimension }
+
+fn Session.open(desk: Str, columns: tui.Dimension = 80, rows: tui.Dimension = 24) -> Session {
+  write_file("desk.json", desk)
+  process = scenarios.start_command("desk.json out.json", has_terminal: true)
+  process.resize(columns, rows)
+  wait(1s)
+  Session { process, columns, rows }
+}
+
+// Also leaves time for a change to be saved.
+fn Session.press(self, keys: Str) {
+  @process.type_text(keys)
+  wait(1s)
+}
+
+fn Session.shows(self, text: Str) -> Bool {
+  var screen = tui.Pane.new(@columns, @rows, 0)
+  _ = screen.push(@process.terminal_output())
+  screen.frame(0).text().contains(text)
+}
+
+fn Session.quit(self) -> Int? {
+  @process.type_text("\x1bq")
+  @process.wait_for_exit(1s)
+}
+
+fn desk_text() -> Text {
+  read_file("desk.json") else panic("the desk's file is missing")
+}
+
+test "an overwritten desk is told of with no key pressed, until it's put back" with scenarios {
+  scenarios.run(run_main, autostart: false, () => {
+    session = Session.open(trader)
+    session.press("r")
+    saved = desk_text()
+    write_file("desk.json", trader)
+    wait(2s)
+    expect session.shows("Not saved") and desk_text() == trader
+
+    write_file("desk.json", saved)
+    wait(2s)
+    expect not session.shows("Not saved") and session.quit() == 0
+  })
+}
+
+fn disk_changes() -> Int { main_host().edit_disk(disk => disk.changes_tried) }
+
+test "an idle session writes nothing, until its file is removed" with scenarios {
+  scenarios.run(run_main, autostart: false, () => {
+    session = Session.open(trader)
+    session.press("r")
+    changes = disk_changes()
+    wait(5s)
+    expect disk_changes() == changes
+
+    remove_file("desk.json")
+    wait(2s)
+    expect read_file("desk.json") is some(text)
+      and desk_file.decode(text).monitors[0].rotation == 90
+    expect not session.shows("Not saved")
+  })
+}
+
+test "a session that has changed nothing doesn't warn, or touch another desk" with scenarios {
+  scenarios.run(run_main, autostart: false, () => {
+    session = Session.open(trader)
+    other = desk_file.encode(desk_of([coarse("A", 0, 0)]))
+    write_file("desk.json", other)
+    wait(3s)
+    expect not session.shows("Not saved")
+    expect session.quit() == 0 and desk_text() == other
+  })
+}
