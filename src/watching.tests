@@ -3,6 +3,7 @@ import extra/tui
 import server/scenarios { HostProcess, main_host, read_file, remove_file, wait, write_file }
 import ./desk_file
 import ./main { run_main }
+import ./monitor { Mm }
 import ./samples { coarse, desk_of }
 
 const trader: Str = embed "../examples/trader.json"
@@ -80,5 +81,80 @@ test "a session that has changed nothing doesn't warn, or touch another desk" wi
     wait(3s)
     expect not session.shows("Not saved")
     expect session.quit() == 0 and desk_text() == other
+  })
+}
+
+table Page | key: Str {
+  placing  | ""
+  pen      | "p"
+  pixels   | "v"
+  adding   | "a"
+  editing  | "e"
+  gap      | "g"
+}
+
+type Intruder = first_desk | same_size | cut_short | longer | nothing
+type Event = move | open(Page) | overwrite(Intruder) | remove | put_back
+type Events = List<Event> where it.size <= 12
+
+fn desk_after(moves: Int) -> Text {
+  desk_file.encode(desk_of([coarse("A", 0, Mm.units(100 * moves))]))
+}
+
+test "two seconds after anything, my work is in the file or I'm warned, on any page" (
+  events: Events,
+) with scenarios {
+  (columns, rows) = each((80, 24), (80, 11), (40, 8))
+  scenarios.run(run_main, autostart: false, () => {
+    session = Session.open(desk_after(0), columns, rows)
+
+    // `own` is what the program last read or saved, and `file` is what the file should hold.
+    var moves = 0, own = desk_after(0)
+    var file: Text? = own
+    for event in events {
+      match event {
+        :move => {
+          session.press("\x1bk")
+          moves += 1
+        }
+        :open(page) => session.press("\x1b{page.key}")
+        :overwrite(intruder) => file = match intruder {
+          :first_desk => desk_after(0)
+          :same_size => own.replace("A", "B")
+          :cut_short => own.trim_end()
+          :longer => own + own
+          :nothing => ""
+        }
+        :remove => file = none
+        :put_back => file = own
+      }
+
+      if event is :overwrite(_) | :remove | :put_back {
+        if file is some(text) { write_file("desk.json", text) } else { remove_file("desk.json") }
+      }
+
+      wait(2s)
+      if moves > 0 and (file is none or file == own) {
+        own = desk_after(moves)
+        file = own
+      }
+
+      expect read_file("desk.json") == file
+      expect session.shows("Not saved") == (moves > 0 and file != own)
+    }
+
+    expect session.quit() == if moves > 0 and file != own { 1 } else { 0 }
+    expect read_file("desk.json") == file
+  })
+}
+
+test "no view or form hides the warning, even on a low terminal" with scenarios {
+  (page, (columns, rows)) = (each(Page.all), each((80, 24), (80, 11), (40, 8)))
+  scenarios.run(run_main, autostart: false, () => {
+    session = Session.open(trader, columns, rows)
+    session.press("r{page.key}")
+    write_file("desk.json", trader)
+    wait(2s)
+    expect session.shows("Not saved")
   })
 }
