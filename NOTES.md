@@ -15,9 +15,6 @@
 - **Should the arrangement's other differences be reported?** Only lost crossings and jumps are.
   Screens may also touch where the desk has a dead end, and a short crossing counts as kept even if
   its two screens only touch further along.
-- **Should the desk's file be watched?** It isn't. If something overwrites it after the last save and
-  the terminal is then closed, the desk is printed to nobody, against rule 7. Watching would warn at
-  once, and a rescue copy would need leave to write a third file.
 - **Should a monitor that has no room to grow be refused?** It's moved, with a warning, and between
   close neighbours the nearest room can be a whole screen away. Undo brings it back.
 - **Should quitting warn that the export is older than the desk?** It doesn't.
@@ -56,6 +53,6 @@
 - In the arrangement, screens that can't be reached stand 200 pixels to the right of the rest.
 - If the desk can't be saved, or something else has changed its file, a warning stays on the screen.
   If that's still so on quitting, the desk is printed, and the exit code is 1.
-- A change to the file by something else is noticed at the next save, and on quitting a session that
-  saved anything. A file that has been removed is then written again.
+- The desk's file is compared byte for byte, so the same desk laid out differently counts as a change.
+  A file that can no longer be read brings up the warning too. No rescue copy is written.
 - An export only replaces an empty file or an earlier export. An empty desk isn't exported.

@@ -30,6 +30,8 @@ Arrange monitors of different sizes as they really stand, and work out where the
 
 The first file is the desk, which is saved as you work. Name a new file to start with an empty desk. The second is where `x` exports to.
 
+Once a session has saved, it watches the desk's file. If something else changes it, "Not saved" appears within two seconds, and the other contents are left alone. The warning goes if the file is put back, and a removed file is written again. A change in the last two seconds before the terminal closes can go untold, and so can one while the program is suspended.
+
 | Key | What it does |
 |-|-|
 | `a`, `e`, `d` | Add, edit or delete a monitor. Give its picture's size as a diagonal in inches (`27`) or in millimetres (`597.7x336.2`). Size and resolution are as on the data sheet, before any rotation |
@@ -86,4 +88,4 @@ All of that is about the crossings that were found. That none is missed is only 
 - That the arrangement lines up the crossings well. Generated grids of equal monitors, each up to 10 mm out of place, keep every crossing. Mismatched monitors often lose some, which `v` shows. It's built a screen at a time, so it isn't always the best possible.
 - That pixel positions don't overflow, on a wall of 400 monitors and on mixes of the largest and smallest resolutions.
 - The screen, the keys, the forms and the pen, and where a monitor goes when it has no room.
-- Saving the desk and reading it back, including a failing disk, a power cut after a save, two copies at once, and a file that's overwritten or removed during the session.
+- Saving the desk and reading it back, including a failing disk, a power cut after a save, two copies at once, and the warning. Generated sessions overwrite, remove and put back the file, in every view and form.

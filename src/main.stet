@@ -29,18 +29,25 @@ const keys_only = ui.Options { uses_mouse: false, uses_alt: false }
 
 type State { app: App, storage: Storage, save_problem: Text? = none }
 
-// Work goes on after a failure, under a warning that stays until a save succeeds.
+// Work goes on after a failure, under a warning that stays until the desk is in its file again.
 fn autosave(edit state: State) {
-  if state.storage.holds(state.app.map.desk) { return }
+  if not state.storage.has_work(state.app.map.desk) { return }
 
   if ui.every("save", save_interval) {
     state.save_problem = none
-    state.storage.save(state.app.map.desk) catch e { state.save_problem = "{e}" }
+    state.storage.keep(state.app.map.desk) catch e { state.save_problem = "{e}" }
   }
 
   if state.save_problem is some(problem) {
-    ui.text("Not saved: {problem}", style: Style { color: :red, bold: true, reverse: true })
+    // The first takes its rows from the page. The second lies over it, so that on a low terminal
+    // neither a form nor a long page can hide the warning.
+    save_warning(problem)
+    ui.overlay(:bottom_left, width: :fill, () => save_warning(problem))
   }
+}
+
+fn save_warning(problem: Str) {
+  ui.text("Not saved: {problem}", style: Style { color: :red, bold: true, reverse: true })
 }
 
 fn export_to(path: Path, edit app: App) {

@@ -7,7 +7,7 @@ import unix { FakeTerminal }
 import ./samples { coarse, desk_of }
 
 with Env = FakeEnv { vars: Map(), arguments: ["desk.json", "out.json"] },
-  Fs, Disk = FakeDisk.new(),
+  Fs, Disk, FileInfo, FileControl = FakeDisk.new(),
   Log = FakeLog.new(),
   Signals = FakeSignals.new(),
   Stdin = FakeStdin { input: [], stays_open: true },

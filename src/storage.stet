@@ -24,17 +24,22 @@ pub ChangedElsewhere is Shown {
   fn text(self) -> Text { "something else has changed the file" }
 }
 
+fn contents_of(path: Path) -> List<u8>? {
+  io.read(path) catch io.Error { reason: :missing, .. } { return none }
+}
+
 // A missing file is an empty desk.
 pub fn Storage.open(path: Path) -> Storage {
-  bytes = io.read(path) catch io.Error { reason: :missing, .. } {
-    return Storage { path, saved: Desk(), expected: [] }
-  }
-
+  bytes = contents_of(path) else return Storage { path, saved: Desk(), expected: [] }
   Storage { path, saved: desk_file.decode(bytes), expected: [bytes] }
 }
 
 // After a save that failed, even the desk that was last saved has to be written again.
-pub fn Storage.holds(self, desk: Desk) -> Bool { desk == @saved and not @is_in_doubt }
+fn Storage.holds(self, desk: Desk) -> Bool { desk == @saved and not @is_in_doubt }
+
+fn Storage.check_is_expected(self, found: [u8]) {
+  if not @expected.any(known => known == found) { fail ChangedElsewhere {} }
+}
 
 pub fn Storage.save(edit self, desk: Desk) {
   if @holds(desk) { return }
@@ -43,14 +48,30 @@ pub fn Storage.save(edit self, desk: Desk) {
   @expected.push_unique(bytes)
   @is_in_doubt = true
   io.update(@path, wait: longest_wait, contents => {
-    if contents is some(found) and not @expected.any(known => known == found) {
-      fail ChangedElsewhere {}
-    }
-
+    if contents is some(found) { @check_is_expected(found) }
     bytes
   })
 
   (@saved, @expected, @is_in_doubt, @has_saved) = (desk, [bytes], false, true)
+}
+
+// Whether the session has work of its own to keep in the file, saved or not.
+pub fn Storage.has_work(self, desk: Desk) -> Bool { @has_saved or not @holds(desk) }
+
+// Like `save`, but also makes sure that a desk which was saved earlier is still in the file. That
+// only reads, unless the file has been removed, so it can be called all the time.
+pub fn Storage.keep(edit self, desk: Desk) {
+  if @has_saved and @holds(desk) {
+    // Reading a pipe or a huge file that has taken the desk's place would freeze the screen.
+    if io.stat(@path) is some(stat) and not @expected.any(known => known.size == stat.size) {
+      fail ChangedElsewhere {}
+    }
+
+    if contents_of(@path) is some(found) { return @check_is_expected(found) }
+    @is_in_doubt = true
+  }
+
+  @save(desk)
 }
 
 // The session's last save. Work that was saved earlier may have been overwritten since, so this

@@ -49,3 +49,31 @@ test "a copy that only looked leaves another's work alone" {
   expect looking.finish(Desk()) succeeds
   expect Storage.open("desk.json").saved == working.saved
 }
+
+test "of two copies that write a removed file again at once, one wins and the other is told" {
+  copies = ["A", "B"].map(name => {
+    var storage = Storage.open("desk.json")
+    storage.save(desk_of([coarse(name, 0, 0)]))
+    storage
+  })
+
+  io.remove("desk.json")
+  outcomes = tasks.map(copies, opened => {
+    var storage = copy opened
+    storage.keep(opened.saved) catch ChangedElsewhere(_) { return false }
+    true
+  })
+
+  expect outcomes.count(is_kept => is_kept) == 1
+  expect Storage.open("desk.json").saved == copies[if outcomes[0] { 0 } else { 1 }].saved
+}
+
+test "a file that can't be read isn't taken for a removed one" {
+  var storage = Storage.open("desk.json")
+  desk = desk_of([coarse("A", 0, 0)])
+  storage.save(desk)
+  Fs.denied = ["desk.json"]
+  expect storage.keep(desk) fails io.Error { reason: :denied, .. }
+  Fs.denied = []
+  expect storage.keep(desk) succeeds
+}
