@@ -1,7 +1,7 @@
 import ./desk_file
 import ./edge_map { EdgePixel }
 import ./monitor { Monitor }
-import ./samples { coarse, crowded_desk, desk_of, fine }
+import ./samples { coarse, crowded_desk, desk_of, fine, overhanging_desk, square_desk }
 
 test "the export has the arrangement, both ways of each crossing, the dead ends and the names" {
   text = to_json(EdgeMap(desk_of([coarse("A", 0, 0), fine("B", 520, 100), coarse("C", 0, 900)])))
@@ -42,6 +42,27 @@ test "a crossing that the arrangement can't keep says so" {
   grid = [fine("A", 0, 0), coarse("B", 520, 0), fine("C", 0, 320), coarse("D", 520, 320)]
   export = Export(EdgeMap(desk_of(grid)))
   expect export.crossings.count(crossing => not crossing.is_in_arrangement) == 2
+}
+
+data Passage is Json { from: Stretch, to: Stretch }
+
+// Read by name, since decoding an Export would take a missing list for an empty one.
+fn extra_contacts_in(text: Str) -> List<Passage> {
+  json.parse(text).at("extra_contacts").list(f: entry => entry.decode_strict<Passage>())
+}
+
+test "screens that touch with no crossing are an extra contact, in each direction" {
+  text = to_json(EdgeMap(overhanging_desk()))
+  expect json.decode<Export>(text).arrangement.map(screen => (screen.x, screen.y))
+    == [(0, 0), (1200, 0), (800, -1200)]
+
+  a = Stretch { screen: "A", side: :top, start: 800, count: 400 }
+  c = Stretch { screen: "C", side: :bottom, start: 0, count: 400 }
+  expect extra_contacts_in(text) == [Passage { from: a, to: c }, Passage { from: c, to: a }]
+}
+
+test "screens that only meet at a corner aren't an extra contact" {
+  expect extra_contacts_in(to_json(EdgeMap(square_desk()))) == []
 }
 
 fn Stretch.has(self, name: Str, side: Side, pixel: Int) -> Bool {

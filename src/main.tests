@@ -129,6 +129,24 @@ test "x exports from any page, and replaces the last export" {
   expect exported.at("arrangement").item(0).at("name").text() == "x"
 }
 
+const trader: [u8] = embed "../examples/trader.json"
+const old_export: [u8] = embed "golden/old_trader_export.json"
+
+test "an export from before there were extra contacts is replaced, by the same values" {
+  run_as_written()
+  (Fs.files["desk.json"], Fs.files["out.json"]) = (trader, old_export)
+  Stdin.after(1s, "xv")
+  Stdin.after(2s, "q")
+  expect main() == 0 and Stdout.out.contains("keeps 7 of 9 crossings")
+
+  (before, after) = (json.parse(old_export), json.parse(Fs.files["out.json"]))
+  for name in ["unreachable", "arrangement", "crossings", "dead_ends"] {
+    expect after.at(name).equals(before.at(name))
+  }
+
+  expect after.at("extra_contacts").json() == "[]"
+}
+
 test "an export never replaces a desk" {
   run_as_written()
   other = desk_file.encode(desk_of([coarse("A", 0, 0)]))

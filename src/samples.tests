@@ -2,7 +2,7 @@
 import random
 import ./desk { Desk }
 import ./geometry { Side }
-import ./monitor { Mm, Monitor, Name, Position }
+import ./monitor { Length, Mm, Monitor, Name, Position }
 
 // A picture of 500 by 300 mm, with 2 pixels to the millimetre, in a frame of 10 mm.
 pub fn coarse(name: Name, left: Position, bottom: Position) -> Monitor {
@@ -26,6 +26,32 @@ pub fn fine(name: Name, left: Position, bottom: Position) -> Monitor {
 
 pub fn desk_of(monitors: [Monitor]) -> Desk {
   Desk.of(monitors) catch clash { panic("the sample is wrong: {clash}") }
+}
+
+// A picture that's 300 mm tall, with no frame.
+fn bare(
+  name: Name,
+  width: Length,
+  pixels_per_mm: Int,
+  left: Position,
+  bottom: Position,
+) -> Monitor {
+  (columns, rows) = (width.units / 10 * pixels_per_mm, 300 * pixels_per_mm)
+  Monitor { ..coarse(name, left, bottom), width, columns, rows, frame: 0 }
+}
+
+// C stands on B alone, but has so many pixels that it reaches over A in the arrangement.
+pub fn overhanging_desk() -> Desk {
+  desk_of([bare("A", 600, 2, 0, 0), bare("B", 600, 2, 600, 0), bare("C", 400, 4, 600, 300)])
+}
+
+pub fn square_desk() -> Desk {
+  desk_of([
+    bare("A", 600, 2, 0, 0),
+    bare("B", 600, 2, 0, 300),
+    bare("C", 600, 2, 600, 0),
+    bare("D", 600, 2, 600, 300),
+  ])
 }
 
 // A number of millimetres from `low` to `high`, in tenths.

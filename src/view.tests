@@ -3,7 +3,7 @@ import ./edge_map { EdgeMap }
 import ./form { Field }
 import ./monitor { Mm }
 import ./reach
-import ./samples { coarse, crowded_desk, desk_of, fine }
+import ./samples { coarse, crowded_desk, desk_of, fine, overhanging_desk, square_desk }
 
 // B stands 100 mm higher than A.
 fn pair() -> Desk { desk_of([coarse("A", 0, 0), fine("B", 520, 100)]) }
@@ -190,6 +190,15 @@ test "the pixel arrangement says how near it comes to the edge map" {
   grid = desk_of([fine("A", 0, 0), coarse("B", 520, 0), fine("C", 0, 320), coarse("D", 520, 320)])
   expect screen_after(grid, "v").contains("keeps 3 of 4 crossings")
   expect screen_after(grid, "v\x1b[Z").contains(": lost")
+}
+
+test "the pixel arrangement counts its extra contacts, and names the selected screen's" {
+  lines = screen_after(overhanging_desk(), "v\t\t").lines().map(line => "{line.trim()}")
+  expect lines[0] == "Pixel arrangement  keeps 2 of 2 crossings, with 1 extra contact"
+  expect lines.has("bottom  A: extra  B: jumps up to 200 mm")
+
+  square = screen_after(square_desk(), "v")
+  expect square.contains("keeps 4 of 4 crossings") and not square.contains("extra")
 }
 
 // Keys, and whole forms that make monitors of extreme sizes in extreme places.
