@@ -88,3 +88,54 @@ test "the README's formula on the exported file gives what the pen does" (seed: 
     }
   }
 }
+
+// A plain model of a pointer in the arrangement. Returns the screen that has the next pixel
+// straight out from an edge pixel, and where that is along its own edge.
+fn Export.beyond(self, screen: Screen, side: Side, pixel: Int) -> (Text, Int)? {
+  (x, y) = match side {
+    :left => (screen.x - 1, screen.y + pixel)
+    :right => (screen.x + screen.width, screen.y + pixel)
+    :top => (screen.x + pixel, screen.y - 1)
+    :bottom => (screen.x + pixel, screen.y + screen.height)
+  }
+
+  other = try @arrangement.first_where(other => {
+    other.x <= x < other.x + other.width and other.y <= y < other.y + other.height
+  })
+
+  (other.name, if side is :left | :right { y - other.y } else { x - other.x })
+}
+
+test "the extra contacts are just where the pointer gets through with no crossing" (seed: u64) {
+  text = to_json(EdgeMap(crowded_desk(seed)))
+  export = json.decode<Export>(text)
+
+  var expected = List<Passage>()
+  for screen in export.arrangement {
+    for side in Side.all {
+      for pixel in 0..if side is :left | :right { screen.height } else { screen.width } {
+        (other, landing) = export.beyond(screen, side, pixel) else continue
+        way = (screen.name, side, other)
+        if export.crossings.any(
+          known => (known.from.screen, known.from.side, known.to.screen) == way
+        ) {
+          continue
+        }
+
+        if edit expected.last() is some(last)
+            and (last.from.screen, last.from.side, last.to.screen) == way {
+          last.from.count += 1
+          last.to.count += 1
+        } else {
+          expected.push(Passage {
+            from: Stretch { screen: screen.name, side, start: pixel, count: 1 },
+            to: Stretch { screen: other, side: side.opposite(), start: landing, count: 1 },
+          })
+        }
+      }
+    }
+  }
+
+  listed = extra_contacts_in(text)
+  expect listed.size == expected.size and expected.all(contact => listed.has(contact))
+}

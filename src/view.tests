@@ -1,5 +1,7 @@
+import json
 import ./desk { Desk }
 import ./edge_map { EdgeMap }
+import ./export
 import ./form { Field }
 import ./monitor { Mm }
 import ./reach
@@ -199,6 +201,48 @@ test "the pixel arrangement counts its extra contacts, and names the selected sc
 
   square = screen_after(square_desk(), "v")
   expect square.contains("keeps 4 of 4 crossings") and not square.contains("extra")
+}
+
+// The entries of one of the export's lists, each as the words that `read` makes of it.
+fn exported(map: EdgeMap, list: Str, read: fn(json.Node) -> Text fails json.Error) -> List<Text> {
+  json.parse(export.to_json(map)).at(list).list(f: read)
+}
+
+// Such as "A top C".
+fn way_of(entry: json.Node) -> Text {
+  (from, to) = (entry.at("from"), entry.at("to"))
+  "{from.at("screen").text()} {from.at("side").text()} {to.at("screen").text()}"
+}
+
+// The ways that the pixel arrangement marks with `word`, as each screen is selected in turn.
+fn ways_marked(edit app: App, word: Str) -> List<Text> {
+  var ways = List<Text>()
+  for _ in 0..app.map.desk.monitors.size {
+    lines = play(edit app, "\t", (200, 14)).lines().map(line => "{line.trim()}")
+    name = app.map.desk.monitors[app.selected].name
+    for side in Side.all {
+      line = lines.first_where(line => line.starts_with(side.name)) else panic("no {side} line")
+      for part in line.split_text("  ") {
+        if part.trim().strip_suffix(": {word}") is some(other) {
+          ways.push("{name} {side} {other}")
+        }
+      }
+    }
+  }
+
+  ways
+}
+
+test "the pixel arrangement shows the same extra contacts as the export" (seed: u64) {
+  var app = App(crowded_desk(seed))
+  heading = "{play(edit app, "v").lines()[0]}"
+  ways = exported(app.map, "extra_contacts", entry => way_of(entry))
+  expect ways_marked(edit app, "extra").sorted() == ways.sorted()
+  if ways.is_empty() {
+    expect not heading.contains("extra")
+  } else {
+    expect heading.contains("with {ways.size / 2} extra contact")
+  }
 }
 
 // Keys, and whole forms that make monitors of extreme sizes in extreme places.
