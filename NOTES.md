@@ -12,8 +12,7 @@
 - **Which matters more in the arrangement, height or every crossing?** Height does, so rows of
   mismatched monitors often lose a crossing between them: the trader's example keeps 7 of 9. Lining
   the rows up along their shared edge would keep more, with bigger jumps from side to side.
-- **Should the arrangement's other differences be reported?** Only lost crossings and jumps are.
-  Screens may also touch where the desk has a dead end, and a short crossing counts as kept even if
+- **Should the arrangement's other differences be reported?** A short crossing counts as kept even if
   its two screens only touch further along.
 - **Should a monitor that has no room to grow be refused?** It's moved, with a warning, and between
   close neighbours the nearest room can be a whole screen away. Undo brings it back.
@@ -28,6 +27,8 @@
 5. Every screen that I can't reach is named, and no other is.
 6. No two monitors stand in the same place on the desk, frames included.
 7. A desk that I've measured isn't lost or overwritten without my being told.
+8. Any two screens that touch in the arrangement have either a crossing or an extra contact on that
+   side, and never both.
 
 ## Other rules that a user would notice
 - An edge pixel faces whatever is straight out from its centre. If that's a frame, or nothing, it's
@@ -51,8 +52,11 @@
 - In the arrangement, side-by-side screens whose tops or bottoms are within a tenth of their height
   of each other are made flush, if that loses less of the crossings or lines them up better.
 - In the arrangement, screens that can't be reached stand 200 pixels to the right of the rest.
+- The `v` view's heading counts each pair of screens in an extra contact once. An edge's line names
+  its extra contacts before its crossings.
 - If the desk can't be saved, or something else has changed its file, a warning stays on the screen.
   If that's still so on quitting, the desk is printed, and the exit code is 1.
 - The desk's file is compared byte for byte, so the same desk laid out differently counts as a change.
   A file that can no longer be read brings up the warning too. No rescue copy is written.
-- An export only replaces an empty file or an earlier export. An empty desk isn't exported.
+- An export only replaces an empty file or an earlier export, with or without `extra_contacts`. An
+  empty desk isn't exported.

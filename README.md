@@ -42,7 +42,7 @@ Once a session has saved, it watches the desk's file. If something else changes 
 | `g` | Set the widest gap between frames that the pointer crosses, which starts at 100 mm |
 | `u` | Undo |
 | `p` | Take the test pen. Arrows move it, and Shift-arrows run it to the edge and across |
-| `v` | View the pixel arrangement, and how far each crossing would jump in it |
+| `v` | View the pixel arrangement, how far each crossing would jump in it, and its extra contacts |
 | `x`, `q` | Export, or quit |
 
 ## The export
@@ -51,6 +51,7 @@ It's JSON. Pixels count from 0 at the top or the left of a screen as it stands, 
 - `arrangement` has each screen's `name`, `x`, `y`, `width`, `height` and clockwise `rotation`. The main screen is first, at 0, 0.
 - `crossings` has each crossing once in each direction. Its `from` and `to` are each a `screen`, a `side`, a `start` pixel and a `count`. `is_in_arrangement` says whether the two screens also touch that way in the arrangement.
 - `dead_ends` has the rest of every edge, in the same form as `from`.
+- `extra_contacts` has the places where two screens touch in the arrangement, though no crossing joins them on that side. Each is there once in each direction, with a `from` and a `to` that cover just the pixels that touch. Meeting at a corner isn't touching.
 
 Pixel `p` of `from` leads to this pixel of `to`, with the division rounded down:
 

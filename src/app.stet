@@ -1,5 +1,5 @@
 // The state of the interface, and what the technician can do to it.
-import ./arrangement { arrange }
+import ./arrangement { Contact, arrange, extra_contacts }
 import ./desk { Desk }
 import ./edge_map { EdgeMap }
 import ./form { Form }
@@ -23,7 +23,7 @@ pub table Step | size: Int | larger: Step | smaller: Step {
 pub data Notice { text: Text = "", is_warning: Bool = false }
 
 // A change to the desk goes back to placing, so what the other modes hold can't go stale.
-pub type Mode = placing | pen(Pen) | pixels(List<Rect>)
+pub type Mode = placing | pen(Pen) | pixels(rects: List<Rect>, extras: List<Contact>)
 
 pub type Dialog = closed | monitor(Form) | gap(Text)
 
@@ -90,7 +90,8 @@ pub fn App.pick_up_pen(edit self) {
 
 pub fn App.show_pixels(edit self) {
   if @monitor() is none { return @warn("Add a monitor first.") }
-  @mode = :pixels(arrange(@map))
+  rects = arrange(@map)
+  @mode = :pixels(rects, extra_contacts(@map, rects))
 }
 
 pub fn App.move_pen(edit self, side: Side, distance: Int) {

@@ -2,7 +2,7 @@
 // system's display settings can hold.
 part proofs/arrangement
 
-import ./edge_map { EdgeMap }
+import ./edge_map { EdgeMap, is_on_edge }
 import ./geometry { Rect, Side, Span, are_touching, is_flush, is_free_place, same_size }
 import ./monitor { Monitor }
 import ./ruler { Ruler }
@@ -146,6 +146,29 @@ pub fn worst_jump(map: EdgeMap, seam: Seam, rects: [Rect]) -> F64? {
   [shared.start, shared.end - 1]
     .map(at => (a_ruler.centre_mm(at - a.start) - b_ruler.centre_mm(at - b.start)).abs())
     .max_by(jump => jump)
+}
+
+// That side of `screen` touches `other` in the arrangement.
+pub data Contact { screen: Size, side: Side, other: Size }
+
+// Where the arrangement lets the pointer through though no seam does, once in each direction.
+pub fn extra_contacts(map: EdgeMap, rects: [Rect]) -> List<Contact> {
+  var contacts = List<Contact>()
+  for screen, rect in rects {
+    for side in Side.all {
+      for other, other_rect in rects {
+        if rect.touches(other_rect, side) and not has_seam(map, screen, side, other) {
+          contacts.push(Contact { screen, side, other })
+        }
+      }
+    }
+  }
+
+  contacts
+}
+
+fn has_seam(map: EdgeMap, screen: Size, side: Side, other: Size) -> Bool {
+  map.seams.any(seam => is_on_edge(seam, screen, side) and seam.entry(side).screen == other)
 }
 
 fn taken(places: [Rect?]) -> List<Rect> {

@@ -2,7 +2,7 @@
 part proofs/export
 
 import json { Json }
-import ./arrangement { arrange, is_kept, joins_the_same_screens }
+import ./arrangement { Contact, arrange, extra_contacts, is_kept, joins_the_same_screens }
 import ./edge_map {
   EdgeMap, EdgePixel, Run, always_answers, are_apart, follows_its_run, gates_are_apart, go_around,
 }
@@ -16,6 +16,8 @@ data Export is Json {
   arrangement: List<Screen>,
   crossings: List<Crossing>,
   dead_ends: List<Stretch>,
+  // Older exports don't have this, and still have to be known for exports.
+  extra_contacts: List<ExtraContact> = [],
 }
 
 data Screen { name: Text, x: Int, y: Int, width: Int, height: Int, rotation: Int }
@@ -24,6 +26,8 @@ data Screen { name: Text, x: Int, y: Int, width: Int, height: Int, rotation: Int
 data Stretch { screen: Text, side: Side, start: Int, count: Int }
 
 data Crossing { from: Stretch, to: Stretch, is_in_arrangement: Bool }
+
+data ExtraContact { from: Stretch, to: Stretch }
 
 fn stretch(map: EdgeMap, screen: Size, side: Side, pixels: Span) -> Stretch {
   Stretch {
@@ -94,6 +98,14 @@ fn dead_ends_in(map: EdgeMap, runs: [Run]) -> List<Stretch> {
   runs.filter(run => run.seam is none).map(run => stretch(map, run.screen, run.side, run.pixels))
 }
 
+fn extra_contact(map: EdgeMap, contact: Contact, rects: [Rect]) -> ExtraContact {
+  (from, to, back) = (rects[contact.screen], rects[contact.other], contact.side.opposite())
+  ExtraContact {
+    from: stretch(map, contact.screen, contact.side, from.in_line_with(to, contact.side)),
+    to: stretch(map, contact.other, back, to.in_line_with(from, back)),
+  }
+}
+
 fn screen_at(map: EdgeMap, index: Size, rect: Rect) -> Screen {
   monitor = map.desk.monitors[index]
   Screen {
@@ -145,6 +157,7 @@ fn Export.new(map: EdgeMap) -> Export {
     arrangement: List.filled_by(rects.size, screen => screen_at(map, screen, rects[screen])),
     crossings: crossings_in(map, runs, rects),
     dead_ends: dead_ends_in(map, runs),
+    extra_contacts: extra_contacts(map, rects).map(contact => extra_contact(map, contact, rects)),
   }
 
   prove export.places_screens_at(rects)

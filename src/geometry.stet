@@ -134,6 +134,12 @@ pub fn Rect.touches(self, other: Rect, side: Side) -> Bool {
   @gap_to(other, side) == 0 and @span(side.axis.other()).overlaps(other.span(side.axis.other()))
 }
 
+// The part of this rectangle's `side` that's in line with `other`, counted from that side's start.
+pub fn Rect.in_line_with(self, other: Rect, side: Side) -> Span {
+  (own, theirs) = (@span(side.axis.other()), other.span(side.axis.other()))
+  own.intersection(theirs).shifted(-own.start)
+}
+
 pub spec fn same_size(a: Rect, b: Rect) -> Bool {
   a.x.end - a.x.start == b.x.end - b.x.start and a.y.end - a.y.start == b.y.end - b.y.start
 }

@@ -34,7 +34,7 @@ pub fn handle(edit app: App) {
   match app.mode {
     :placing => desk_keys(edit app)
     :pen(_) => pen_keys(edit app)
-    :pixels(_) => {}
+    :pixels(_, _) => {}
   }
 
   if ui.is_pressed(:char('p')) {
@@ -42,7 +42,7 @@ pub fn handle(edit app: App) {
   }
 
   if ui.is_pressed(:char('v')) {
-    if app.mode is :pixels(_) { app.go_back_to_placing() } else { app.show_pixels() }
+    if app.mode is :pixels(_, _) { app.go_back_to_placing() } else { app.show_pixels() }
   }
 
   if ui.is_pressed(:escape) { app.go_back_to_placing() }
@@ -96,7 +96,7 @@ pub fn help(app: App) -> List<(Text, Text)> {
       ("shift-arrows", "run to the edge and cross"),
       ("esc", "back"),
     ]
-    :pixels(_) => [("esc", "back")]
+    :pixels(_, _) => [("esc", "back")]
   }
 
   shared: List<(Text, Text)> = [

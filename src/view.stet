@@ -2,7 +2,7 @@
 import extra/term_ui as ui
 import extra/tui { Run, Style }
 import ./app { App }
-import ./arrangement { is_kept, worst_jump }
+import ./arrangement { Contact, is_kept, worst_jump }
 import ./dialogs
 import ./drawing { Mark }
 import ./geometry { Rect, Side }
@@ -18,7 +18,7 @@ pub fn show(edit app: App) {
     match app.mode {
       :placing => desk_page(app, monitor, none)
       :pen(pen) => desk_page(app, monitor, pen)
-      :pixels(rects) => pixel_page(app, monitor, rects)
+      :pixels(rects, extras) => pixel_page(app, monitor, rects, extras)
     }
   } else {
     ui.label("Desk map", style: Style { bold: true })
@@ -73,10 +73,10 @@ fn reach_line(app: App) {
   ui.text("Can't be reached from {main}: {app.unreachable.join(", ")}", style: alarm)
 }
 
-fn heading(name: Str, rest: Str) {
+fn heading(name: Str, rest: Str, wraps: Bool = false) {
   ui.styled_text(
     [Run { text: name, style: Style { bold: true } }, Run { text: "  {rest}" }],
-    wraps: false,
+    wraps: wraps,
   )
 }
 
@@ -103,12 +103,17 @@ fn desk_page(app: App, monitor: Monitor, pen: Pen?) {
   }
 }
 
-fn pixel_page(app: App, monitor: Monitor, rects: [Rect]) {
+fn arrangement_summary(app: App, rects: [Rect], extras: [Contact]) -> Text {
   kept = app.map.seams.count(seam => is_kept(seam, rects))
-  heading(
-    "Pixel arrangement",
-    "keeps {kept} of {app.map.seams.size.with_noun("crossing", "crossings")}",
-  )
+  summary = "keeps {kept} of {app.map.seams.size.with_noun("crossing", "crossings")}"
+  if extras.is_empty() { return summary }
+
+  pairs = extras.count(contact => contact.side.is_forward)
+  "{summary}, with {pairs.with_noun("extra contact", "extra contacts")}"
+}
+
+fn pixel_page(app: App, monitor: Monitor, rects: [Rect], extras: [Contact]) {
+  heading("Pixel arrangement", arrangement_summary(app, rects, extras), wraps: true)
   ui.canvas(
     (edit frame) => drawing.draw_pixels(edit frame, app.map, rects, app.unreachable, app.selected)
   )
@@ -116,11 +121,20 @@ fn pixel_page(app: App, monitor: Monitor, rects: [Rect]) {
   rect = rects[app.selected]
   heading(monitor.name, "{wording.resolution(monitor)} at {rect.x.start}, {rect.y.start}")
   for side in Side.all {
-    edge_line(side, app.map.runs(app.selected, side).filter_map(run => {
+    contacts = extras
+      .filter(contact => contact.screen == app.selected and contact.side == side)
+      .map(contact => Run {
+        text: "{app.map.desk.monitors[contact.other].name}: extra",
+        style: alarm,
+      })
+
+    crossings = app.map.runs(app.selected, side).filter_map(run => {
       seam = try run.seam
       name = app.map.desk.monitors[seam.entry(side).screen].name
       jump = worst_jump(app.map, seam, rects) else return Run { text: "{name}: lost", style: alarm }
       Run { text: "{name}: jumps up to {jump.to_fixed(0)} mm" }
-    }))
+    })
+
+    edge_line(side, contacts + crossings)
   }
 }

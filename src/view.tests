@@ -199,6 +199,9 @@ test "the pixel arrangement counts its extra contacts, and names the selected sc
   expect lines[0] == "Pixel arrangement  keeps 2 of 2 crossings, with 1 extra contact"
   expect lines.has("bottom  A: extra  B: jumps up to 200 mm")
 
+  var narrow = App(overhanging_desk())
+  expect play(edit narrow, "v", (40, 24)).contains("1 extra contact")
+
   square = screen_after(square_desk(), "v")
   expect square.contains("keeps 4 of 4 crossings") and not square.contains("extra")
 }
