@@ -1,7 +1,9 @@
 import ./desk_file
 import ./edge_map { EdgePixel }
 import ./monitor { Monitor }
-import ./samples { coarse, crowded_desk, desk_of, fine, overhanging_desk, square_desk }
+import ./samples {
+  coarse, crowded_desk, desk_of, fine, overhanging_desk, shifted_desk, square_desk,
+}
 
 test "the export has the arrangement, both ways of each crossing, the dead ends and the names" {
   text = to_json(EdgeMap(desk_of([coarse("A", 0, 0), fine("B", 520, 100), coarse("C", 0, 900)])))
@@ -63,6 +65,20 @@ test "screens that touch with no crossing are an extra contact, in each directio
 
 test "screens that only meet at a corner aren't an extra contact" {
   expect extra_contacts_in(to_json(EdgeMap(square_desk()))) == []
+}
+
+test "a crossing isn't in the arrangement if none of its own pixels touches the other screen" {
+  text = to_json(EdgeMap(shifted_desk()))
+  export = json.decode<Export>(text)
+  expect export.arrangement.map(screen => (screen.x, screen.y))
+    == [(0, 0), (2400, 300), (2400, -900)]
+
+  a = Stretch { screen: "A", side: :right, start: 0, count: 300 }
+  c = Stretch { screen: "C", side: :left, start: 900, count: 300 }
+  expect extra_contacts_in(text) == [Passage { from: a, to: c }, Passage { from: c, to: a }]
+
+  flags = export.crossings.map(way => "{way.from.screen}{way.to.screen} {way.is_in_arrangement}")
+  expect flags == ["AB true", "AC false", "BA true", "BC true", "CA false", "CB false"]
 }
 
 fn Stretch.has(self, name: Str, side: Side, pixel: Int) -> Bool {

@@ -45,6 +45,12 @@ pub fn overhanging_desk() -> Desk {
   desk_of([bare("A", 600, 2, 0, 0), bare("B", 600, 2, 600, 0), bare("C", 400, 4, 600, 300)])
 }
 
+// C stands on A and B. In the arrangement it's beside A, and only the part of it that was over A
+// touches B.
+pub fn shifted_desk() -> Desk {
+  desk_of([bare("A", 600, 4, 0, 0), bare("B", 400, 2, 600, 0), bare("C", 600, 4, 400, 300)])
+}
+
 pub fn square_desk() -> Desk {
   desk_of([
     bare("A", 600, 2, 0, 0),

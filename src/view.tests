@@ -5,7 +5,9 @@ import ./export
 import ./form { Field }
 import ./monitor { Mm }
 import ./reach
-import ./samples { coarse, crowded_desk, desk_of, fine, overhanging_desk, square_desk }
+import ./samples {
+  coarse, crowded_desk, desk_of, fine, overhanging_desk, shifted_desk, square_desk,
+}
 
 // B stands 100 mm higher than A.
 fn pair() -> Desk { desk_of([coarse("A", 0, 0), fine("B", 520, 100)]) }
@@ -204,6 +206,13 @@ test "the pixel arrangement counts its extra contacts, and names the selected sc
 
   square = screen_after(square_desk(), "v")
   expect square.contains("keeps 4 of 4 crossings") and not square.contains("extra")
+}
+
+test "a crossing that only works one way isn't kept, and is lost from where the pointer sticks" {
+  from_c = screen_after(shifted_desk(), "v\t\t")
+  expect from_c.contains("keeps 1 of 3 crossings, with 1 extra contact")
+  expect from_c.contains("bottom  A: lost  B: lost")
+  expect screen_after(shifted_desk(), "v\t").contains("top     C: jumps up to 200 mm")
 }
 
 // The entries of one of the export's lists, each as the words that `read` makes of it.
