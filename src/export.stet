@@ -6,7 +6,7 @@ import ./arrangement { Contact, arrange, extra_contacts, is_kept, joins_the_same
 import ./edge_map {
   EdgeMap, EdgePixel, Run, always_answers, are_apart, follows_its_run, gates_are_apart, go_around,
 }
-import ./geometry { Rect, Side, Span, is_flush }
+import ./geometry { Rect, Side, Span, is_across }
 import ./reach { unreachable_names }
 import ./ruler { carried, comes_back, is_within_a_pixel }
 import ./seams { Seam }

@@ -155,3 +155,18 @@ test "the extra contacts are just where the pointer gets through with no crossin
   listed = extra_contacts_in(text)
   expect listed.size == expected.size and expected.all(contact => listed.has(contact))
 }
+
+test "a crossing is in the arrangement just if the pointer crosses from one of its pixels" (
+  seed: u64,
+) {
+  export = json.decode<Export>(to_json(EdgeMap(crowded_desk(seed))))
+  for screen in export.arrangement {
+    for crossing in export.crossings.filter(crossing => crossing.from.screen == screen.name) {
+      from = crossing.from
+      reached = List
+        .filled_by(from.count, at => from.start + at)
+        .filter_map(pixel => export.beyond(screen, from.side, pixel)?.0)
+      expect crossing.is_in_arrangement == reached.has(crossing.to.screen)
+    }
+  }
+}

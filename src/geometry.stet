@@ -123,6 +123,15 @@ pub spec fn is_flush(a: Rect, side: Side, b: Rect) -> Bool {
   }
 }
 
+// `b` is straight across from that pixel of `a`'s side, and touches it. Pixels count from the top
+// or the left of `a`.
+pub spec fn is_across(a: Rect, side: Side, pixel: Int, b: Rect) -> Bool {
+  (own, theirs) = if side is :left | :right { (a.y, b.y) } else { (a.x, b.x) }
+  distance(a, side, b) == 0
+    and 0 <= pixel < own.end - own.start
+    and theirs.start <= own.start + pixel < theirs.end
+}
+
 pub spec fn are_touching(a: Rect, b: Rect) -> Bool {
   is_flush(a, :left, b) or is_flush(a, :right, b) or is_flush(a, :top, b) or is_flush(a, :bottom, b)
 }

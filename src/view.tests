@@ -215,13 +215,12 @@ test "a crossing that only works one way isn't kept, and is lost from where the 
   expect screen_after(shifted_desk(), "v\t").contains("top     C: jumps up to 200 mm")
 }
 
-// The entries of one of the export's lists, each as the words that `read` makes of it.
-fn exported(map: EdgeMap, list: Str, read: fn(json.Node) -> Text fails json.Error) -> List<Text> {
-  json.parse(export.to_json(map)).at(list).list(f: read)
+fn exported(map: EdgeMap, list: Str) -> List<json.Tree> {
+  json.parse(export.to_json(map)).at(list).list(f: entry => entry.tree())
 }
 
 // Such as "A top C".
-fn way_of(entry: json.Node) -> Text {
+fn way_of(entry: json.Tree) -> Text {
   (from, to) = (entry.at("from"), entry.at("to"))
   "{from.at("screen").text()} {from.at("side").text()} {to.at("screen").text()}"
 }
@@ -248,13 +247,27 @@ fn ways_marked(edit app: App, word: Str) -> List<Text> {
 test "the pixel arrangement shows the same extra contacts as the export" (seed: u64) {
   var app = App(crowded_desk(seed))
   heading = "{play(edit app, "v").lines()[0]}"
-  ways = exported(app.map, "extra_contacts", entry => way_of(entry))
+  ways = exported(app.map, "extra_contacts").map(entry => way_of(entry))
   expect ways_marked(edit app, "extra").sorted() == ways.sorted()
   if ways.is_empty() {
     expect not heading.contains("extra")
   } else {
     expect heading.contains("with {ways.size / 2} extra contact")
   }
+}
+
+test "the pixel arrangement loses the same crossings as the export" (seed: u64) {
+  var app = App(crowded_desk(seed))
+  heading = "{play(edit app, "v").lines()[0]}"
+  crossings = exported(app.map, "crossings")
+  lost = crossings.filter(crossing => not crossing.at("is_in_arrangement").bool())
+  expect ways_marked(edit app, "lost").sorted() == lost.map(entry => way_of(entry)).sorted()
+
+  kept_both_ways = crossings.count(crossing => {
+    not lost.any(entry => ["from", "to"].any(end => entry.at(end).equals(crossing.at("from"))))
+  })
+
+  expect heading.contains("keeps {kept_both_ways / 2} of {crossings.size / 2} ")
 }
 
 // Keys, and whole forms that make monitors of extreme sizes in extreme places.

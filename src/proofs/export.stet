@@ -35,7 +35,7 @@ spec fn Crossing.stands_for(self, map: EdgeMap, run: Run) -> Bool {
     )
 }
 
-// `is_in_arrangement` is true just if the crossing's two screens touch, on that side.
+// `is_in_arrangement` is true just if the pointer can cross from one of the crossing's own pixels.
 spec fn Crossing.is_flagged_by(self, map: EdgeMap, rects: [Rect]) -> Bool {
   every i, a in rects {
     every j, b in rects {
@@ -43,7 +43,9 @@ spec fn Crossing.is_flagged_by(self, map: EdgeMap, rects: [Rect]) -> Bool {
           and j < map.desk.monitors.size
           and map.desk.monitors[i].name == @from.screen
           and map.desk.monitors[j].name == @to.screen {
-        @is_in_arrangement == is_flush(a, @from.side, b)
+        @is_in_arrangement == any pixel in @from.start..@from.start + @from.count {
+          is_across(a, @from.side, pixel, b)
+        }
       }
     }
   }
