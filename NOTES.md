@@ -12,8 +12,6 @@
 - **Which matters more in the arrangement, height or every crossing?** Height does, so rows of
   mismatched monitors often lose a crossing between them: the trader's example keeps 7 of 9. Lining
   the rows up along their shared edge would keep more, with bigger jumps from side to side.
-- **Should the arrangement's other differences be reported?** A short crossing counts as kept even if
-  its two screens only touch further along.
 - **Should a monitor that has no room to grow be refused?** It's moved, with a warning, and between
   close neighbours the nearest room can be a whole screen away. Undo brings it back.
 - **Should quitting warn that the export is older than the desk?** It doesn't.
@@ -29,6 +27,8 @@
 7. A desk that I've measured isn't lost or overwritten without my being told.
 8. Any two screens that touch in the arrangement have either a crossing or an extra contact on that
    side, and never both.
+9. A crossing is marked as in the arrangement just where the pointer can really cross there, from at
+   least one of its own pixels.
 
 ## Other rules that a user would notice
 - An edge pixel faces whatever is straight out from its centre. If that's a frame, or nothing, it's
@@ -50,10 +50,15 @@
 - The list of unreachable screens takes the rows that it needs from the map. If the terminal is too
   small even so, it ends in an ellipsis, and the export has the whole list.
 - In the arrangement, side-by-side screens whose tops or bottoms are within a tenth of their height
-  of each other are made flush, if that loses less of the crossings or lines them up better.
+  of each other are made flush, if that lets more of the facing screens touch or lines them up better.
 - In the arrangement, screens that can't be reached stand 200 pixels to the right of the rest.
-- The `v` view's heading counts each pair of screens in an extra contact once. An edge's line names
-  its extra contacts before its crossings.
+- The `v` view's heading counts a crossing as kept only if it's in the arrangement both ways, and
+  counts each pair of screens in an extra contact once.
+- In that view, an edge's line names its extra contacts and then its crossings. A crossing is lost
+  there if the direction that leaves the selected screen is. Otherwise its jump is the worst along
+  all that the two screens share.
+- Screens that touch and have a crossing on that side are no extra contact, even if it's lost, and
+  even where they touch beyond its pixels.
 - If the desk can't be saved, or something else has changed its file, a warning stays on the screen.
   If that's still so on quitting, the desk is printed, and the exit code is 1.
 - The desk's file is compared byte for byte, so the same desk laid out differently counts as a change.

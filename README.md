@@ -49,7 +49,7 @@ Once a session has saved, it watches the desk's file. If something else changes 
 It's JSON. Pixels count from 0 at the top or the left of a screen as it stands, after rotation.
 - `unreachable` names the screens that can't be reached from the main one.
 - `arrangement` has each screen's `name`, `x`, `y`, `width`, `height` and clockwise `rotation`. The main screen is first, at 0, 0.
-- `crossings` has each crossing once in each direction. Its `from` and `to` are each a `screen`, a `side`, a `start` pixel and a `count`. `is_in_arrangement` says whether the two screens also touch that way in the arrangement.
+- `crossings` has each crossing once in each direction. Its `from` and `to` are each a `screen`, a `side`, a `start` pixel and a `count`. `is_in_arrangement` says whether at least one of the `from` pixels has the `to` screen straight across from it in the arrangement, touching. So the two directions may differ.
 - `dead_ends` has the rest of every edge, in the same form as `from`.
 - `extra_contacts` has the places where two screens touch in the arrangement, though no crossing joins them on that side. Each is there once in each direction, with a `from` and a `to` that cover just the pixels that touch. Meeting at a corner isn't touching.
 
@@ -76,7 +76,7 @@ All of that is about the crossings that were found. That none is missed is only 
 **The export**
 - Every edge pixel is listed exactly once, in a crossing or a dead end.
 - The formula above takes each pixel of a crossing to where the program's own lookup does, and a dead end's pixels lead nowhere. Each crossing is also listed in the other direction, and the formula comes back by it within one pixel of the coarser screen.
-- Each screen has its own name, size and rotation, and the exported positions keep the arrangement's rules above. `unreachable` has the screens described above, and `is_in_arrangement` is true just where the two screens touch on that side, though perhaps not at the crossing's own pixels.
+- Each screen has its own name, size and rotation, and the exported positions keep the arrangement's rules above. `unreachable` has the screens described above, and `is_in_arrangement` is true just where the other screen is straight across from one of the crossing's own pixels, and touches it.
 - The JSON text stands for exactly those values. That making the export doesn't panic is only tested, and so is writing it to the file.
 
 **The desk**

@@ -3,7 +3,7 @@
 part proofs/arrangement
 
 import ./edge_map { EdgeMap, is_on_edge }
-import ./geometry { Rect, Side, Span, are_touching, is_flush, is_free_place, same_size }
+import ./geometry { Rect, Side, Span, are_touching, is_across, is_free_place, same_size }
 import ./monitor { Monitor }
 import ./ruler { Ruler }
 import ./seams { Seam }
@@ -120,23 +120,33 @@ pub fn arrange(map: EdgeMap) -> List<Rect> {
   rects
 }
 
-// Whether a pointer can cross between a seam's two screens, that way, in the arrangement.
-pub fn is_kept(seam: Seam, rects: [Rect]) -> Bool {
-  spec first = rects[seam.first.screen]
-  spec second = rects[seam.second.screen]
+// Whether a pointer that's moving towards `side` gets over a seam in the arrangement, from at least
+// one pixel of its gate. The way back has its own gate, so its answer may differ.
+pub fn can_cross(seam: Seam, side: Side, rects: [Rect]) -> Bool {
   require seam.first.screen < rects.size, seam.second.screen < rects.size
-  claim result == match seam.axis {
-    :horizontal => is_flush(first, :right, second)
-    :vertical => is_flush(first, :bottom, second)
+  spec exit = seam.exit(side)
+  claim result == any pixel in exit.pixels.start..exit.pixels.end {
+    is_across(rects[exit.screen], side, pixel, rects[seam.entry(side).screen])
   }
 
-  rects[seam.first.screen].touches(rects[seam.second.screen], seam.axis.forward())
+  (from, to) = (rects[seam.exit(side).screen], rects[seam.entry(side).screen])
+  facing = seam.exit(side).pixels.intersection(from.in_line_with(to, side))
+  if from.gap_to(to, side) != 0 or facing.is_empty() { return false }
+
+  prove is_across(from, side, facing.start, to)
+  true
+}
+
+pub fn is_kept(seam: Seam, rects: [Rect]) -> Bool {
+  side = seam.axis.forward()
+  can_cross(seam, side, rects) and can_cross(seam, side.opposite(), rects)
 }
 
 // The furthest that the arrangement moves the pointer out of line, in millimetres, as it crosses
-// between a seam's screens. That's at one end of the stretch where they touch. None if they don't.
-pub fn worst_jump(map: EdgeMap, seam: Seam, rects: [Rect]) -> F64? {
-  if not is_kept(seam, rects) { return none }
+// between a seam's screens. That's at one end of the stretch where they touch. None if the seam
+// can't be crossed towards `side`.
+pub fn worst_jump(map: EdgeMap, seam: Seam, side: Side, rects: [Rect]) -> F64? {
+  if not can_cross(seam, side, rects) { return none }
 
   (first, second, along) = (seam.first.screen, seam.second.screen, seam.axis.other())
   (a, b) = (rects[first].span(along), rects[second].span(along))
@@ -223,7 +233,8 @@ fn best_group(map: EdgeMap, start: Size) -> Places {
   if group_cost(map, flush) < group_cost(map, exact) { flush } else { exact }
 }
 
-// The real length of the seams that a group loses, and then the worst slip in height on the rest.
+// The real length of the seams whose screens don't touch, and then the worst slip in height on the
+// rest.
 fn group_cost(map: EdgeMap, group: [Rect?]) -> (Int, Int) {
   require group.size == map.desk.monitors.size
 
@@ -333,7 +344,8 @@ fn Tie.proposals(self, rect: Rect, obstacles: [Rect]) -> List<Rect> {
   proposals
 }
 
-// Losing a seam is worse than any slip, and a long seam counts for more than a short one.
+// Parting a seam's screens is worse than any slip, and a long seam counts for more than a short
+// one.
 fn cost(place: Rect, ties: [Tie]) -> (Int, Int) {
   lost = ties.filter(tie => not tie.anchor.touches(place, tie.side))
   slip = ties.sum(tie => tie.error(place).abs() + tie.anchor.gap_to(place, tie.side).abs())

@@ -64,7 +64,7 @@ test "a wall of equal monitors keeps every crossing, and the pointer stays near 
     expect is_kept(seam, rects)
 
     // A plain grid would be out by no more than the monitors are.
-    if seam.axis is :horizontal and worst_jump(map, seam, rects) is some(jump) {
+    if seam.axis is :horizontal and worst_jump(map, seam, :right, rects) is some(jump) {
       expect jump <= 11.0
     }
   }
@@ -95,8 +95,9 @@ test "the same screens can be reached in the arrangement as on the desk" (seed: 
 test "the worst jump is at an end of the shared edge" {
   // B's middle 100 mm lies along all 300 mm of A.
   map = EdgeMap(desk_of([coarse("A", 0, 0), fine("B", 520, 0)]))
-  expect worst_jump(map, map.seams[0], arrange(map)).map(jump => jump.to_fixed(1)) == "99.8"
-  expect worst_jump(map, map.seams[0], [Rect(0, 0, 1000, 600), Rect(1001, 0, 3000, 1800)]) is none
+  expect worst_jump(map, map.seams[0], :right, arrange(map)).map(jump => jump.to_fixed(1)) == "99.8"
+  expect worst_jump(map, map.seams[0], :right, [Rect(0, 0, 1000, 600), Rect(1001, 0, 3000, 1800)])
+    is none
 }
 
 // The proofs leave out overflow, so this has the widest mix of resolutions, at the desk's far

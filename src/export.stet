@@ -2,7 +2,7 @@
 part proofs/export
 
 import json { Json }
-import ./arrangement { Contact, arrange, extra_contacts, is_kept, joins_the_same_screens }
+import ./arrangement { Contact, arrange, can_cross, extra_contacts, joins_the_same_screens }
 import ./edge_map {
   EdgeMap, EdgePixel, Run, always_answers, are_apart, follows_its_run, gates_are_apart, go_around,
 }
@@ -72,7 +72,7 @@ fn crossings_in(map: EdgeMap, runs: [Run], rects: [Rect]) -> List<Crossing> {
     crossings.push(Crossing {
       from: stretch(map, run.screen, run.side, run.pixels),
       to: stretch(map, entry.screen, run.side.opposite(), entry.pixels),
-      is_in_arrangement: is_kept(seam, rects),
+      is_in_arrangement: can_cross(seam, run.side, rects),
     })
   }
 

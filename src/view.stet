@@ -131,7 +131,8 @@ fn pixel_page(app: App, monitor: Monitor, rects: [Rect], extras: [Contact]) {
     crossings = app.map.runs(app.selected, side).filter_map(run => {
       seam = try run.seam
       name = app.map.desk.monitors[seam.entry(side).screen].name
-      jump = worst_jump(app.map, seam, rects) else return Run { text: "{name}: lost", style: alarm }
+      jump = worst_jump(app.map, seam, side, rects)
+        else return Run { text: "{name}: lost", style: alarm }
       Run { text: "{name}: jumps up to {jump.to_fixed(0)} mm" }
     })
 

@@ -212,7 +212,7 @@ test "a crossing that only works one way isn't kept, and is lost from where the 
   from_c = screen_after(shifted_desk(), "v\t\t")
   expect from_c.contains("keeps 1 of 3 crossings, with 1 extra contact")
   expect from_c.contains("bottom  A: lost  B: lost")
-  expect screen_after(shifted_desk(), "v\t").contains("top     C: jumps up to 200 mm")
+  expect screen_after(shifted_desk(), "v\t").contains("top     C: jumps up to 400 mm")
 }
 
 fn exported(map: EdgeMap, list: Str) -> List<json.Tree> {
