@@ -77,6 +77,7 @@ All of that is about the crossings that were found. That none is missed is only 
 - Every edge pixel is listed exactly once, in a crossing or a dead end.
 - The formula above takes each pixel of a crossing to where the program's own lookup does, and a dead end's pixels lead nowhere. Each crossing is also listed in the other direction, and the formula comes back by it within one pixel of the coarser screen.
 - Each screen has its own name, size and rotation, and the exported positions keep the arrangement's rules above. `unreachable` has the screens described above, and `is_in_arrangement` is true just where the other screen is straight across from one of the crossing's own pixels, and touches it.
+- Two screens that touch have either a crossing or an extra contact on that side, and never both. Screens that don't touch have no extra contact. Each is listed once in each direction, and covers exactly the pixels that touch.
 - The JSON text stands for exactly those values. That making the export doesn't panic is only tested, and so is writing it to the file.
 
 **The desk**
@@ -88,5 +89,6 @@ All of that is about the crossings that were found. That none is missed is only 
 - That every stretch that should be a crossing is one. Every edge pixel of generated desks is compared with a plain model that looks straight out from it.
 - That the arrangement lines up the crossings well. Generated grids of equal monitors, each up to 10 mm out of place, keep every crossing. Mismatched monitors often lose some, which `v` shows. It's built a screen at a time, so it isn't always the best possible.
 - That pixel positions don't overflow, on a wall of 400 monitors and on mixes of the largest and smallest resolutions.
-- The screen, the keys, the forms and the pen, and where a monitor goes when it has no room.
+- The screen, the keys, the forms and the pen, and where a monitor goes when it has no room. On generated desks, what `v` counts and marks as lost or extra is compared with the export.
+- That `x` replaces an earlier export, including one with no `extra_contacts`, and nothing else.
 - Saving the desk and reading it back, including a failing disk, a power cut after a save, two copies at once, and the warning. Generated sessions overwrite, remove and put back the file, in every view and form.

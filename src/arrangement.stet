@@ -3,7 +3,7 @@
 part proofs/arrangement
 
 import ./edge_map { EdgeMap, is_on_edge }
-import ./geometry { Rect, Side, Span, are_touching, is_across, is_free_place, same_size }
+import ./geometry { Rect, Side, Span, are_touching, is_across, is_flush, is_free_place, same_size }
 import ./monitor { Monitor }
 import ./ruler { Ruler }
 import ./seams { Seam }
@@ -161,12 +161,43 @@ pub fn worst_jump(map: EdgeMap, seam: Seam, side: Side, rects: [Rect]) -> F64? {
 // That side of `screen` touches `other` in the arrangement.
 pub data Contact { screen: Size, side: Side, other: Size }
 
+pub spec fn Contact.is_extra(self, map: EdgeMap, rects: [Rect]) -> Bool {
+  @screen < rects.size
+    and @other < rects.size
+    and is_flush(rects[@screen], @side, rects[@other])
+    and not has_seam(map, @screen, @side, @other)
+}
+
 // Where the arrangement lets the pointer through though no seam does, once in each direction.
 pub fn extra_contacts(map: EdgeMap, rects: [Rect]) -> List<Contact> {
+  claim every contact: Contact { result.has(contact) == contact.is_extra(map, rects) }
+  claim every j in 0..result.size {
+    every i in 0..j { result[i] != result[j] }
+  }
+
   var contacts = List<Contact>()
   for screen, rect in rects {
-    for side in Side.all {
+    invariant every contact: Contact {
+      contacts.has(contact) == (contact.screen < screen and contact.is_extra(map, rects))
+    }
+
+    for tried, side in Side.all {
+      invariant every contact: Contact {
+        contacts.has(contact)
+          == ((contact.screen < screen or (contact.screen == screen and Int(contact.side) < tried))
+            and contact.is_extra(map, rects))
+      }
+
       for other, other_rect in rects {
+        invariant every contact: Contact {
+          contacts.has(contact)
+            == ((contact.screen < screen
+                or (contact.screen == screen
+                  and (Int(contact.side) < tried
+                    or (contact.side == side and contact.other < other))))
+              and contact.is_extra(map, rects))
+        }
+
         if rect.touches(other_rect, side) and not has_seam(map, screen, side, other) {
           contacts.push(Contact { screen, side, other })
         }
@@ -177,7 +208,7 @@ pub fn extra_contacts(map: EdgeMap, rects: [Rect]) -> List<Contact> {
   contacts
 }
 
-fn has_seam(map: EdgeMap, screen: Size, side: Side, other: Size) -> Bool {
+pub fn has_seam(map: EdgeMap, screen: Size, side: Side, other: Size) -> Bool {
   map.seams.any(seam => is_on_edge(seam, screen, side) and seam.entry(side).screen == other)
 }
 

@@ -2,11 +2,14 @@
 part proofs/export
 
 import json { Json }
-import ./arrangement { Contact, arrange, can_cross, extra_contacts, joins_the_same_screens }
+import ./arrangement {
+  Contact, arrange, can_cross, extra_contacts, has_seam, joins_the_same_screens,
+}
 import ./edge_map {
   EdgeMap, EdgePixel, Run, always_answers, are_apart, follows_its_run, gates_are_apart, go_around,
+  is_on_edge,
 }
-import ./geometry { Rect, Side, Span, is_across }
+import ./geometry { Rect, Side, Span, is_across, is_flush }
 import ./reach { unreachable_names }
 import ./ruler { carried, comes_back, is_within_a_pixel }
 import ./seams { Seam }
@@ -99,6 +102,8 @@ fn dead_ends_in(map: EdgeMap, runs: [Run]) -> List<Stretch> {
 }
 
 fn extra_contact(map: EdgeMap, contact: Contact, rects: [Rect]) -> ExtraContact {
+  claim if contact.is_extra(map, rects) { result.stands_for(map, contact, rects) }
+
   (from, to, back) = (rects[contact.screen], rects[contact.other], contact.side.opposite())
   ExtraContact {
     from: stretch(map, contact.screen, contact.side, from.in_line_with(to, contact.side)),
@@ -144,7 +149,10 @@ fn Export.new(map: EdgeMap) -> Export {
     result.places_screens_at(rects)
       and joins_the_same_screens(rects, map.seams)
       and every crossing in result.crossings { crossing.is_flagged_by(map, rects) }
+      and result.lists_extra_contacts(map, rects)
   }
+
+  claim result.lists_no_contact_twice()
 
   // proofs/export.stet goes on from these three to the rules of crossing.
   claim result.lists_no_pixel_twice()

@@ -51,6 +51,50 @@ spec fn Crossing.is_flagged_by(self, map: EdgeMap, rects: [Rect]) -> Bool {
   }
 }
 
+// The stretch has just the pixels of that side of `screen` that `other` touches.
+spec fn Stretch.is_where_touched(
+  self,
+  map: EdgeMap,
+  rects: [Rect],
+  screen: Size,
+  side: Side,
+  other: Size,
+) -> Bool {
+  screen < map.desk.monitors.size
+    and screen < rects.size
+    and other < rects.size
+    and @screen == map.desk.monitors[screen].name
+    and @side == side
+    and every pixel: Int {
+      (@start <= pixel < @start + @count) == is_across(rects[screen], side, pixel, rects[other])
+    }
+}
+
+spec fn ExtraContact.stands_for(self, map: EdgeMap, contact: Contact, rects: [Rect]) -> Bool {
+  contact.is_extra(map, rects)
+    and @from.is_where_touched(map, rects, contact.screen, contact.side, contact.other)
+    and @to.is_where_touched(map, rects, contact.other, contact.side.opposite(), contact.screen)
+}
+
+spec fn Export.lists_extra_contacts(self, map: EdgeMap, rects: [Rect]) -> Bool {
+  (every extra in @extra_contacts {
+    any contact: Contact { extra.stands_for(map, contact, rects) }
+  })
+    and every contact: Contact {
+      if contact.is_extra(map, rects) {
+        any extra in @extra_contacts { extra.stands_for(map, contact, rects) }
+      }
+    }
+}
+
+spec fn Export.lists_no_contact_twice(self) -> Bool {
+  every j, b in @extra_contacts {
+    every a in @extra_contacts[..j] {
+      a.from.screen != b.from.screen or a.from.side != b.from.side or a.to.screen != b.to.screen
+    }
+  }
+}
+
 spec fn Export.places_screens_at(self, rects: [Rect]) -> Bool {
   rects.size == @arrangement.size and every i, screen in @arrangement {
     (rects[i].x.start, rects[i].x.end) == (screen.x, screen.x + screen.width)
@@ -235,4 +279,46 @@ pub proof fn lands_within_a_pixel(
       prove carried(landing, entry.pixels, run.pixels) == back.landing(landing)
     }
   }
+}
+
+spec fn Export.has_crossing(self, from: Str, side: Side, to: Str) -> Bool {
+  any way in @crossings {
+    way.from.screen == from and way.from.side == side and way.to.screen == to
+  }
+}
+
+spec fn Export.has_extra_contact(self, from: Str, side: Side, to: Str) -> Bool {
+  any way in @extra_contacts {
+    way.from.screen == from and way.from.side == side and way.to.screen == to
+  }
+}
+
+// Screens that touch have a crossing or an extra contact on that side, and never both. Screens that
+// don't touch have no extra contact.
+pub proof fn accounts_for_every_contact(
+  map: EdgeMap,
+  export: Export,
+  rects: [Rect],
+  contact: Contact,
+) {
+  require export.lists_only_real_runs(map), export.lists_every_pixel(map)
+  require export.lists_extra_contacts(map, rects), rects.size == map.desk.monitors.size
+  require contact.screen < rects.size, contact.other < rects.size
+
+  spec from = map.desk.monitors[contact.screen].name
+  spec to = map.desk.monitors[contact.other].name
+  claim export.has_extra_contact(from, contact.side, to)
+    == (is_flush(rects[contact.screen], contact.side, rects[contact.other])
+      and not export.has_crossing(from, contact.side, to))
+
+  if map.seams.first_where(
+    seam => is_on_edge(seam, contact.screen, contact.side)
+      and seam.entry(contact.side).screen == contact.other
+  ) is some(seam) {
+    lists_seam(map, export, seam, contact.side)
+  }
+
+  prove export.has_crossing(from, contact.side, to)
+    == has_seam(map, contact.screen, contact.side, contact.other)
+  prove export.has_extra_contact(from, contact.side, to) == contact.is_extra(map, rects)
 }
