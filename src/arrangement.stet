@@ -177,17 +177,7 @@ pub fn extra_contacts(map: EdgeMap, rects: [Rect]) -> List<Contact> {
 
   var contacts = List<Contact>()
   for screen, rect in rects {
-    invariant every contact: Contact {
-      contacts.has(contact) == (contact.screen < screen and contact.is_extra(map, rects))
-    }
-
     for tried, side in Side.all {
-      invariant every contact: Contact {
-        contacts.has(contact)
-          == ((contact.screen < screen or (contact.screen == screen and Int(contact.side) < tried))
-            and contact.is_extra(map, rects))
-      }
-
       for other, other_rect in rects {
         invariant every contact: Contact {
           contacts.has(contact)

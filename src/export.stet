@@ -61,7 +61,6 @@ fn crossings_in(map: EdgeMap, runs: [Run], rects: [Rect]) -> List<Crossing> {
 
   var crossings = List<Crossing>()
   for at, run in runs {
-    invariant every crossing in crossings { crossing.is_flagged_by(map, rects) }
     invariant every crossing in crossings {
       any done in 0..at { crossing.stands_for(map, runs[done]) }
     }
