@@ -1,20 +1,7 @@
 # Notes
 
 ## Open questions about the spec
-- **Is a corner pixel one edge pixel, or two?** It's taken as two, one on each of its edges. In a
-  grid, a corner leads to one screen sideways and to another downward. Shutting one of those ways
-  would make the pointer stick in the corner.
-- **How far apart can two monitors stand and still face each other?** The spec doesn't say, and
-  without a limit the pointer would shoot across the desk through any slit between two frames. So
-  each desk has a *widest gap*, measured between frames, which starts at 100 mm and can be changed.
-- **Reached from where?** From the main screen, which is the first in the desk.
-- **What reads the export?** No format is named, so it's JSON, which README.md describes.
-- **Which matters more in the arrangement, height or every crossing?** Height does, so rows of
-  mismatched monitors often lose a crossing between them: the trader's example keeps 7 of 9. Lining
-  the rows up along their shared edge would keep more, with bigger jumps from side to side.
-- **Should a monitor that has no room to grow be refused?** It's moved, with a warning, and between
-  close neighbours the nearest room can be a whole screen away. Undo brings it back.
-- **Should quitting warn that the export is older than the desk?** It doesn't.
+None.
 
 ## Rules that must always hold
 1. An edge pixel never leads to two screens.
@@ -31,6 +18,10 @@
    least one of its own pixels.
 
 ## Other rules that a user would notice
+- A corner pixel is one pixel on each of two edges, so it can lead to a different screen by each.
+- Monitors face each other across no more than the desk's *widest gap*, measured between frames,
+  which starts at 100 mm.
+- Reach is from the main screen, which is the first in the desk.
 - An edge pixel faces whatever is straight out from its centre. If that's a frame, or nothing, it's
   a dead end: the pointer isn't pulled up or down to the nearest picture.
 - A facing stretch with under three pixels on either screen is a dead end, since rounding on one so
@@ -42,15 +33,19 @@
   within 1 km of 0.
 - An arrow stops a monitor against another's frame. One that has no room to turn or grow is moved
   to the nearest free place, by distance across plus distance up or down, with a warning. A typed
-  position that overlaps is refused instead.
+  position that overlaps is refused instead. Between close neighbours, the nearest free place can be
+  a whole screen away.
 - A new monitor starts as a copy of the selected one, in the first room to its right.
 - Making a screen the main one swaps it with the first in Tab's order.
 - A run of arrow moves is undone as one. Undo doesn't outlast the session.
 - A move of the pen ends as soon as it has crossed, so the opposite arrow comes straight back.
 - The list of unreachable screens takes the rows that it needs from the map. If the terminal is too
   small even so, it ends in an ellipsis, and the export has the whole list.
+- In the arrangement, height comes before keeping every crossing, so rows of mismatched monitors
+  often lose one between them.
 - In the arrangement, side-by-side screens whose tops or bottoms are within a tenth of their height
-  of each other are made flush, if that lets more of the facing screens touch or lines them up better.
+  of each other are made flush, if that lets more of the facing screens touch or lines them up
+  better.
 - In the arrangement, screens that can't be reached stand 200 pixels to the right of the rest.
 - The `v` view's heading counts a crossing as kept only if it's in the arrangement both ways, and
   counts each pair of screens in an extra contact once.
@@ -61,7 +56,8 @@
   even where they touch beyond its pixels.
 - If the desk can't be saved, or something else has changed its file, a warning stays on the screen.
   If that's still so on quitting, the desk is printed, and the exit code is 1.
-- The desk's file is compared byte for byte, so the same desk laid out differently counts as a change.
-  A file that can no longer be read brings up the warning too. No rescue copy is written.
+- The desk's file is compared byte for byte, so the same desk laid out differently counts as a
+  change. A file that can no longer be read brings up the warning too. No rescue copy is written.
+- The export is JSON. Quitting doesn't warn that it's older than the desk.
 - An export only replaces an empty file or an earlier export, with or without `extra_contacts`. An
   empty desk isn't exported.
