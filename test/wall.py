@@ -47,3 +47,17 @@ assert len(export["crossings"]) == 4 * SIDE * (SIDE - 1)
 for a, b in itertools.combinations(export["arrangement"], 2):
     assert (a["x"] + a["width"] <= b["x"] or b["x"] + b["width"] <= a["x"]
             or a["y"] + a["height"] <= b["y"] or b["y"] + b["height"] <= a["y"]), (a, b)
+
+
+def way(entry):
+    return entry["from"]["screen"], entry["from"]["side"], entry["to"]["screen"]
+
+
+touching = set()
+for a, b in itertools.permutations(export["arrangement"], 2):
+    for at, size, along, length, side, back in [("x", "width", "y", "height", "right", "left"),
+                                                ("y", "height", "x", "width", "bottom", "top")]:
+        if a[at] + a[size] == b[at] and -b[length] < b[along] - a[along] < a[length]:
+            touching |= {(a["name"], side, b["name"]), (b["name"], back, a["name"])}
+extras = sorted(map(way, export["extra_contacts"]))
+assert extras and extras == sorted(touching - set(map(way, export["crossings"])))
