@@ -90,5 +90,5 @@ All of that is about the crossings that were found. That none is missed is only 
 - That the arrangement lines up the crossings well. Generated grids of equal monitors, each up to 10 mm out of place, keep every crossing. Mismatched monitors often lose some, which `v` shows. It's built a screen at a time, so it isn't always the best possible.
 - That pixel positions don't overflow, on a wall of 400 monitors and on mixes of the largest and smallest resolutions.
 - The screen, the keys, the forms and the pen, and where a monitor goes when it has no room. On generated desks, what `v` counts and marks as lost or extra is compared with the export.
-- That `x` replaces an earlier export, including one with no `extra_contacts`, and nothing else.
+- That `x` replaces an earlier export, including one with no `extra_contacts`, and never a desk.
 - Saving the desk and reading it back, including a failing disk, a power cut after a save, two copies at once, and the warning. Generated sessions overwrite, remove and put back the file, in every view and form.
