@@ -8,14 +8,17 @@ None.
 2. If I cross an edge and come straight back, I land within one pixel of the coarser screen from
    where I left.
 3. The pointer keeps its real height when it crosses, and never jumps over or through a monitor.
-4. No two screens overlap in the exported arrangement.
+4. At any scales, no two screens overlap in the exported arrangement, and it joins the same screens
+   as the crossings do.
 5. Every screen that I can't reach is named, and no other is.
 6. No two monitors stand in the same place on the desk, frames included.
 7. A desk that I've measured isn't lost or overwritten without my being told.
 8. Any two screens that touch in the arrangement have either a crossing or an extra contact on that
-   side, and never both.
+   side, and never both. An extra contact covers just the pixels that lie in the touching points.
 9. A crossing is marked as in the arrangement just where the pointer can really cross there, from at
-   least one of its own pixels.
+   least one of its own pixels: one that lies in a point which touches the other screen.
+10. A scale never changes where the pointer should cross. The crossings' pixels, the dead ends, the
+    pen and the unreachable list are the same at any scales.
 
 ## Other rules that a user would notice
 - A corner pixel is one pixel on each of two edges, so it can lead to a different screen by each.
@@ -35,23 +38,32 @@ None.
   to the nearest free place, by distance across plus distance up or down, with a warning. A typed
   position that overlaps is refused instead. Between close neighbours, the nearest free place can be
   a whole screen away.
-- A new monitor starts as a copy of the selected one, in the first room to its right.
+- A new monitor starts as a copy of the selected one, scale included, in the first room to its
+  right. The first has a scale of 100.
+- A desk that was saved without scales has them all at 100, and gains `scale_percent` only when it's
+  next changed.
+- Matching names a monitor as held even if it was at that limit already, and counts only the scales
+  that changed. One that's rounded to exactly 100 or 400 isn't held. If no scale changes, the notice
+  says so, but nothing is saved and there's no step to undo.
+- Matching rounds every scale but the selected one's, so the twin of a monitor at 110 gets 100.
 - Making a screen the main one swaps it with the first in Tab's order.
 - A run of arrow moves is undone as one. Undo doesn't outlast the session.
 - A move of the pen ends as soon as it has crossed, so the opposite arrow comes straight back.
 - The list of unreachable screens takes the rows that it needs from the map. If the terminal is too
   small even so, it ends in an ellipsis, and the export has the whole list.
+- In the arrangement, a crossing is lined up by the middle of the points that its pixels lie in.
 - In the arrangement, height comes before keeping every crossing, so rows of mismatched monitors
   often lose one between them.
 - In the arrangement, side-by-side screens whose tops or bottoms are within a tenth of their height
   of each other are made flush, if that lets more of the facing screens touch or lines them up
   better.
-- In the arrangement, screens that can't be reached stand 200 pixels to the right of the rest.
+- In the arrangement, screens that can't be reached stand 200 points to the right of the rest.
 - The `v` view's heading counts a crossing as kept only if it's in the arrangement both ways, and
-  counts each pair of screens in an extra contact once.
+  counts each pair of screens in an extra contact once. Its worst jump is the largest on any
+  screen's lines, so it takes in unreachable screens and crossings that only work one way.
 - In that view, an edge's line names its extra contacts and then its crossings. A crossing is lost
   there if the direction that leaves the selected screen is. Otherwise its jump is the worst along
-  all that the two screens share.
+  all that the two screens share, between the centres of facing points.
 - Screens that touch and have a crossing on that side are no extra contact, even if it's lost, and
   even where they touch beyond its pixels.
 - If the desk can't be saved, or something else has changed its file, a warning stays on the screen.
@@ -59,5 +71,5 @@ None.
 - The desk's file is compared byte for byte, so the same desk laid out differently counts as a
   change. A file that can no longer be read brings up the warning too. No rescue copy is written.
 - The export is JSON. Quitting doesn't warn that it's older than the desk.
-- An export only replaces an empty file or an earlier export, with or without `extra_contacts`. An
-  empty desk isn't exported.
+- An export only replaces an empty file or an earlier export, with or without `extra_contacts` and
+  scales. An empty desk isn't exported.
