@@ -13,3 +13,20 @@ test "an edited file has to keep the desk's rules" {
   expect decode(text.replace(`"rotation": 0`, `"rotation": 45`).bytes) fails json.Error { .. }
   expect decode(text.replace(`"B"`, `"\u001b[2J"`).bytes) fails json.Error { .. }
 }
+
+test "a scale is saved as scale_percent, and has to be a whole percentage in range" {
+  text = encode(desk_of([coarse("A", 0, 0)]))
+  saved = `"scale_percent": 100`
+  expect decode(text.replace(saved, `"scale_percent": 400`).bytes).monitors[0].scale == 400
+
+  bad = each("0", "99", "401", "150.5", `"150"`, "null")
+  expect decode(text.replace(saved, `"scale_percent": ` + bad).bytes) fails json.Error { .. }
+}
+
+const trader: Str = embed "../examples/trader.json"
+
+test "a desk that was saved without scales opens at 100" {
+  expect not trader.contains("scale")
+  expect decode(trader.bytes).monitors.map(monitor => monitor.scale)
+    == [100, 100, 100, 100, 100, 100]
+}

@@ -1,6 +1,6 @@
 // Turns what the technician types about a monitor into a Monitor.
 import unicode
-import ./monitor { Length, Mm, Monitor, Name, PixelCount, Position, Rotation, Thickness }
+import ./monitor { Length, Mm, Monitor, Name, PixelCount, Position, Rotation, Scale, Thickness }
 import ./wording { mm }
 
 // The resolution comes before the size, since a diagonal takes its shape from it.
@@ -12,6 +12,7 @@ pub table Field | title: Str   | hint: Str                 | rule: Str {
   rotation      | "Rotation"   | "degrees clockwise"       | "is 0, 90, 180 or 270"
   left          | "Left"       | "mm along the desk"       | "is within 1,000,000 mm, to one decimal place"
   bottom        | "Up"         | "mm above the desk"       | "is within 1,000,000 mm, to one decimal place"
+  scale         | "Scale"      | "percent"                 | "is a whole percentage from 100 to 400"
 }
 
 // A field that's left blank keeps the value in `base`, so there's nothing to erase before typing.
@@ -28,6 +29,7 @@ pub fn Field.value(self, monitor: Monitor) -> Text {
     :rotation => "{monitor.rotation}"
     :left => mm(monitor.left)
     :bottom => mm(monitor.bottom)
+    :scale => "{monitor.scale}%"
   }
 }
 
@@ -62,6 +64,7 @@ fn with_field(monitor: Monitor, field: Field, text: Str) -> Monitor? {
     :rotation => Monitor { ..monitor, rotation: try Rotation.of(try text.to_int()) }
     :left => Monitor { ..monitor, left: try Position.of(try Mm.read(text)) }
     :bottom => Monitor { ..monitor, bottom: try Position.of(try Mm.read(text)) }
+    :scale => Monitor { ..monitor, scale: try Scale.of(try text.trim_suffix("%").to_int()) }
   }
 }
 

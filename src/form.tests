@@ -52,3 +52,12 @@ test "a field that takes one decimal place, and not two, says so" {
     expect field.rule.contains("one decimal place")
   }
 }
+
+test "a scale is typed with or without a percent sign" {
+  (scale, sign) = (each(100, 133, 400), each("", "%"))
+  expect filled([(:scale, "{scale}{sign}")]).scale == scale
+}
+
+expect filled([
+  (:scale, each("99", "401", "150.5", "big", "%", "150%%", "%150", "-150")),
+]) fails BadField { field: :scale }

@@ -50,6 +50,15 @@ test "a file that isn't a desk is refused" {
   expect Fs.files["desk.json"] == "shopping list"
 }
 
+test "a desk with a scale of 0 is refused, and left alone" {
+  text = desk_file.encode(desk_of([coarse("A", 0, 0)]))
+    .replace(`"scale_percent": 100`, `"scale_percent": 0`)
+  Fs.files["desk.json"] = copy text.bytes
+  Stdin.after(1s, "q")
+  expect main() == 1 and Log.lines.any(line => line.contains("can't read the desk"))
+  expect Fs.files["desk.json"] == text
+}
+
 fn saved_names() -> List<Text> {
   desk_file.decode(Fs.files["desk.json"]).monitors.map(monitor => "{monitor.name}")
 }
@@ -60,6 +69,18 @@ test "a desk is saved, and the next run carries on from it" {
   expect main() == 0 and saved_names() == ["Left"]
   Stdin.after(1s, "aRight\r\x03")
   expect main() == 130 and saved_names() == ["Left", "Right"]
+}
+
+test "a scale is saved, and the next run shows it" {
+  run_as_written()
+  Stdin.after(1s, "aLeft\t\t\t\t\t\t\t200%\rq")
+  expect main() == 0
+  expect json.parse(Fs.files["desk.json"]).at("monitors").item(0).at("scale_percent").json()
+    == "200"
+
+  Stdout.out.clear()
+  Stdin.after(1s, "q")
+  expect main() == 0 and Stdout.out.contains("scale 200%")
 }
 
 test "the last change is saved after a signal" {

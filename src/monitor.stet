@@ -14,6 +14,9 @@ pub type PixelCount = Int where 1 <= it <= 1_000_000
 // Degrees clockwise.
 pub type Rotation = Int where 0 <= it <= 270 and it % 90 == 0, "must be 0, 90, 180 or 270"
 
+// A percentage. At 200, a point of the arrangement is two pixels wide.
+pub type Scale = Int where 100 <= it <= 400
+
 pub type Name = Text where is_name(it), "can't be blank or hold control characters"
 
 fn is_name(text: Str) -> Bool {
@@ -32,6 +35,8 @@ pub data Monitor {
   // The frame's lower left corner as it stands. `bottom` is its height above the desk.
   left: Position,
   bottom: Position,
+  // Older desks don't have this.
+  scale: Scale = 100,
 }
 
 pub Monitor is Json {
@@ -40,6 +45,7 @@ pub Monitor is Json {
   frame as "frame_mm"
   left as "left_mm"
   bottom as "bottom_mm"
+  scale as "scale_percent"
 }
 
 // Whether the picture's own width runs along `axis`, once it's rotated.

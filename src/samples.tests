@@ -81,6 +81,7 @@ pub fn crowded_desk(seed: u64) -> Desk {
       rotation: 90 * rng.below(4),
       left: 0,
       bottom: 0,
+      scale: if rng.below(3) == 0 { 100 } else { 100 + rng.below(301) },
     }
 
     if not desk.monitors.is_empty() {

@@ -94,7 +94,7 @@ fn desk_page(app: App, monitor: Monitor, pen: Pen?) {
   reach_line(app)
   about =
     pen.map(held => wording.pen_position(app.map, held.spot)) else wording.measurements(monitor)
-  heading(monitor.name, about)
+  heading(monitor.name, about, wraps: pen is none)
   for side in Side.all {
     edge_line(side, app.map.runs(app.selected, side).map(run => {
       mark: Mark = if run.seam is none { :dead_end } else { :crossing }
@@ -119,7 +119,8 @@ fn pixel_page(app: App, monitor: Monitor, rects: [Rect], extras: [Contact]) {
   )
   reach_line(app)
   rect = rects[app.selected]
-  heading(monitor.name, "{wording.resolution(monitor)} at {rect.x.start}, {rect.y.start}")
+  place = "{wording.resolution(monitor)} at {rect.x.start}, {rect.y.start}"
+  heading(monitor.name, "{place}, {wording.scale(monitor)}", wraps: true)
   for side in Side.all {
     contacts = extras
       .filter(contact => contact.screen == app.selected and contact.side == side)

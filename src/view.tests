@@ -118,7 +118,7 @@ test "monitors are added side by side, each like the one before" {
   [first, second] =
     monitors_after(Desk(), "aLeft\t2560x1440\t27\t8\ra\r") else panic("two were added")
   expect first.name == "Left"
-    and wording.measurements(first) == "597.7×336.2 mm, frame 8, 0°, left 0, up 100"
+    and wording.measurements(first) == "597.7×336.2 mm, frame 8, 0°, left 0, up 100, scale 100%"
   expect second == Monitor { ..first, name: "Screen 2", left: 613.7 }
 }
 
@@ -162,6 +162,27 @@ test "a monitor that grows in the corner of a grid stays in that corner" {
   grid =
     desk_of([coarse("A", 0, 0), coarse("B", 520, 0), coarse("C", 0, 320), coarse("D", 520, 320)])
   expect monitors_after(grid, "e\t\t\t10.5\r")[0] == Monitor { ..coarse("A", -1, -1), frame: 10.5 }
+}
+
+// The keys that edit the selected monitor's scale, which is the form's last field.
+fn set_scale(typed: Str) -> Text { "e\t\t\t\t\t\t\t{typed}\r" }
+
+test "a scale is edited in the form, and a new monitor copies the selected one's" {
+  monitors = monitors_after(pair(), set_scale("200%") + "a\r")
+  expect monitors.map(monitor => monitor.scale) == [200, 100, 200]
+  expect monitors[0] == Monitor { ..coarse("A", 0, 0), scale: 200 }
+}
+
+test "a bad scale is refused, and the desk is unchanged" {
+  keys = set_scale(each("99", "401", "150.5", "big"))
+  expect screen_after(pair(), keys).contains("Scale is a whole percentage from 100 to 400.")
+  expect monitors_after(pair(), keys) == pair().monitors
+}
+
+test "both views show the selected monitor's scale, even after a long name" {
+  name = each("A", "Dell UltraSharp U2720Q, Bloomberg terminal (far-left)")
+  desk = desk_of([Monitor { ..coarse(name, 0, 0), scale: 175 }])
+  expect screen_after(desk, each("", "v")).contains("175%")
 }
 
 test "the widest gap can be changed" {
@@ -281,6 +302,7 @@ const moves: List<Text> = [
   "e\t\t\t\t\t-1000000\t1000000\r",
   "e漢字の長い長い長い名前\r",
   "g100000\r",
+  "e\t\t\t\t\t\t\t400\r",
 ]
 
 const terminal_sizes = [(80, 24), (200, 60), (20, 14), (1, 1), (0, 0)]

@@ -10,10 +10,12 @@ pub fn resolution(monitor: Monitor) -> Text {
   "{monitor.pixels(:horizontal)}×{monitor.pixels(:vertical)}"
 }
 
+pub fn scale(monitor: Monitor) -> Text { "scale {monitor.scale}%" }
+
 pub fn measurements(monitor: Monitor) -> Text {
   size = "{mm(monitor.length(:horizontal))}×{mm(monitor.length(:vertical))} mm"
   place = "left {mm(monitor.left)}, up {mm(monitor.bottom)}"
-  "{size}, frame {mm(monitor.frame)}, {monitor.rotation}°, {place}"
+  "{size}, frame {mm(monitor.frame)}, {monitor.rotation}°, {place}, {scale(monitor)}"
 }
 
 pub fn run_text(map: EdgeMap, run: Run, side: Side) -> Text {
