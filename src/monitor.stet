@@ -73,6 +73,18 @@ pub fn Monitor.pixels(self, axis: Axis) -> PixelCount {
   if @has_width_along(axis) { @columns } else { @rows }
 }
 
+// Its size in the arrangement: the pixels over the scale, to the nearest with halves up, and at
+// least 1.
+pub fn Monitor.points(self, axis: Axis) -> PixelCount {
+  spec twice_exact = 200 * @pixels(axis)
+  claim twice_exact < (2 * result + 1) * @scale
+  claim result == 1 or (2 * result - 1) * @scale <= twice_exact
+  claim result <= @pixels(axis)
+  claim if @scale == 100 { result == @pixels(axis) }
+
+  max((200 * @pixels(axis) + @scale) / (2 * @scale), 1)
+}
+
 // Where the lit area is on the desk.
 pub fn Monitor.picture(self) -> Rect {
   claim result.x.start == @left.units + @frame.units
