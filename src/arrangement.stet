@@ -1,14 +1,17 @@
-// Approximates the seams by one rectangle of pixels for each screen, which is all that an operating
+// Approximates the seams by one rectangle of points for each screen, which is all that an operating
 // system's display settings can hold.
 part proofs/arrangement
 
 import ./edge_map { EdgeMap, is_on_edge }
-import ./geometry { Rect, Side, Span, are_touching, is_across, is_flush, is_free_place, same_size }
+import ./geometry {
+  Axis, Rect, Side, Span, are_touching, is_across, is_flush, is_free_place, same_size,
+}
 import ./monitor { Monitor }
+import ./points { pixels_lying_in, point_of, points_holding }
 import ./ruler { Ruler }
 import ./seams { Seam }
 
-// The pixels left empty before a group of screens that the main one doesn't lead to.
+// The points left empty before a group of screens that the main one doesn't lead to.
 const island_gap = 200
 
 // A place for each screen, or none if it hasn't been placed yet.
@@ -18,12 +21,13 @@ type Places = List<Rect?>
 // bottoms made flush where they nearly are.
 type Lineup = exact | flush
 
-// A seam from a screen that has its place, `anchor`, to one that's looking for its own.
-data Tie { seam: Seam, side: Side, anchor: Rect, lineup: Lineup }
+// A seam from a screen that has its place, `anchor`, to one that's looking for its own. `exit`
+// and `entry` are the points that its gates lie in, on the anchor and on the other screen.
+data Tie { seam: Seam, side: Side, anchor: Rect, exit: Span, entry: Span, lineup: Lineup }
 
 pub spec fn is_screen_sized(rect: Rect, monitor: Monitor) -> Bool {
-  rect.x.end - rect.x.start == monitor.pixels(:horizontal)
-    and rect.y.end - rect.y.start == monitor.pixels(:vertical)
+  rect.x.end - rect.x.start == monitor.points(:horizontal)
+    and rect.y.end - rect.y.start == monitor.points(:vertical)
 }
 
 spec fn is_tidy(places: [Rect?], monitors: [Monitor]) -> Bool {
@@ -63,7 +67,7 @@ pub spec fn joins_the_same_screens(rects: [Rect], seams: [Seam]) -> Bool {
 pub fn arrange(map: EdgeMap) -> List<Rect> {
   claim terminates
 
-  // These add up pixel positions, and keep their guards against overflowing 64 bits.
+  // These add up positions, and keep their guards against overflowing 64 bits.
   claim never panics except [
     Rect.against,
     Rect.gap_to,
@@ -120,38 +124,69 @@ pub fn arrange(map: EdgeMap) -> List<Rect> {
   rects
 }
 
-// Whether a pointer that's moving towards `side` gets over a seam in the arrangement, from at least
-// one pixel of its gate. The way back has its own gate, so its answer may differ.
-pub fn can_cross(seam: Seam, side: Side, rects: [Rect]) -> Bool {
-  require seam.first.screen < rects.size, seam.second.screen < rects.size
-  spec exit = seam.exit(side)
-  claim result == any pixel in exit.pixels.start..exit.pixels.end {
-    is_across(rects[exit.screen], side, pixel, rects[seam.entry(side).screen])
+// That pixel of the screen at `from` lies in a point that has `to` straight across from it,
+// touching.
+pub spec fn leads_across(monitor: Monitor, from: Rect, side: Side, pixel: Int, to: Rect) -> Bool {
+  along: Axis = if side is :left | :right { :vertical } else { :horizontal }
+  is_across(from, side, point_of(monitor, along, pixel), to)
+}
+
+// The pixels of that side of the screen at `from` which lie in the points that `to` touches, or
+// none if it touches none.
+pub fn touching_pixels(monitor: Monitor, from: Rect, side: Side, to: Rect) -> Span? {
+  claim (result is not none) == is_flush(from, side, to)
+  claim every pixel: Int {
+    (result is some(pixels) and pixels.start <= pixel < pixels.end)
+      == leads_across(monitor, from, side, pixel, to)
   }
 
-  (from, to) = (rects[seam.exit(side).screen], rects[seam.entry(side).screen])
-  facing = seam.exit(side).pixels.intersection(from.in_line_with(to, side))
-  if from.gap_to(to, side) != 0 or facing.is_empty() { return false }
+  if not from.touches(to, side) { return none }
+  pixels_lying_in(monitor, side.axis.other(), from.in_line_with(to, side))
+}
 
-  prove is_across(from, side, facing.start, to)
+// Whether a pointer that's moving towards `side` gets over a seam in the arrangement, from at least
+// one pixel of its gate. The way back has its own gate, so its answer may differ.
+pub fn can_cross(map: EdgeMap, seam: Seam, side: Side, rects: [Rect]) -> Bool {
+  require seam.first.screen < rects.size, seam.second.screen < rects.size
+  require rects.size == map.desk.monitors.size
+  spec exit = seam.exit(side)
+  claim result == any pixel in exit.pixels.start..exit.pixels.end {
+    leads_across(
+      map.desk.monitors[exit.screen],
+      rects[exit.screen],
+      side,
+      pixel,
+      rects[seam.entry(side).screen],
+    )
+  }
+
+  gate = seam.exit(side)
+  (monitor, from, to) =
+    (map.desk.monitors[gate.screen], rects[gate.screen], rects[seam.entry(side).screen])
+  facing = gate.pixels.intersection(touching_pixels(monitor, from, side, to) else return false)
+  if facing.is_empty() { return false }
+
+  prove leads_across(monitor, from, side, facing.start, to)
   true
 }
 
-pub fn is_kept(seam: Seam, rects: [Rect]) -> Bool {
+pub fn is_kept(map: EdgeMap, seam: Seam, rects: [Rect]) -> Bool {
   side = seam.axis.forward()
-  can_cross(seam, side, rects) and can_cross(seam, side.opposite(), rects)
+  can_cross(map, seam, side, rects) and can_cross(map, seam, side.opposite(), rects)
 }
 
 // The furthest that the arrangement moves the pointer out of line, in millimetres, as it crosses
 // between a seam's screens. That's at one end of the stretch where they touch. None if the seam
 // can't be crossed towards `side`.
 pub fn worst_jump(map: EdgeMap, seam: Seam, side: Side, rects: [Rect]) -> F64? {
-  if not can_cross(seam, side, rects) { return none }
+  if not can_cross(map, seam, side, rects) { return none }
 
   (first, second, along) = (seam.first.screen, seam.second.screen, seam.axis.other())
   (a, b) = (rects[first].span(along), rects[second].span(along))
-  (a_ruler, b_ruler) =
-    (Ruler(map.desk.monitors[first], along), Ruler(map.desk.monitors[second], along))
+  (a_ruler, b_ruler) = (
+    Ruler.of_points(map.desk.monitors[first], along),
+    Ruler.of_points(map.desk.monitors[second], along),
+  )
   shared = a.intersection(b)
   [shared.start, shared.end - 1]
     .map(at => (a_ruler.centre_mm(at - a.start) - b_ruler.centre_mm(at - b.start)).abs())
@@ -242,7 +277,7 @@ fn side_by_side(places: [Rect?], group: [Rect?], monitors: [Monitor]) -> Places 
 }
 
 fn screen_rect(monitor: Monitor) -> Rect {
-  Rect(0, 0, monitor.pixels(:horizontal), monitor.pixels(:vertical))
+  Rect(0, 0, monitor.points(:horizontal), monitor.points(:vertical))
 }
 
 // A row that's a little out of level has a stepped edge, which the next row can't always rest
@@ -263,7 +298,7 @@ fn group_cost(map: EdgeMap, group: [Rect?]) -> (Int, Int) {
   for seam in map.seams {
     anchor = group[seam.first.screen] else continue
     place = group[seam.second.screen] else continue
-    tie = Tie { seam, side: seam.axis.forward(), anchor, lineup: :exact }
+    tie = Tie(map, seam, seam.axis.forward(), anchor, :exact)
     if not anchor.touches(place, tie.side) {
       lost.push(seam)
     } else if seam.axis is :horizontal {
@@ -323,12 +358,24 @@ fn loose_ties(map: EdgeMap, places: [Rect?], lineup: Lineup) -> List<Tie> {
       if side.axis == seam.axis
           and places[seam.exit(side).screen] is some(anchor)
           and places[seam.entry(side).screen] is none {
-        ties.push(Tie { seam, side, anchor, lineup })
+        ties.push(Tie(map, seam, side, anchor, lineup))
       }
     }
   }
 
   ties
+}
+
+fn Tie.new(map: EdgeMap, seam: Seam, side: Side, anchor: Rect, lineup: Lineup) -> Tie {
+  (exit, entry, along) = (seam.exit(side), seam.entry(side), seam.axis.other())
+  Tie {
+    seam,
+    side,
+    anchor,
+    exit: points_holding(map.desk.monitors[exit.screen], along, exit.pixels),
+    entry: points_holding(map.desk.monitors[entry.screen], along, entry.pixels),
+    lineup,
+  }
 }
 
 fn Tie.screen(self) -> Size { @seam.entry(@side).screen }
@@ -337,8 +384,8 @@ fn Tie.screen(self) -> Size { @seam.entry(@side).screen }
 // lineup may stray from that by a tenth of the screen's height.
 fn Tie.error(self, rect: Rect) -> Int {
   along = @side.axis.other()
-  exit = @anchor.span(along).start + @seam.exit(@side).pixels.middle()
-  exact = exit - (rect.span(along).start + @seam.entry(@side).pixels.middle())
+  exit = @anchor.span(along).start + @exit.middle()
+  exact = exit - (rect.span(along).start + @entry.middle())
   if @lineup is :exact or @side.axis is :vertical { return exact }
 
   (tops, bottoms) = (@anchor.y.start - rect.y.start, @anchor.y.end - rect.y.end)

@@ -1,7 +1,7 @@
 import random
 import ./monitor { Mm }
 import ./reach { reached }
-import ./samples { coarse, crowded_desk, desk_of, fine }
+import ./samples { coarse, crowded_desk, desk_of, fine, scaled }
 
 fn corners(monitors: [Monitor]) -> List<(Int, Int)> {
   arrange(EdgeMap(desk_of(monitors))).map(rect => (rect.x.start, rect.y.start))
@@ -19,11 +19,17 @@ test "the middle of a seam lines up" {
   expect corners([coarse("A", 0, 0), coarse("B", 520, 100)]) == [(0, 0), (1000, -200)]
 }
 
+test "scaled screens are placed just as screens with that many pixels are" {
+  expect corners([scaled(fine("A", 0, 0), 300), coarse("B", 520, 100)]) == [(0, 0), (1000, -200)]
+  expect corners([coarse("A", 0, 0), scaled(fine("B", 520, 100), 300)]) == [(0, 0), (1000, -200)]
+  expect corners([scaled(fine("A", 0, 0), 300), coarse("B", 2000, 0)]) == [(0, 0), (1200, 0)]
+}
+
 test "a screen slides along its seam to make room for a fine neighbour" {
   map = EdgeMap(desk_of([coarse("A", 0, 0), fine("B", 520, 0), fine("C", 0, 320)]))
   rects = arrange(map)
   expect rects[2] == Rect(-2000, -1800, 3000, 1800)
-  expect map.seams.all(seam => is_kept(seam, rects))
+  expect map.seams.all(seam => is_kept(map, seam, rects))
 }
 
 test "a wall that's a millimetre or two out of level has no slit between neighbours" {
@@ -36,7 +42,7 @@ test "a wall that's a millimetre or two out of level has no slit between neighbo
     coarse("F", 1055, 331),
   ]))
   rects = arrange(map)
-  expect map.seams.filter(seam => not is_kept(seam, rects)) == []
+  expect map.seams.filter(seam => not is_kept(map, seam, rects)) == []
 }
 
 // Up to four rows of up to four equal monitors, each up to 10 mm out of its place in a grid. Any
@@ -61,7 +67,7 @@ test "a wall of equal monitors keeps every crossing, and the pointer stays near 
   map = EdgeMap(desk_of(uneven_wall(seed)))
   rects = arrange(map)
   for seam in map.seams {
-    expect is_kept(seam, rects)
+    expect is_kept(map, seam, rects)
 
     // A plain grid would be out by no more than the monitors are.
     if seam.axis is :horizontal and worst_jump(map, seam, :right, rects) is some(jump) {
@@ -100,9 +106,19 @@ test "the worst jump is at an end of the shared edge" {
     is none
 }
 
+test "a jump is between the centres of points, however many pixels they have" {
+  // A has 6 points of 50 mm. B's 600 of half a millimetre have their middle 6 against those.
+  a = Monitor { ..coarse("A", 0, 0), rows: 24, scale: 400 }
+  map = EdgeMap(desk_of([a, coarse("B", 520, 0)]))
+  jump = worst_jump(map, map.seams[0], each(:left, :right), arrange(map))
+  expect jump.map(mm => mm.to_fixed(2)) == "123.75"
+}
+
 // The proofs leave out overflow, so this has the widest mix of resolutions, at the desk's far
 // corner.
-test "the largest and smallest resolutions can be arranged together" (sizes: [(Bool, Bool); 16]) {
+test "the largest and smallest resolutions can be arranged together" (
+  sizes: [(Bool, Bool, Bool); 16],
+) {
   wall = List.filled_by(sizes.size, at => Monitor {
     ..coarse(
       "M{at}",
@@ -111,6 +127,7 @@ test "the largest and smallest resolutions can be arranged together" (sizes: [(B
     ),
     columns: if sizes[at].0 { 1_000_000 } else { 3 },
     rows: if sizes[at].1 { 1_000_000 } else { 3 },
+    scale: if sizes[at].2 { 400 } else { 100 },
   })
 
   rects = arrange(EdgeMap(desk_of(wall)))

@@ -73,7 +73,11 @@ pub fn draw_desk(edit frame: Frame, map: EdgeMap, unreachable: [Text], selected:
     box = camera.cells(monitor.outline())
     for side in Side.all { draw_marks(edit frame, camera, box, map, screen, side) }
     draw_corners(edit frame, box)
-    draw_label(edit frame, box, label(map, unreachable, screen, selected))
+    draw_label(
+      edit frame,
+      box,
+      label(map, unreachable, screen, selected, wording.resolution(monitor)),
+    )
   }
 
   if pen is some(held) {
@@ -82,7 +86,7 @@ pub fn draw_desk(edit frame: Frame, map: EdgeMap, unreachable: [Text], selected:
   }
 }
 
-// Draws the arrangement that's exported, with each screen to the scale of its pixels.
+// Draws the arrangement that's exported, with each screen at its size in points.
 pub fn draw_pixels(
   edit frame: Frame,
   map: EdgeMap,
@@ -102,7 +106,8 @@ pub fn draw_pixels(
     }
 
     draw_corners(edit frame, box)
-    draw_label(edit frame, box, label(map, unreachable, screen, selected))
+    size = wording.size_in_points(map.desk.monitors[screen])
+    draw_label(edit frame, box, label(map, unreachable, screen, selected, size))
   }
 }
 
@@ -182,7 +187,13 @@ fn draw_corners(edit frame: Frame, box: Rect) {
 }
 
 // The lines to write on a screen, the most important first.
-fn label(map: EdgeMap, unreachable: [Text], screen: Size, selected: Size) -> List<tui.Run> {
+fn label(
+  map: EdgeMap,
+  unreachable: [Text],
+  screen: Size,
+  selected: Size,
+  size: Str,
+) -> List<tui.Run> {
   monitor = map.desk.monitors[screen]
   name = if screen == selected { "[{monitor.name}]" } else { "{monitor.name}" }
   var lines: List<tui.Run> = [
@@ -192,7 +203,7 @@ fn label(map: EdgeMap, unreachable: [Text], screen: Size, selected: Size) -> Lis
     lines.push(tui.Run { text: "unreachable", style: Style { color: :red, bold: true } })
   }
 
-  lines.push(tui.Run { text: wording.resolution(monitor), style: Style { dim: true } })
+  lines.push(tui.Run { text: size, style: Style { dim: true } })
   if screen == 0 {
     lines.push(tui.Run { text: "main", style: Style { dim: true } })
   }

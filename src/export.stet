@@ -3,13 +3,14 @@ part proofs/export
 
 import json { Json }
 import ./arrangement {
-  Contact, arrange, can_cross, extra_contacts, has_seam, joins_the_same_screens,
+  Contact, arrange, can_cross, extra_contacts, has_seam, joins_the_same_screens, leads_across,
+  touching_pixels,
 }
 import ./edge_map {
   EdgeMap, EdgePixel, Run, always_answers, are_apart, follows_its_run, gates_are_apart, go_around,
   is_on_edge,
 }
-import ./geometry { Rect, Side, Span, is_across, is_flush }
+import ./geometry { Rect, Side, Span, is_flush }
 import ./reach { unreachable_names }
 import ./ruler { carried, comes_back, is_within_a_pixel }
 import ./seams { Seam }
@@ -23,7 +24,19 @@ data Export is Json {
   extra_contacts: List<ExtraContact> = [],
 }
 
-data Screen { name: Text, x: Int, y: Int, width: Int, height: Int, rotation: Int }
+// Its place and size are in points. `columns` and `rows` are its pixels, as it stands.
+data Screen {
+  name: Text,
+  x: Int,
+  y: Int,
+  width: Int,
+  height: Int,
+  rotation: Int,
+  // Older exports don't have these three either.
+  scale_percent: Int = 100,
+  columns: Int = 0,
+  rows: Int = 0,
+}
 
 // `count` pixels along one edge, beginning with pixel `start`.
 data Stretch { screen: Text, side: Side, start: Int, count: Int }
@@ -74,7 +87,7 @@ fn crossings_in(map: EdgeMap, runs: [Run], rects: [Rect]) -> List<Crossing> {
     crossings.push(Crossing {
       from: stretch(map, run.screen, run.side, run.pixels),
       to: stretch(map, entry.screen, run.side.opposite(), entry.pixels),
-      is_in_arrangement: can_cross(seam, run.side, rects),
+      is_in_arrangement: can_cross(map, seam, run.side, rects),
     })
   }
 
@@ -103,11 +116,16 @@ fn dead_ends_in(map: EdgeMap, runs: [Run]) -> List<Stretch> {
 fn extra_contact(map: EdgeMap, contact: Contact, rects: [Rect]) -> ExtraContact {
   claim if contact.is_extra(map, rects) { result.stands_for(map, contact, rects) }
 
-  (from, to, back) = (rects[contact.screen], rects[contact.other], contact.side.opposite())
   ExtraContact {
-    from: stretch(map, contact.screen, contact.side, from.in_line_with(to, contact.side)),
-    to: stretch(map, contact.other, back, to.in_line_with(from, back)),
+    from: touched_stretch(map, rects, contact.screen, contact.side, contact.other),
+    to: touched_stretch(map, rects, contact.other, contact.side.opposite(), contact.screen),
   }
+}
+
+fn touched_stretch(map: EdgeMap, rects: [Rect], screen: Size, side: Side, other: Size) -> Stretch {
+  pixels = touching_pixels(map.desk.monitors[screen], rects[screen], side, rects[other])
+    else panic("the screens of a contact touch")
+  stretch(map, screen, side, pixels)
 }
 
 fn screen_at(map: EdgeMap, index: Size, rect: Rect) -> Screen {
@@ -119,6 +137,9 @@ fn screen_at(map: EdgeMap, index: Size, rect: Rect) -> Screen {
     width: rect.x.size(),
     height: rect.y.size(),
     rotation: monitor.rotation,
+    scale_percent: monitor.scale,
+    columns: monitor.pixels(:horizontal),
+    rows: monitor.pixels(:vertical),
   }
 }
 
@@ -128,8 +149,11 @@ fn Export.new(map: EdgeMap) -> Export {
   claim every i, monitor in map.desk.monitors {
     screen = result.arrangement[i]
     screen.name == monitor.name
-      and screen.width == monitor.pixels(:horizontal)
-      and screen.height == monitor.pixels(:vertical)
+      and screen.width == monitor.points(:horizontal)
+      and screen.height == monitor.points(:vertical)
+      and screen.scale_percent == monitor.scale
+      and screen.columns == monitor.pixels(:horizontal)
+      and screen.rows == monitor.pixels(:vertical)
       and screen.rotation == monitor.rotation
   }
 

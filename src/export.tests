@@ -1,15 +1,20 @@
 import ./desk_file
+import ./desk { Desk }
 import ./edge_map { EdgePixel }
 import ./monitor { Monitor }
 import ./samples {
-  coarse, crowded_desk, desk_of, fine, overhanging_desk, shifted_desk, square_desk,
+  coarse, crowded_desk, dense_pair, desk_of, fine, overhanging_desk, scaled,
+  scaled_overhanging_desk, stepped_pair, shifted_desk, square_desk,
 }
 
 test "the export has the arrangement, both ways of each crossing, the dead ends and the names" {
   text = to_json(EdgeMap(desk_of([coarse("A", 0, 0), fine("B", 520, 100), coarse("C", 0, 900)])))
   compact = text.replace(" ", "").replace("\n", "")
   expect compact.starts_with(`{"unreachable":["C"],"arrangement":[{"name":"A","x":0,"y":0,`)
-  expect compact.contains(`{"name":"B","x":1000,"y":-1000,"width":3000,"height":1800,"rotation":0}`)
+  expect compact.contains(
+    `{"name":"B","x":1000,"y":-1000,"width":3000,"height":1800,"rotation":0,`
+      + `"scale_percent":100,"columns":3000,"rows":1800}`
+  )
   a = `{"screen":"A","side":"right","start":0,"count":400}`
   b = `{"screen":"B","side":"left","start":600,"count":1200}`
   expect compact.contains(`"crossings":[{"from":` + a + `,"to":` + b + `,"is_in_arrangement":true}`)
@@ -22,7 +27,7 @@ test "a screen is exported with its rotation, and its size as it stands" {
     each((0, 1000, 600), (90, 600, 1000), (180, 1000, 600), (270, 600, 1000))
   text = to_json(EdgeMap(desk_of([Monitor { ..coarse("A", 0, 0), rotation }])))
   expect json.decode<Export>(text).arrangement
-    == [Screen { name: "A", x: 0, y: 0, width, height, rotation }]
+    == [Screen { name: "A", x: 0, y: 0, width, height, rotation, columns: width, rows: height }]
 }
 
 const trader: [u8] = embed "../examples/trader.json"
@@ -35,8 +40,16 @@ test "the trader's Chat screen is exported turned, with its long edge against Or
   from = Stretch { screen: "Chat", side: :right, start: 346, count: 1440 }
   to = Stretch { screen: "Orders", side: :left, start: 0, count: 2160 }
   expect export.crossings.has(Crossing { from, to, is_in_arrangement: true })
-  expect export.arrangement[1]
-    == Screen { name: "Chat", x: -1080, y: 14, width: 1080, height: 1920, rotation: 90 }
+  expect export.arrangement[1] == Screen {
+    name: "Chat",
+    x: -1080,
+    y: 14,
+    width: 1080,
+    height: 1920,
+    rotation: 90,
+    columns: 1080,
+    rows: 1920,
+  }
 }
 
 test "a crossing that the arrangement can't keep says so" {
@@ -81,6 +94,74 @@ test "a crossing isn't in the arrangement if none of its own pixels touches the 
   expect flags == ["AB true", "AC false", "BA true", "BC true", "CA false", "CB false"]
 }
 
+fn exported(desk: Desk) -> Export { json.decode<Export>(to_json(EdgeMap(desk))) }
+
+fn Export.places(self) -> List<(Int, Int, Int, Int)> {
+  @arrangement.map(screen => (screen.x, screen.y, screen.width, screen.height))
+}
+
+// A crossing in both directions, which the arrangement keeps.
+fn kept(a: Stretch, b: Stretch) -> List<Crossing> {
+  [
+    Crossing { from: a, to: b, is_in_arrangement: true },
+    Crossing { from: b, to: a, is_in_arrangement: true },
+  ]
+}
+
+test "a scale changes the arrangement, and not the crossing" {
+  (plain, doubled) = (exported(dense_pair(100)), exported(dense_pair(200)))
+  expect plain.places() == [(0, 0, 2400, 1200), (2400, 300, 1200, 600)]
+  expect doubled.places() == [(0, 0, 1200, 600), (1200, 0, 1200, 600)]
+  expect doubled.arrangement[0] is Screen { scale_percent: 200, columns: 2400, rows: 1200, .. }
+
+  a = Stretch { screen: "A", side: :right, start: 0, count: 1200 }
+  b = Stretch { screen: "B", side: :left, start: 0, count: 600 }
+  expect plain.crossings == kept(a, b) and doubled.crossings == kept(a, b)
+}
+
+test "a lone screen's size is in points, and its dead ends are in pixels" {
+  (columns, rows, scale, width, height) =
+    each((2560, 1440, 150, 1707, 960), (1366, 768, 400, 342, 192), (1, 1, 400, 1, 1))
+  monitor = Monitor { ..coarse("A", 0, 0), columns, rows, scale }
+  expect exported(desk_of([monitor])).places() == [(0, 0, width, height)]
+
+  turned = exported(desk_of([monitor.rotated()]))
+  expect turned.places() == [(0, 0, height, width)]
+  expect (turned.arrangement[0].columns, turned.arrangement[0].rows) == (rows, columns)
+  expect turned.dead_ends.filter(dead => dead.side is :top)
+    == [Stretch { screen: "A", side: :top, start: 0, count: rows }]
+}
+
+test "a crossing is in the arrangement by the points that its pixels lie in" {
+  export = exported(stepped_pair())
+  expect export.places() == [(0, 0, 1200, 600), (1200, 400, 400, 200)]
+  expect export.crossings == kept(
+    Stretch { screen: "A", side: :right, start: 800, count: 400 },
+    Stretch { screen: "B", side: :left, start: 0, count: 200 },
+  )
+}
+
+test "an extra contact has the pixels that lie in the touching points" {
+  text = to_json(EdgeMap(scaled_overhanging_desk()))
+  expect json.decode<Export>(text).places()
+    == [(0, 0, 1200, 600), (1200, 0, 1200, 600), (800, -1200, 1600, 1200)]
+
+  a = Stretch { screen: "A", side: :top, start: 1200, count: 600 }
+  c = Stretch { screen: "C", side: :bottom, start: 0, count: 500 }
+  expect extra_contacts_in(text) == [Passage { from: a, to: c }, Passage { from: c, to: a }]
+}
+
+test "the crossings' pixels, the dead ends and the unreachable list are the same at any scales" (
+  seed: u64,
+) {
+  desk = crowded_desk(seed)
+  mixed = exported(desk)
+  plain = exported(Desk.of(desk.monitors.map(monitor => scaled(monitor, 100)), desk.widest_gap))
+  expect mixed.crossings.map(way => (way.from, way.to))
+    == plain.crossings.map(way => (way.from, way.to))
+  expect mixed.dead_ends == plain.dead_ends and mixed.unreachable == plain.unreachable
+}
+
 fn Stretch.has(self, name: Str, side: Side, pixel: Int) -> Bool {
   @screen == name and @side == side and @start <= pixel < @start + @count
 }
@@ -105,21 +186,33 @@ test "the README's formula on the exported file gives what the pen does" (seed: 
   }
 }
 
-// A plain model of a pointer in the arrangement. Returns the screen that has the next pixel
-// straight out from an edge pixel, and where that is along its own edge.
-fn Export.beyond(self, screen: Screen, side: Side, pixel: Int) -> (Text, Int)? {
+// The point that each pixel of a side lies in, by the README's formula.
+fn Screen.points_along(self, side: Side) -> List<Int> {
+  (n, m) = if side is :left | :right { (@rows, @height) } else { (@columns, @width) }
+  List.filled_by(n, p => (2 * p + 1) * m / (2 * n))
+}
+
+// A plain model of a pointer in the arrangement. Returns the screen that has the next point
+// straight out from an edge pixel's, and the pixels of its own edge that lie in that point.
+fn Export.beyond(self, screen: Screen, side: Side, pixel: Int) -> (Text, Span)? {
+  point = screen.points_along(side)[pixel]
   (x, y) = match side {
-    :left => (screen.x - 1, screen.y + pixel)
-    :right => (screen.x + screen.width, screen.y + pixel)
-    :top => (screen.x + pixel, screen.y - 1)
-    :bottom => (screen.x + pixel, screen.y + screen.height)
+    :left => (screen.x - 1, screen.y + point)
+    :right => (screen.x + screen.width, screen.y + point)
+    :top => (screen.x + point, screen.y - 1)
+    :bottom => (screen.x + point, screen.y + screen.height)
   }
 
   other = try @arrangement.first_where(other => {
     other.x <= x < other.x + other.width and other.y <= y < other.y + other.height
   })
 
-  (other.name, if side is :left | :right { y - other.y } else { x - other.x })
+  landing = if side is :left | :right { y - other.y } else { x - other.x }
+  points = other.points_along(side)
+  (
+    other.name,
+    Span { start: points.count(at => at < landing), end: points.count(at => at <= landing) },
+  )
 }
 
 test "the extra contacts are just where the pointer gets through with no crossing" (seed: u64) {
@@ -129,7 +222,7 @@ test "the extra contacts are just where the pointer gets through with no crossin
   var expected = List<Passage>()
   for screen in export.arrangement {
     for side in Side.all {
-      for pixel in 0..if side is :left | :right { screen.height } else { screen.width } {
+      for pixel in 0..if side is :left | :right { screen.rows } else { screen.columns } {
         (other, landing) = export.beyond(screen, side, pixel) else continue
         way = (screen.name, side, other)
         if export.crossings.any(
@@ -141,11 +234,16 @@ test "the extra contacts are just where the pointer gets through with no crossin
         if edit expected.last() is some(last)
             and (last.from.screen, last.from.side, last.to.screen) == way {
           last.from.count += 1
-          last.to.count += 1
+          last.to.count = landing.end - last.to.start
         } else {
           expected.push(Passage {
             from: Stretch { screen: screen.name, side, start: pixel, count: 1 },
-            to: Stretch { screen: other, side: side.opposite(), start: landing, count: 1 },
+            to: Stretch {
+              screen: other,
+              side: side.opposite(),
+              start: landing.start,
+              count: landing.size(),
+            },
           })
         }
       }

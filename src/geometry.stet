@@ -1,5 +1,5 @@
 // Spans and rectangles, in whole units. The desk counts in tenths of a millimetre and the
-// arrangement in pixels. In both, x grows to the right and y grows downward.
+// arrangement in points. In both, x grows to the right and y grows downward.
 
 pub type Axis = horizontal | vertical
 
@@ -123,13 +123,13 @@ pub spec fn is_flush(a: Rect, side: Side, b: Rect) -> Bool {
   }
 }
 
-// `b` is straight across from that pixel of `a`'s side, and touches it. Pixels count from the top
+// `b` is straight across from that point of `a`'s side, and touches it. Points count from the top
 // or the left of `a`.
-pub spec fn is_across(a: Rect, side: Side, pixel: Int, b: Rect) -> Bool {
+pub spec fn is_across(a: Rect, side: Side, point: Int, b: Rect) -> Bool {
   (own, theirs) = if side is :left | :right { (a.y, b.y) } else { (a.x, b.x) }
   distance(a, side, b) == 0
-    and 0 <= pixel < own.end - own.start
-    and theirs.start <= own.start + pixel < theirs.end
+    and 0 <= point < own.end - own.start
+    and theirs.start <= own.start + point < theirs.end
 }
 
 pub spec fn are_touching(a: Rect, b: Rect) -> Bool {

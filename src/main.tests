@@ -153,17 +153,28 @@ test "x exports from any page, and replaces the last export" {
 const trader: [u8] = embed "../examples/trader.json"
 const old_export: [u8] = embed "golden/old_trader_export.json"
 
-test "an export from before there were extra contacts is replaced, by the same values" {
+test "an export from before there were scales, or extra contacts, is replaced by the same values" {
   run_as_written()
-  (Fs.files["desk.json"], Fs.files["out.json"]) = (trader, old_export)
+  earlier =
+    old_export.replace(`"dead_ends"`, each(`"dead_ends"`, `"extra_contacts": [], "dead_ends"`))
+  (Fs.files["desk.json"], Fs.files["out.json"]) = (trader, earlier)
   Stdin.after(1s, "xv")
   Stdin.after(2s, "q")
   expect main() == 0 and Stdout.out.contains("keeps 7 of 9 crossings")
 
   (before, after) = (json.parse(old_export), json.parse(Fs.files["out.json"]))
-  for name in ["unreachable", "arrangement", "crossings", "dead_ends"] {
+  for name in ["unreachable", "crossings", "dead_ends"] {
     expect after.at(name).equals(before.at(name))
   }
+
+  screens = before.at("arrangement").list(f: screen => {
+    (width, height) = (screen.at("width").json(), screen.at("height").json())
+    screen.json()
+      .replace("}", `,"scale_percent":100,"columns":` + width + `,"rows":` + height + "}")
+  })
+
+  expect after.at("arrangement").json() == "[{screens.join(",")}]"
+  expect Fs.files["desk.json"] == trader
 
   expect after.at("extra_contacts").json() == "[]"
 }

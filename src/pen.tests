@@ -1,5 +1,6 @@
+import ./desk { Desk }
 import ./reach
-import ./samples { coarse, crowded_desk, desk_of, fine }
+import ./samples { coarse, crowded_desk, desk_of, fine, scaled }
 
 test "the pen reaches the last pixel, crosses with the next, and comes straight back" {
   map = EdgeMap(desk_of([coarse("A", 0, 0), fine("B", 520, 100)]))
@@ -32,5 +33,16 @@ test "the pen is always on a pixel of a screen that can be reached" (
     expect 0 <= pen.spot.x < monitor.pixels(:horizontal)
       and 0 <= pen.spot.y < monitor.pixels(:vertical)
     expect not reach.unreachable_names(map).has(monitor.name)
+  }
+}
+
+test "the pen goes the same way at any scales" (seed: u64, moves: List<(Side, u8)>) {
+  desk = crowded_desk(seed)
+  mixed = EdgeMap(desk)
+  plain = EdgeMap(Desk.of(desk.monitors.map(monitor => scaled(monitor, 100)), desk.widest_gap))
+  var (pen, plain_pen) = (Pen(mixed, 0), Pen(plain, 0))
+  for (side, distance) in moves {
+    expect pen.move(mixed, side, distance) == plain_pen.move(plain, side, distance)
+    expect pen == plain_pen
   }
 }

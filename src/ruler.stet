@@ -15,6 +15,11 @@ pub fn Ruler.new(monitor: Monitor, axis: Axis) -> Ruler {
   Ruler { span: monitor.picture().span(axis), pixels: monitor.pixels(axis) }
 }
 
+// The same edge, marked off in the arrangement's points in place of pixels.
+pub fn Ruler.of_points(monitor: Monitor, axis: Axis) -> Ruler {
+  Ruler { span: monitor.picture().span(axis), pixels: monitor.points(axis) }
+}
+
 // Where a pixel's centre is on the desk, times `2 * pixels` so that it's exact.
 pub spec fn Ruler.scaled_centre(self, pixel: Int) -> Int {
   2 * @pixels * @span.start + (2 * pixel + 1) * (@span.end - @span.start)

@@ -2,7 +2,7 @@
 import random
 import ./desk { Desk }
 import ./geometry { Side }
-import ./monitor { Length, Mm, Monitor, Name, Position }
+import ./monitor { Length, Mm, Monitor, Name, Position, Scale }
 
 // A picture of 500 by 300 mm, with 2 pixels to the millimetre, in a frame of 10 mm.
 pub fn coarse(name: Name, left: Position, bottom: Position) -> Monitor {
@@ -49,6 +49,30 @@ pub fn overhanging_desk() -> Desk {
 // touches B.
 pub fn shifted_desk() -> Desk {
   desk_of([bare("A", 600, 4, 0, 0), bare("B", 400, 2, 600, 0), bare("C", 600, 4, 400, 300)])
+}
+
+pub fn scaled(monitor: Monitor, scale: Scale) -> Monitor { Monitor { ..monitor, scale } }
+
+// B has half of A's pixels each way, and is as large.
+pub fn dense_pair(scale: Scale) -> Desk {
+  desk_of([scaled(bare("A", 600, 4, 0, 0), scale), bare("B", 600, 2, 600, 0)])
+}
+
+// B is small, and stands beside the bottom of A. Their points are the same size.
+pub fn stepped_pair() -> Desk {
+  desk_of([
+    scaled(bare("A", 600, 4, 0, 0), 200),
+    Monitor { ..bare("B", 200, 2, 600, 0), height: 100, rows: 200 },
+  ])
+}
+
+// The same points as `overhanging_desk`, but A and C have more pixels in them.
+pub fn scaled_overhanging_desk() -> Desk {
+  desk_of([
+    scaled(bare("A", 600, 3, 0, 0), 150),
+    bare("B", 600, 2, 600, 0),
+    scaled(bare("C", 400, 5, 600, 300), 125),
+  ])
 }
 
 pub fn square_desk() -> Desk {

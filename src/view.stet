@@ -104,7 +104,7 @@ fn desk_page(app: App, monitor: Monitor, pen: Pen?) {
 }
 
 fn arrangement_summary(app: App, rects: [Rect], extras: [Contact]) -> Text {
-  kept = app.map.seams.count(seam => is_kept(seam, rects))
+  kept = app.map.seams.count(seam => is_kept(app.map, seam, rects))
   summary = "keeps {kept} of {app.map.seams.size.with_noun("crossing", "crossings")}"
   if extras.is_empty() { return summary }
 
@@ -119,7 +119,7 @@ fn pixel_page(app: App, monitor: Monitor, rects: [Rect], extras: [Contact]) {
   )
   reach_line(app)
   rect = rects[app.selected]
-  place = "{wording.resolution(monitor)} at {rect.x.start}, {rect.y.start}"
+  place = "{wording.size_in_points(monitor)} at {rect.x.start}, {rect.y.start} in points"
   heading(monitor.name, "{place}, {wording.scale(monitor)}", wraps: true)
   for side in Side.all {
     contacts = extras

@@ -6,7 +6,7 @@ import ./form { Field }
 import ./monitor { Mm }
 import ./reach
 import ./samples {
-  coarse, crowded_desk, desk_of, fine, overhanging_desk, shifted_desk, square_desk,
+  coarse, crowded_desk, dense_pair, desk_of, fine, overhanging_desk, shifted_desk, square_desk,
 }
 
 // B stands 100 mm higher than A.
@@ -215,6 +215,14 @@ test "the pixel arrangement says how near it comes to the edge map" {
   grid = desk_of([fine("A", 0, 0), coarse("B", 520, 0), fine("C", 0, 320), coarse("D", 520, 320)])
   expect screen_after(grid, "v").contains("keeps 3 of 4 crossings")
   expect screen_after(grid, "v\x1b[Z").contains(": lost")
+}
+
+test "the arrangement's sizes and positions are in points, and the desk's sizes in pixels" {
+  screen = screen_after(dense_pair(200), "v")
+  expect screen.contains("A  1200×600 at 0, 0 in points, scale 200%")
+    and not screen.contains("2400")
+  expect screen_after(dense_pair(200), "v\t").contains("B  1200×600 at 1200, 0")
+  expect screen_after(dense_pair(200), "").contains("2400×1200")
 }
 
 test "the pixel arrangement counts its extra contacts, and names the selected screen's" {

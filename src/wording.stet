@@ -10,6 +10,10 @@ pub fn resolution(monitor: Monitor) -> Text {
   "{monitor.pixels(:horizontal)}×{monitor.pixels(:vertical)}"
 }
 
+pub fn size_in_points(monitor: Monitor) -> Text {
+  "{monitor.points(:horizontal)}×{monitor.points(:vertical)}"
+}
+
 pub fn scale(monitor: Monitor) -> Text { "scale {monitor.scale}%" }
 
 pub fn measurements(monitor: Monitor) -> Text {

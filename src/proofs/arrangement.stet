@@ -26,16 +26,19 @@ spec fn Tie.is_loose(self, map: EdgeMap, places: [Rect?]) -> Bool {
     and @seam.axis == @side.axis
     and from < places.size
     and to < places.size
+    and from < map.desk.monitors.size
+    and to < map.desk.monitors.size
+    and 0 <= @exit.start < @exit.end <= map.desk.monitors[from].points(@side.axis.other())
+    and 0 <= @entry.start < @entry.end <= map.desk.monitors[to].points(@side.axis.other())
     and places[from] == @anchor
     and places[to] is none
 }
 
 // The seam's gates lie along the edges of the anchor and of `rect`.
 spec fn Tie.fits(self, rect: Rect) -> Bool {
-  (exit, entry) = (@seam.exit(@side).pixels, @seam.entry(@side).pixels)
   (from, to) = (@anchor.span(@side.axis.other()), rect.span(@side.axis.other()))
-  0 <= exit.start < exit.end <= from.end - from.start
-    and 0 <= entry.start < entry.end <= to.end - to.start
+  0 <= @exit.start < @exit.end <= from.end - from.start
+    and 0 <= @entry.start < @entry.end <= to.end - to.start
 }
 
 spec fn keeps_contacts(split: [Bool], places: [Rect?]) -> Bool {

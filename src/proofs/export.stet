@@ -44,14 +44,15 @@ spec fn Crossing.is_flagged_by(self, map: EdgeMap, rects: [Rect]) -> Bool {
           and map.desk.monitors[i].name == @from.screen
           and map.desk.monitors[j].name == @to.screen {
         @is_in_arrangement == any pixel in @from.start..@from.start + @from.count {
-          is_across(a, @from.side, pixel, b)
+          leads_across(map.desk.monitors[i], a, @from.side, pixel, b)
         }
       }
     }
   }
 }
 
-// The stretch has just the pixels of that side of `screen` that `other` touches.
+// The stretch has just the pixels of that side of `screen` that lie in points which `other`
+// touches.
 spec fn Stretch.is_where_touched(
   self,
   map: EdgeMap,
@@ -66,7 +67,8 @@ spec fn Stretch.is_where_touched(
     and @screen == map.desk.monitors[screen].name
     and @side == side
     and every pixel: Int {
-      (@start <= pixel < @start + @count) == is_across(rects[screen], side, pixel, rects[other])
+      (@start <= pixel < @start + @count)
+        == leads_across(map.desk.monitors[screen], rects[screen], side, pixel, rects[other])
     }
 }
 
