@@ -193,6 +193,16 @@ pub fn worst_jump(map: EdgeMap, seam: Seam, side: Side, rects: [Rect]) -> F64? {
     .max_by(jump => jump)
 }
 
+// The worst jump of all the seams, either way. None if none of them can be crossed.
+pub fn worst_jump_of_all(map: EdgeMap, rects: [Rect]) -> F64? {
+  map.seams
+    .flat_map(seam => {
+      forward = seam.axis.forward()
+      [forward, forward.opposite()].filter_map(side => worst_jump(map, seam, side, rects))
+    })
+    .max_by(jump => jump)
+}
+
 // That side of `screen` touches `other` in the arrangement.
 pub data Contact { screen: Size, side: Side, other: Size }
 

@@ -2,7 +2,7 @@
 import extra/term_ui as ui
 import extra/tui { Run, Style }
 import ./app { App }
-import ./arrangement { Contact, is_kept, worst_jump }
+import ./arrangement { Contact, is_kept, worst_jump, worst_jump_of_all }
 import ./dialogs
 import ./drawing { Mark }
 import ./geometry { Rect, Side }
@@ -106,10 +106,18 @@ fn desk_page(app: App, monitor: Monitor, pen: Pen?) {
 fn arrangement_summary(app: App, rects: [Rect], extras: [Contact]) -> Text {
   kept = app.map.seams.count(seam => is_kept(app.map, seam, rects))
   summary = "keeps {kept} of {app.map.seams.size.with_noun("crossing", "crossings")}"
-  if extras.is_empty() { return summary }
 
+  var flaws = List<Text>()
   pairs = extras.count(contact => contact.side.is_forward)
-  "{summary}, with {pairs.with_noun("extra contact", "extra contacts")}"
+  if pairs > 0 {
+    flaws.push(pairs.with_noun("extra contact", "extra contacts"))
+  }
+
+  if worst_jump_of_all(app.map, rects) is some(jump) {
+    flaws.push("a worst jump of {jump.to_fixed(0)} mm")
+  }
+
+  if flaws.is_empty() { summary } else { "{summary}, with {flaws.join(" and ")}" }
 }
 
 fn pixel_page(app: App, monitor: Monitor, rects: [Rect], extras: [Contact]) {

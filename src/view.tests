@@ -6,7 +6,8 @@ import ./form { Field }
 import ./monitor { Mm }
 import ./reach
 import ./samples {
-  coarse, crowded_desk, dense_pair, desk_of, fine, overhanging_desk, shifted_desk, square_desk,
+  coarse, crowded_desk, dense_pair, desk_of, fine, overhanging_desk, scaled_overhanging_desk,
+  shifted_desk, square_desk, stepped_pair,
 }
 
 // B stands 100 mm higher than A.
@@ -225,9 +226,43 @@ test "the arrangement's sizes and positions are in points, and the desk's sizes 
   expect screen_after(dense_pair(200), "").contains("2400×1200")
 }
 
+// The arrangement's heading, on a terminal that's wide enough for it to take one line.
+fn summary_after(desk: Desk, keys: Str) -> Text {
+  var app = App(desk)
+  play(edit app, keys, (120, 24)).lines()[0].trim().trim_prefix("Pixel arrangement  ")
+}
+
+test "the heading gives the worst jump, which a scale can cure" {
+  expect summary_after(dense_pair(100), "v") == "keeps 1 of 1 crossing, with a worst jump of 75 mm"
+  cured = "keeps 1 of 1 crossing, with a worst jump of 0 mm"
+  expect summary_after(dense_pair(100), set_scale("200%") + "v") == cured
+  expect summary_after(stepped_pair(), "v") == cured
+  expect summary_after(desk_of([coarse("A", 0, 0)]), "v") == "keeps 0 of 0 crossings"
+}
+
+test "the worst jump is the largest that any screen's lines show" (seed: u64) {
+  var app = App(crowded_desk(seed))
+  heading = "{play(edit app, "v", (200, 14)).lines()[0].trim()}"
+  var shown = List<Int>()
+  for _ in 0..app.map.desk.monitors.size {
+    for part in play(edit app, "\t", (200, 14)).split_text("jumps up to ")[1..] {
+      shown.push(part.cut(' ').0.to_int() else panic("a jump is a number"))
+    }
+  }
+
+  if shown.max() is some(worst) {
+    expect heading.ends_with("a worst jump of {worst} mm")
+  } else {
+    expect not heading.contains("jump")
+  }
+}
+
 test "the pixel arrangement counts its extra contacts, and names the selected screen's" {
-  lines = screen_after(overhanging_desk(), "v\t\t").lines().map(line => "{line.trim()}")
-  expect lines[0] == "Pixel arrangement  keeps 2 of 2 crossings, with 1 extra contact"
+  desk = each(overhanging_desk(), scaled_overhanging_desk())
+  expect summary_after(desk, "v")
+    == "keeps 2 of 2 crossings, with 1 extra contact and a worst jump of 200 mm"
+
+  lines = screen_after(desk, "v\t\t").lines().map(line => "{line.trim()}")
   expect lines.has("bottom  A: extra  B: jumps up to 200 mm")
 
   var narrow = App(overhanging_desk())
