@@ -4,6 +4,7 @@ import ./desk { Desk }
 import ./edge_map { EdgeMap }
 import ./form { Form }
 import ./geometry { Rect, Side }
+import ./matching
 import ./monitor { Monitor, Name }
 import ./pen { Pen }
 import ./placing
@@ -183,6 +184,16 @@ pub fn App.make_main(edit self) {
   desk.make_main(@selected)
   @change(desk, 0)
   @tell("{monitor.name} is the main screen.")
+}
+
+pub fn App.match_scales(edit self) {
+  if @monitor() is none { return }
+
+  matched = matching.match_scales(@map.desk, @selected)
+  @change(matched.desk, @selected)
+  changes = "{matched.changed.with_noun("scale", "scales")} changed."
+  if matched.held.is_empty() { return @tell(changes) }
+  @warn("{changes} Held at a limit: {matched.held.join(", ")}.")
 }
 
 fn App.unused_name(self) -> Name {

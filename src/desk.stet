@@ -1,5 +1,5 @@
 // The monitors as they stand. The first is the main screen.
-import ./monitor { Monitor, Thickness }
+import ./monitor { Monitor, Scale, Thickness }
 
 pub const usual_widest_gap: Thickness = 100
 
@@ -89,6 +89,14 @@ pub fn Desk.make_main(edit self, index: Size) {
   claim is_permutation(@monitors, old @monitors) and @monitors[0] == (old @monitors)[index]
 
   @monitors.swap(0, index)
+}
+
+pub fn Desk.set_scale(edit self, index: Size, scale: Scale) {
+  require index < @monitors.size
+  claim @monitors
+    == (old @monitors).with_item_at(index, Monitor { ..(old @monitors)[index], scale })
+
+  @monitors[index].scale = scale
 }
 
 pub fn Desk.set_widest_gap(edit self, gap: Thickness) { @widest_gap = gap }

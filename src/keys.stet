@@ -65,6 +65,7 @@ fn desk_keys(edit app: App) {
   if ui.is_pressed(:char('r')) { app.rotate() }
   if ui.is_pressed(:char('d')) { app.remove() }
   if ui.is_pressed(:char('m')) { app.make_main() }
+  if ui.is_pressed(:char('s')) { app.match_scales() }
   if ui.is_pressed(:char('u')) { app.undo() }
 }
 
@@ -88,6 +89,7 @@ pub fn help(app: App) -> List<(Text, Text)> {
       ("d", "delete"),
       ("m", "main"),
       ("g", "gap"),
+      ("s", "match scales"),
       ("u", "undo"),
     ]
     :pen(_) => [

@@ -179,6 +179,18 @@ test "an export from before there were scales, or extra contacts, is replaced by
   expect after.at("extra_contacts").json() == "[]"
 }
 
+test "matched scales are saved, and nothing is if none changed" {
+  run_as_written()
+  Fs.files["desk.json"] = trader
+  Stdin.after(1s, "sq")
+  expect main() == 0 and Fs.files["desk.json"] == trader
+
+  Stdin.after(1s, "\tsq")
+  expect main() == 0
+  scales = desk_file.decode(Fs.files["desk.json"]).monitors.map(monitor => monitor.scale)
+  expect scales == [150, 100, 125, 100, 125, 100]
+}
+
 test "an export never replaces a desk" {
   run_as_written()
   other = desk_file.encode(desk_of([coarse("A", 0, 0)]))

@@ -1,5 +1,6 @@
 import json
 import ./desk { Desk }
+import ./desk_file
 import ./edge_map { EdgeMap }
 import ./export
 import ./form { Field }
@@ -334,9 +335,61 @@ test "the pixel arrangement loses the same crossings as the export" (seed: u64) 
   expect heading.contains("keeps {kept_both_ways / 2} of {crossings.size / 2} ")
 }
 
+const trader: [u8] = embed "../examples/trader.json"
+
+fn scales_after(desk: Desk, keys: Str) -> List<Int> {
+  monitors_after(desk, keys).map(monitor => monitor.scale)
+}
+
+test "matching cures most of the trader's jumping, and is undone in one step" {
+  desk = desk_file.decode(trader)
+  expect summary_after(desk, "v") == "keeps 7 of 9 crossings, with a worst jump of 272 mm"
+
+  // They're Orders, Chat, Charts, News, Risk and Mail.
+  keys = set_scale("150") + "s"
+  expect scales_after(desk, keys) == [150, 100, 125, 100, 125, 100]
+  expect summary_after(desk, keys + "v") == "keeps 8 of 9 crossings, with a worst jump of 46 mm"
+  expect scales_after(desk, keys + "vvsu") == [150, 100, 100, 100, 100, 100]
+
+  var app = App(desk)
+  _ = play(edit app, keys)
+  expect app.notice.text == "2 scales changed."
+  expect app.map.all_runs() == EdgeMap(desk).all_runs()
+}
+
+test "matching names the monitors that were held, and takes in those that can't be reached" {
+  a = Monitor { ..coarse("A", 0, 0), width: 600, columns: 1200, frame: 0 }
+  desk = desk_of([
+    a,
+    Monitor { ..a, name: "B", left: 1000, width: 400, columns: 900, rows: 675 },
+    Monitor { ..a, name: "C", left: 2000, columns: 600, rows: 300 },
+    Monitor { ..a, name: "D", left: 3000, width: 100, height: 100, columns: 1000, rows: 1000 },
+    Monitor { ..a, name: "E", left: 4000, columns: 2400, rotation: 90 },
+  ])
+
+  expect scales_after(desk, "s") == [100, 125, 100, 400, 200]
+  expect screen_after(desk, "s").contains("3 scales changed. Held at a limit: C, D.")
+  expect screen_after(desk, "ss").contains("0 scales changed. Held at a limit: C, D.")
+  expect screen_after(desk, "s").contains("Can't be reached from A: B, C, D, E")
+  expect summary_after(desk, "sv") == "keeps 0 of 0 crossings"
+}
+
+test "s matches to the selected monitor, and only where monitors can be moved" {
+  expect scales_after(pair(), "s") == [100, 300]
+  expect screen_after(pair(), "s").contains("1 scale changed.")
+  expect scales_after(pair(), "\t" + set_scale("400") + "s") == [125, 400]
+  expect scales_after(pair(), each("ps", "vs", "su")) == [100, 100]
+  expect screen_after(Desk(), "s") == screen_after(Desk(), "")
+}
+
+test "the help line lists s where it works" {
+  expect screen_after(pair(), "").contains("match")
+  expect not screen_after(pair(), each("p", "v")).contains("match")
+}
+
 // Keys, and whole forms that make monitors of extreme sizes in extreme places.
 const moves: List<Text> = [
-  "h", "j", "k", "l", "H", "J", "K", "L", "\t", "+", "-", "r", "d", "m", "u", "p", "v", "\x1b",
+  "h", "j", "k", "l", "H", "J", "K", "L", "\t", "+", "-", "r", "d", "m", "s", "u", "p", "v", "\x1b",
   "a", "e", "g", "\r", "0", "a\r",
   "a\t1x1\t1x1\t0\r",
   "a\t1000000x1000000\t100000x100000\t100000\r",
