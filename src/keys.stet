@@ -89,7 +89,7 @@ pub fn help(app: App) -> List<(Text, Text)> {
       ("d", "delete"),
       ("m", "main"),
       ("g", "gap"),
-      ("s", "match scales"),
+      ("s", "match"),
       ("u", "undo"),
     ]
     :pen(_) => [

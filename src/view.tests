@@ -385,6 +385,9 @@ test "s matches to the selected monitor, and only where monitors can be moved" {
 test "the help line lists s where it works" {
   expect screen_after(pair(), "").contains("match")
   expect not screen_after(pair(), each("p", "v")).contains("match")
+
+  // A third row of help would come out of the map.
+  expect screen_after(pair(), "").lines()[22].starts_with("arrows")
 }
 
 // Keys, and whole forms that make monitors of extreme sizes in extreme places.
