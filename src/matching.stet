@@ -20,6 +20,11 @@ pub fn wanted_scale(monitor: Monitor, reference: Monitor) -> Int {
 // `held` names the monitors whose scales were held at a limit, whether or not they changed.
 pub data Matched { desk: Desk, changed: Int, held: List<Text> }
 
+pub spec fn is_held(desk: Desk, selected: Size, screen: Size) -> Bool {
+  screen != selected
+    and not (100 <= wanted_scale(desk.monitors[screen], desk.monitors[selected]) <= 400)
+}
+
 pub fn match_scales(desk: Desk, selected: Size) -> Matched {
   require selected < desk.monitors.size
 
@@ -34,12 +39,15 @@ pub fn match_scales(desk: Desk, selected: Size) -> Matched {
   }
 
   claim every screen, monitor in desk.monitors {
-    wanted = wanted_scale(monitor, desk.monitors[selected])
-    result.held.has(monitor.name) == (screen != selected and (wanted < 100 or wanted > 400))
+    result.held.has(monitor.name) == is_held(desk, selected, screen)
   }
 
   var matched = Matched { desk, changed: 0, held: [] }
   for screen, monitor in desk.monitors {
+    invariant every at, other in desk.monitors {
+      matched.held.has(other.name) == (at < screen and is_held(desk, selected, at))
+    }
+
     if screen == selected { continue }
 
     wanted = wanted_scale(monitor, desk.monitors[selected])
