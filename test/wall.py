@@ -1,5 +1,6 @@
 #!/usr/bin/env python3
-"""Exports a wall of 400 mismatched monitors from the built program, and checks the file."""
+"""Exports a wall of 400 mismatched monitors from the built program, before and after matching
+their scales, and checks the files."""
 import fcntl, itertools, json, os, pty, random, select, struct, termios, time
 
 SIDE = 20
@@ -32,32 +33,51 @@ def press(keys, expected):
     print(f"{keys}: {time.monotonic() - start:.2f} s")
 
 
+def exported():
+    with open("out.json") as file:
+        return json.load(file)
+
+
 press(b"", b"quit")
 press(b"h", b"-10")
 press(b"v", b"keeps")
 press(b"x", b"Exported")
+unscaled = exported()
+press(b"vs", b"changed")
+press(b"v", b"keeps")
+press(b"x", b"Exported")
+matched = exported()
 press(b"q", b"\x1b[?1049l")
 assert os.waitpid(pid, 0)[1] == 0
-
-with open("out.json") as file:
-    export = json.load(file)
-assert export["unreachable"] == ["Lost"]
-assert len(export["arrangement"]) == len(monitors)
-assert len(export["crossings"]) == 4 * SIDE * (SIDE - 1)
-for a, b in itertools.combinations(export["arrangement"], 2):
-    assert (a["x"] + a["width"] <= b["x"] or b["x"] + b["width"] <= a["x"]
-            or a["y"] + a["height"] <= b["y"] or b["y"] + b["height"] <= a["y"]), (a, b)
 
 
 def way(entry):
     return entry["from"]["screen"], entry["from"]["side"], entry["to"]["screen"]
 
 
-touching = set()
-for a, b in itertools.permutations(export["arrangement"], 2):
-    for at, size, along, length, side, back in [("x", "width", "y", "height", "right", "left"),
-                                                ("y", "height", "x", "width", "bottom", "top")]:
-        if a[at] + a[size] == b[at] and -b[length] < b[along] - a[along] < a[length]:
-            touching |= {(a["name"], side, b["name"]), (b["name"], back, a["name"])}
-extras = sorted(map(way, export["extra_contacts"]))
-assert extras and extras == sorted(touching - set(map(way, export["crossings"])))
+def check(export):
+    assert export["unreachable"] == ["Lost"]
+    assert len(export["arrangement"]) == len(monitors)
+    assert len(export["crossings"]) == 4 * SIDE * (SIDE - 1)
+    for a, b in itertools.combinations(export["arrangement"], 2):
+        assert (a["x"] + a["width"] <= b["x"] or b["x"] + b["width"] <= a["x"]
+                or a["y"] + a["height"] <= b["y"] or b["y"] + b["height"] <= a["y"]), (a, b)
+
+    touching = set()
+    for a, b in itertools.permutations(export["arrangement"], 2):
+        for at, size, along, length, side, back in [("x", "width", "y", "height", "right", "left"),
+                                                    ("y", "height", "x", "width", "bottom", "top")]:
+            if a[at] + a[size] == b[at] and -b[length] < b[along] - a[along] < a[length]:
+                touching |= {(a["name"], side, b["name"]), (b["name"], back, a["name"])}
+    extras = sorted(map(way, export["extra_contacts"]))
+    assert extras and extras == sorted(touching - set(map(way, export["crossings"])))
+
+
+def pixels(export):
+    return [(entry["from"], entry["to"]) for entry in export["crossings"]], export["dead_ends"]
+
+
+check(unscaled)
+check(matched)
+assert {screen["scale_percent"] for screen in matched["arrangement"]} == {100, 150}
+assert pixels(matched) == pixels(unscaled)
