@@ -1,5 +1,5 @@
 # Many Monitor Desk Map
-Arrange monitors of different sizes as they really stand, and work out where the pointer should cross from each edge to the next. It pairs up the facing stretches of edge, marks the dead ends, lets you try the crossings with a pen, and exports them with a pixel arrangement that approximates them.
+Arrange monitors of different sizes as they really stand, and work out where the pointer should cross from each edge to the next. It pairs up the facing stretches of edge, marks the dead ends, lets you try the crossings with a pen, and exports them with an arrangement for the display settings that approximates them.
 
     Desk map                               ┄┄ crossing  ━━ dead end  ╍╍ some of each
                       ┌━━━━━━━━━━━━━━━━━┐ ┌━━━━━━━━━━━━━━━━━━┐
@@ -17,7 +17,7 @@ Arrange monitors of different sizes as they really stand, and work out where the
            ┃         ╏└━━━━━━━━━━━━━━━━━━━━━━━┘ └━━━━━━━━━━━━━━━━━━━┘
            └━━━━━━━━━┘
     Every screen can be reached from Orders.
-    Orders  708.5×398.5 mm, frame 9, 0°, left 360, up 80
+    Orders  708.5×398.5 mm, frame 9, 0°, left 360, up 80, scale 100%
       left    0-2159 → Chat
       right   0-179 dead end  180-2002 → Charts  2003-2159 dead end
       top     0-32 dead end  33-2841 → News  2842-3020 dead end  3021-3839 → Risk
@@ -34,31 +34,45 @@ Once a session has saved, it watches the desk's file. If something else changes 
 
 | Key | What it does |
 |-|-|
-| `a`, `e`, `d` | Add, edit or delete a monitor. Give its picture's size as a diagonal in inches (`27`) or in millimetres (`597.7x336.2`). Size and resolution are as on the data sheet, before any rotation |
+| `a`, `e`, `d` | Add, edit or delete a monitor. Give its picture's size as a diagonal in inches (`27`) or in millimetres (`597.7x336.2`). Size and resolution are as on the data sheet, before any rotation. Its scale is a whole percentage from 100 to 400 |
 | Tab, Shift-Tab | Select another monitor |
 | Arrows or `hjkl` | Move it by a step, which `+` and `-` change |
 | Shift-arrows or `HJKL` | Snap it flush or level with the next monitor, jumping over any in the way |
 | `r`, `m` | Rotate it, or make it the main screen |
 | `g` | Set the widest gap between frames that the pointer crosses, which starts at 100 mm |
+| `s` | Match every other monitor's scale to the selected one's |
 | `u` | Undo |
 | `p` | Take the test pen. Arrows move it, and Shift-arrows run it to the edge and across |
-| `v` | View the pixel arrangement, how far each crossing would jump in it, and its extra contacts |
+| `v` | View the arrangement in points, how far each crossing would jump in it, the worst jump, and its extra contacts |
 | `x`, `q` | Export, or quit |
 
+## Scales and points
+Many systems arrange screens by their scaled size, so the arrangement is measured in *points*. A 3840×2160 monitor at 150% is 2560×1440 points. **For a system that arranges real pixels, leave every scale at 100,** where a point is a pixel.
+
+A side of `n` pixels has `m` points, which is `n * 100 / scale`, rounded to the nearest with halves up, and at least 1. Pixel `p` of that side lies in this point, with the division rounded down:
+
+    (2 * p + 1) * m / (2 * n)
+
+A scale only changes the arrangement. The crossings, the dead ends and the pen are in real pixels, and are the same at any scales. A *jump* is the real distance, along the edge, between the centres of two points that face each other in the arrangement.
+
+**Matching.** The pointer jumps least when a point is the same real size on every screen. Give one monitor the scale that you want, and press `s`. Each of the others gets that scale, times its own density, divided by the selected one's, to the nearest 25 with halves up. A density is columns over the picture's width, before rotation. A scale that comes out under 100 or over 400 is held at that limit, and the notice names the monitor. One `u` undoes it all.
+
+In the example above, setting Orders to 150 and pressing `s` cuts the worst jump from 272 mm to 46.
+
 ## The export
-It's JSON. Pixels count from 0 at the top or the left of a screen as it stands, after rotation.
+It's JSON. Pixels count from 0 at the top or the left of a screen as it stands, after rotation. Every `start` and `count` is in real pixels, at any scale.
 - `unreachable` names the screens that can't be reached from the main one.
-- `arrangement` has each screen's `name`, `x`, `y`, `width`, `height` and clockwise `rotation`. The main screen is first, at 0, 0.
-- `crossings` has each crossing once in each direction. Its `from` and `to` are each a `screen`, a `side`, a `start` pixel and a `count`. `is_in_arrangement` says whether at least one of the `from` pixels has the `to` screen straight across from it in the arrangement, touching. So the two directions may differ.
+- `arrangement` has each screen's `name`, `x`, `y`, `width` and `height` in points, its clockwise `rotation`, its `scale_percent`, and its real pixels after rotation, as `columns` and `rows`. The main screen is first, at 0, 0.
+- `crossings` has each crossing once in each direction. Its `from` and `to` are each a `screen`, a `side`, a `start` pixel and a `count`. `is_in_arrangement` says whether at least one of the `from` pixels lies in a point that has the `to` screen straight across from it in the arrangement, touching. So the two directions may differ.
 - `dead_ends` has the rest of every edge, in the same form as `from`.
-- `extra_contacts` has the places where two screens touch in the arrangement, though no crossing joins them on that side. Each is there once in each direction, with a `from` and a `to` that cover just the pixels that touch. Meeting at a corner isn't touching.
+- `extra_contacts` has the places where two screens touch in the arrangement, though no crossing joins them on that side. Each is there once in each direction, with a `from` and a `to` that cover just the pixels that lie in the touching points. Meeting at a corner isn't touching.
 
 Pixel `p` of `from` leads to this pixel of `to`, with the division rounded down:
 
     to.start + (2 * (p - from.start) + 1) * to.count / (2 * from.count)
 
 ## What's proved
-These hold for every desk, unless memory runs out.
+These hold for every desk, at any scales, unless memory runs out.
 
 **Crossing**
 - A pixel of an edge is in at most one crossing, so it leads to at most one other screen. A corner pixel is on two edges, and can lead to a different screen by each.
@@ -69,15 +83,15 @@ These hold for every desk, unless memory runs out.
 All of that is about the crossings that were found. That none is missed is only tested.
 
 **The arrangement**
-- It has every screen at its full resolution, with the main one at 0, 0, and no two overlap.
+- It has every screen at its size in points, rounded as above, with the main one at 0, 0, and no two overlap.
 - A chain of touching screens leads from one screen to another just if a chain of crossings does. So the main screen is joined to every screen that isn't named as unreachable, and to none that is. The two chains may go by different screens, so a crossing can be lost, and screens can touch at a dead end.
-- Working it out always finishes, and finds a place for every screen. It can't panic, except in the helpers that add up pixel positions, where overflow is checked at run time.
+- Working it out always finishes, and finds a place for every screen. It can't panic, except in the helpers that add up positions, where overflow is checked at run time.
 
 **The export**
 - Every edge pixel is listed exactly once, in a crossing or a dead end.
 - The formula above takes each pixel of a crossing to where the program's own lookup does, and a dead end's pixels lead nowhere. Each crossing is also listed in the other direction, and the formula comes back by it within one pixel of the coarser screen.
-- Each screen has its own name, size and rotation, and the exported positions keep the arrangement's rules above. `unreachable` has the screens described above, and `is_in_arrangement` is true just where the other screen is straight across from one of the crossing's own pixels, and touches it.
-- Two screens that touch have either a crossing or an extra contact on that side, and never both. Screens that don't touch have no extra contact. Each is listed once in each direction, and covers exactly the pixels that touch.
+- Each screen has its own name, size in points, rotation, scale and resolution, and the exported positions keep the arrangement's rules above. `unreachable` has the screens described above, and `is_in_arrangement` is true just where the other screen is straight across from a point that one of the crossing's own pixels lies in, and touches it.
+- Two screens that touch have either a crossing or an extra contact on that side, and never both. Screens that don't touch have no extra contact. Each is listed once in each direction, and covers exactly the pixels that lie in the touching points.
 - The JSON text stands for exactly those values. That making the export doesn't panic is only tested, and so is writing it to the file.
 
 **The desk**
@@ -85,10 +99,16 @@ All of that is about the crossings that were found. That none is missed is only 
 - Adding, replacing or deleting a monitor, or making it the main one, loses and alters no other. Which monitor a key acts on is only tested.
 - The interface's list of unreachable screens is never out of date. Drawing it is only tested.
 
+**Matching**
+- Every other monitor gets exactly the scale described above, and is listed as held just if that came out beyond a limit. The selected monitor, and everything but the scales, stays as it was. The notice and its count, saving and undoing are only tested.
+
 ## What's only tested
+- That the crossings' pixels, the dead ends, the pen and the unreachable list are the same at any scales. Generated desks at mixed scales are compared with the same desks at 100.
+- The jumps. On generated desks, the worst jump in `v` is compared with every screen's lines.
 - That every stretch that should be a crossing is one. Every edge pixel of generated desks is compared with a plain model that looks straight out from it.
 - That the arrangement lines up the crossings well. Generated grids of equal monitors, each up to 10 mm out of place, keep every crossing. Mismatched monitors often lose some, which `v` shows. It's built a screen at a time, so it isn't always the best possible.
-- That pixel positions don't overflow, on a wall of 400 monitors and on mixes of the largest and smallest resolutions.
+- That positions don't overflow, on a wall of 400 monitors and on mixes of the largest and smallest resolutions and scales.
 - The screen, the keys, the forms and the pen, and where a monitor goes when it has no room. On generated desks, what `v` counts and marks as lost or extra is compared with the export.
-- That `x` replaces an earlier export, including one with no `extra_contacts`, and never a desk.
+- That `x` replaces an earlier export, including one with no scales or no `extra_contacts`, and never a desk.
+- That a desk saved without scales opens at 100, isn't rewritten, and keeps its positions.
 - Saving the desk and reading it back, including a failing disk, a power cut after a save, two copies at once, and the warning. Generated sessions overwrite, remove and put back the file, in every view and form.
