@@ -330,6 +330,8 @@ fn arrange_group(map: EdgeMap, start: Size, lineup: Lineup) -> Places {
   places[start] = screen_rect(map.desk.monitors[start])
   loop {
     invariant is_tidy(places, map.desk.monitors) and is_at_origin(places[start])
+
+    // The screens placed so far are joined to `start` both by seams and by contacts.
     invariant every split: List<Bool> { holds_together(split, places, start, map.seams) }
     decreases places.count(place => place is none)
 
