@@ -46,6 +46,8 @@ None.
   that changed. One that's rounded to exactly 100 or 400 isn't held. If no scale changes, the notice
   says so, but nothing is saved and there's no step to undo.
 - Matching rounds every scale but the selected one's, so the twin of a monitor at 110 gets 100.
+- The selected monitor's details wrap, so a long name can't hide its scale. While the pen is out,
+  that line gives the pen's position instead.
 - Making a screen the main one swaps it with the first in Tab's order.
 - A run of arrow moves is undone as one. Undo doesn't outlast the session.
 - A move of the pen ends as soon as it has crossed, so the opposite arrow comes straight back.
