@@ -19,21 +19,26 @@ None.
    least one of its own pixels: one that lies in a point which touches the other screen.
 10. A scale never changes where the pointer should cross. The crossings' pixels, the dead ends, the
     pen and the unreachable list are the same at any scales.
+11. The pointer never leaves a screen by a guarded pixel.
+12. A corner guard of 0 guards nothing, and changes no crossing, dead end or position.
 
 ## Other rules that a user would notice
-- A corner pixel is one pixel on each of two edges, so it can lead to a different screen by each.
+- A corner pixel is one pixel on each of two edges, so it can lead to a different screen by each. It's
+  guarded on each edge separately, so a guard of about half a pixel can hold it on one alone.
 - Monitors face each other across no more than the desk's *widest gap*, measured between frames,
   which starts at 100 mm.
 - Reach is from the main screen, which is the first in the desk.
 - An edge pixel faces whatever is straight out from its centre. If that's a frame, or nothing, it's
   a dead end: the pointer isn't pulled up or down to the nearest picture.
-- A facing stretch with under three pixels on either screen is a dead end, since rounding on one so
-  short could break rule 2.
+- An edge pixel whose centre faces the guarded length of another screen's edge is a dead end too,
+  even far from its own corners. Landing there would break rule 2, and landing beside it rule 3.
+- A facing stretch with under three pixels on either screen, once the guard is taken off, is a dead
+  end, since rounding on one so short could break rule 2.
 - A frame has one width on all four sides. Monitors stand in one plane, and turn by quarter turns
   about their lower left corner.
 - Lengths are in tenths of a millimetre. So that sums can't overflow, a picture's side is 1 mm to
-  100 m and 1 to 1,000,000 pixels, a frame or the widest gap is at most 100 m, and a position is
-  within 1 km of 0.
+  100 m and 1 to 1,000,000 pixels, a frame, the widest gap or the corner guard is at most 100 m,
+  and a position is within 1 km of 0.
 - An arrow stops a monitor against another's frame. One that has no room to turn or grow is moved
   to the nearest free place, by distance across plus distance up or down, with a warning. A typed
   position that overlaps is refused instead. Between close neighbours, the nearest free place can be
@@ -41,7 +46,7 @@ None.
 - A new monitor starts as a copy of the selected one, scale included, in the first room to its
   right. The first has a scale of 100.
 - A desk that was saved without scales has them all at 100, and gains `scale_percent` only when it's
-  next changed.
+  next changed. Likewise, one without a corner guard has it at 0, and then gains `corner_guard_mm`.
 - Matching names a monitor as held even if it was at that limit already, and counts only the scales
   that changed. One that's rounded to exactly 100 or 400 isn't held. If no scale changes, the notice
   says so, but nothing is saved and there's no step to undo.
@@ -67,7 +72,7 @@ None.
   there if the direction that leaves the selected screen is. Otherwise its jump is the worst along
   all that the two screens share, between the centres of facing points.
 - Screens that touch and have a crossing on that side are no extra contact, even if it's lost, and
-  even where they touch beyond its pixels.
+  even where they touch beyond its pixels, as they do at a guarded corner.
 - If the desk can't be saved, or something else has changed its file, a warning stays on the screen.
   If that's still so on quitting, the desk is printed, and the exit code is 1.
 - The desk's file is compared byte for byte, so the same desk laid out differently counts as a
