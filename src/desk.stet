@@ -7,6 +7,8 @@ pub type Desk {
   pub readonly monitors: List<Monitor> = [],
   // The pointer doesn't cross between frames that are further apart than this.
   pub readonly widest_gap: Thickness = usual_widest_gap,
+  // The pointer doesn't cross within this distance of either end of a picture's edge.
+  pub readonly corner_guard: Thickness = 0,
 }
   claim every i in 0..@monitors.size {
     every j in 0..@monitors.size {
@@ -32,16 +34,22 @@ pub Clash is Shown {
 
 pub fn Desk.new() -> Desk { Desk {} }
 
-pub fn Desk.of(monitors: [Monitor], widest_gap: Thickness = usual_widest_gap) -> Desk {
+pub fn Desk.of(
+  monitors: [Monitor],
+  widest_gap: Thickness = usual_widest_gap,
+  corner_guard: Thickness = 0,
+) -> Desk {
   claim succeeds == every j in 0..monitors.size {
     every i in 0..j { can_share_desk(monitors[i], monitors[j]) }
   }
 
   claim if succeeds {
-    result.monitors == monitors and result.widest_gap == widest_gap
+    result.monitors == monitors
+      and result.widest_gap == widest_gap
+      and result.corner_guard == corner_guard
   }
 
-  var desk = Desk { widest_gap }
+  var desk = Desk { widest_gap, corner_guard }
   for monitor in monitors { desk.add(monitor) }
   desk
 }
@@ -100,3 +108,5 @@ pub fn Desk.set_scale(edit self, index: Size, scale: Scale) {
 }
 
 pub fn Desk.set_widest_gap(edit self, gap: Thickness) { @widest_gap = gap }
+
+pub fn Desk.set_corner_guard(edit self, guard: Thickness) { @corner_guard = guard }

@@ -1,4 +1,4 @@
-import ./samples { coarse, crowded_desk, desk_of }
+import ./samples { coarse, crowded_desk, desk_of, guarded }
 
 test "a desk reads back as it was saved" (seed: u64) {
   desk = crowded_desk(seed)
@@ -23,10 +23,23 @@ test "a scale is saved as scale_percent, and has to be a whole percentage in ran
   expect decode(text.replace(saved, `"scale_percent": ` + bad).bytes) fails json.Error { .. }
 }
 
+test "the corner guard is saved as corner_guard_mm, and has the limits of the widest gap" {
+  text = encode(guarded(desk_of([coarse("A", 0, 0)]), 2.5))
+  saved = `"corner_guard_mm": 2.5`
+  expect decode(text.replace(saved, `"corner_guard_mm": 100000`).bytes).corner_guard == 100_000
+
+  bad = each("-1", "2.55", "100000.1", `"wide"`, "null")
+  expect decode(text.replace(saved, `"corner_guard_mm": ` + bad).bytes) fails json.Error { .. }
+}
+
 const trader: Str = embed "../examples/trader.json"
 
 test "a desk that was saved without scales opens at 100" {
   expect not trader.contains("scale")
   expect decode(trader.bytes).monitors.map(monitor => monitor.scale)
     == [100, 100, 100, 100, 100, 100]
+}
+
+test "a desk that was saved without a corner guard opens at 0" {
+  expect not trader.contains("guard") and decode(trader.bytes).corner_guard == 0
 }

@@ -156,7 +156,9 @@ test "the crossings' pixels, the dead ends and the unreachable list are the same
 ) {
   desk = crowded_desk(seed)
   mixed = exported(desk)
-  plain = exported(Desk.of(desk.monitors.map(monitor => scaled(monitor, 100)), desk.widest_gap))
+  plain = exported(
+    Desk.of(desk.monitors.map(monitor => scaled(monitor, 100)), desk.widest_gap, desk.corner_guard)
+  )
   expect mixed.crossings.map(way => (way.from, way.to))
     == plain.crossings.map(way => (way.from, way.to))
   expect mixed.dead_ends == plain.dead_ends and mixed.unreachable == plain.unreachable

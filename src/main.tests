@@ -59,6 +59,14 @@ test "a desk with a scale of 0 is refused, and left alone" {
   expect Fs.files["desk.json"] == text
 }
 
+test "a desk with a corner guard of -1 is refused, and left alone" {
+  text = `{"widest_gap_mm": 100, "corner_guard_mm": -1, "monitors": []}`
+  Fs.files["desk.json"] = copy text.bytes
+  Stdin.after(1s, "q")
+  expect main() == 1 and Log.lines.any(line => line.contains("corner_guard_mm"))
+  expect Fs.files["desk.json"] == text
+}
+
 fn saved_names() -> List<Text> {
   desk_file.decode(Fs.files["desk.json"]).monitors.map(monitor => "{monitor.name}")
 }

@@ -30,6 +30,7 @@ pub fn match_scales(desk: Desk, selected: Size) -> Matched {
 
   // Nothing changes but the other monitors' scales.
   claim result.desk.widest_gap == desk.widest_gap
+  claim result.desk.corner_guard == desk.corner_guard
   claim result.desk.monitors.size == desk.monitors.size
   claim result.desk.monitors[selected] == desk.monitors[selected]
   claim every screen, monitor in desk.monitors {

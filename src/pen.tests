@@ -39,7 +39,9 @@ test "the pen is always on a pixel of a screen that can be reached" (
 test "the pen goes the same way at any scales" (seed: u64, moves: List<(Side, u8)>) {
   desk = crowded_desk(seed)
   mixed = EdgeMap(desk)
-  plain = EdgeMap(Desk.of(desk.monitors.map(monitor => scaled(monitor, 100)), desk.widest_gap))
+  plain = EdgeMap(
+    Desk.of(desk.monitors.map(monitor => scaled(monitor, 100)), desk.widest_gap, desk.corner_guard)
+  )
   var (pen, plain_pen) = (Pen(mixed, 0), Pen(plain, 0))
   for (side, distance) in moves {
     expect pen.move(mixed, side, distance) == plain_pen.move(plain, side, distance)

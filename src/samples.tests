@@ -2,7 +2,7 @@
 import random
 import ./desk { Desk }
 import ./geometry { Side }
-import ./monitor { Length, Mm, Monitor, Name, Position, Scale }
+import ./monitor { Length, Mm, Monitor, Name, Position, Scale, Thickness }
 
 // A picture of 500 by 300 mm, with 2 pixels to the millimetre, in a frame of 10 mm.
 pub fn coarse(name: Name, left: Position, bottom: Position) -> Monitor {
@@ -26,6 +26,11 @@ pub fn fine(name: Name, left: Position, bottom: Position) -> Monitor {
 
 pub fn desk_of(monitors: [Monitor]) -> Desk {
   Desk.of(monitors) catch clash { panic("the sample is wrong: {clash}") }
+}
+
+pub fn guarded(take desk: Desk, guard: Thickness) -> Desk {
+  desk.set_corner_guard(guard)
+  desk
 }
 
 // A picture that's 300 mm tall, with no frame.
@@ -123,5 +128,6 @@ pub fn crowded_desk(seed: u64) -> Desk {
     desk.add(monitor) catch _ {}  // One that overlaps is left out.
   }
 
+  if rng.below(2) == 0 { desk.set_corner_guard(some_mm(edit rng, 0, 6)) }
   desk
 }

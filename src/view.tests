@@ -61,7 +61,7 @@ test "every page names each screen that can't be reached, if the terminal has ro
     Monitor { ..monitor, name: "<{"w".repeat(length % 30)}{monitor.name}>" }
   })
 
-  var app = App(Desk.of(monitors, crowded.widest_gap))
+  var app = App(Desk.of(monitors, crowded.widest_gap, crowded.corner_guard))
   screen = play(edit app, each("", "p", "v"), (80, 40))
 
   // The map's labels and the selected screen's edges have names too, so only the list is read.
