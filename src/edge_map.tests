@@ -1,5 +1,6 @@
+import ./desk_file
 import ./monitor { Monitor }
-import ./samples { coarse, crowded_desk, desk_of, fine }
+import ./samples { coarse, crowded_desk, desk_of, fine, guarded }
 
 test "the pointer keeps its height between screens of different densities" {
   map = EdgeMap(desk_of([coarse("A", 0, 0), fine("B", 520, 100)]))
@@ -16,6 +17,34 @@ test "an edge is made of crossings and dead ends" {
   expect map.runs(0, :right).map(run => (run.pixels.start, run.pixels.end, run.seam is none))
     == [(0, 360, false), (360, 400, true), (400, 1000, false)]
   expect map.runs(0, :left) == [dead_end(0, :left, 0, 1000)]
+}
+
+const trader: [u8] = embed "../examples/trader.json"
+
+// How many corners let the pointer out, by either of their edges.
+fn open_corners(map: EdgeMap) -> Int {
+  var count = 0
+  for screen in 0..map.desk.monitors.size {
+    for across in [Side.left, Side.right] {
+      for down in [Side.top, Side.bottom] {
+        is_open = [(across, down), (down, across)].any(((side, end)) => {
+          pixel = if end.is_forward { map.ruler(screen, side).pixels - 1 } else { 0 }
+          map.cross(EdgePixel { screen, side, pixel }) is not none
+        })
+
+        if is_open { count += 1 }
+      }
+    }
+  }
+
+  count
+}
+
+test "a guard closes all of the trader's corners, and keeps every crossing" {
+  desk = desk_file.decode(trader)
+  (plain, held) = (EdgeMap(desk), EdgeMap(guarded(desk, 5)))
+  expect open_corners(plain) == 14 and open_corners(held) == 0
+  expect held.seams.size == plain.seams.size
 }
 
 // A plain model, in tenths of a millimetre, made from the monitors' measurements alone. `along`
@@ -53,8 +82,13 @@ fn Seen.centre(self, pixel: Int) -> F64 {
   F64(@along.0) + F64((2 * pixel + 1) * (@along.1 - @along.0)) / F64(2 * @pixels)
 }
 
+fn Seen.is_guarded(self, desk: Desk, point: F64) -> Bool {
+  guard = F64(desk.corner_guard.units)
+  point - F64(@along.0) < guard or F64(@along.1) - point <= guard
+}
+
 // Looks straight out from a point on an edge, and returns the screen whose picture is there, if
-// that's the first thing in the way and it's near enough.
+// that's the first thing in the way, it's near enough, and neither edge is guarded there.
 fn look_out(desk: Desk, screen: Size, side: Side, point: F64) -> Size? {
   own = seen(desk.monitors[screen], side)
   var nearest: (Int, Size)? = none
@@ -70,7 +104,8 @@ fn look_out(desk: Desk, screen: Size, side: Side, point: F64) -> Size? {
   (gap, index) = try nearest
   other = seen(desk.monitors[index], side)
   is_lit = F64(other.along.0) <= point < F64(other.along.1)
-  if is_lit and gap <= desk.widest_gap.units { index } else { none }
+  is_guarded = own.is_guarded(desk, point) or other.is_guarded(desk, point)
+  if is_lit and not is_guarded and gap <= desk.widest_gap.units { index } else { none }
 }
 
 // Whether under three pixels of either screen lie in the unbroken stretch around `point`.
@@ -113,9 +148,11 @@ test "every edge pixel leads where a straight line from it does" (seed: u64) {
   map = EdgeMap(crowded_desk(seed))
   for screen in 0..map.desk.monitors.size {
     for side in Side.all {
-      var pixel = 0
+      var pixel = 0, was_dead_end = false
       for run in map.runs(screen, side) {
         expect run.pixels.start == pixel and not run.pixels.is_empty()
+        expect not (was_dead_end and run.seam is none)
+        was_dead_end = run.seam is none
         while run.pixels.has(pixel) {
           from = EdgePixel { screen, side, pixel }
           check_pixel(map, from)

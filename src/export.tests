@@ -3,8 +3,8 @@ import ./desk { Desk }
 import ./edge_map { EdgePixel }
 import ./monitor { Monitor }
 import ./samples {
-  coarse, crowded_desk, dense_pair, desk_of, fine, overhanging_desk, scaled,
-  scaled_overhanging_desk, stepped_pair, shifted_desk, square_desk,
+  blocky_pair, coarse, crowded_desk, dense_pair, desk_of, fine, guarded, level_pair,
+  overhanging_desk, scaled, scaled_overhanging_desk, stepped_pair, shifted_desk, square_desk,
 }
 
 test "the export has the arrangement, both ways of each crossing, the dead ends and the names" {
@@ -162,6 +162,39 @@ test "the crossings' pixels, the dead ends and the unreachable list are the same
   expect mixed.crossings.map(way => (way.from, way.to))
     == plain.crossings.map(way => (way.from, way.to))
   expect mixed.dead_ends == plain.dead_ends and mixed.unreachable == plain.unreachable
+}
+
+fn Export.dead_ends_on(self, screen: Str, side: Side) -> List<(Int, Int)> {
+  @dead_ends
+    .filter(dead => dead.screen == screen and dead.side == side)
+    .map(dead => (dead.start, dead.count))
+}
+
+test "guarded pixels are exported as dead ends" {
+  export = exported(guarded(level_pair(), 5))
+  expect export.crossings == kept(
+    Stretch { screen: "A", side: :right, start: 10, count: 580 },
+    Stretch { screen: "B", side: :left, start: 20, count: 1160 },
+  )
+  expect export.dead_ends_on("A", :right) == [(0, 10), (590, 10)]
+  expect export.dead_ends_on("B", :left) == [(0, 20), (1180, 20)]
+  expect export.dead_ends_on("A", :top) == [(0, 1200)]
+  expect export.extra_contacts.is_empty()
+}
+
+test "the guard is measured along the picture as it stands, without its frame or its scale" {
+  a = Monitor { ..coarse("A", 0, 0), width: 600, columns: 1200 }
+  b = Monitor { ..coarse("B", 0, 320), width: 300, height: 600, columns: 900, rows: 1800 }
+  expect exported(guarded(desk_of([a, scaled(b.rotated(), 150)]), 2.5)).crossings == kept(
+    Stretch { screen: "A", side: :top, start: 5, count: 1190 },
+    Stretch { screen: "B", side: :bottom, start: 7, count: 1785 },
+  )
+}
+
+test "a guard that leaves under three pixels cuts a screen off, in the arrangement too" {
+  export = exported(guarded(blocky_pair(), each(35.1, 1000)))
+  expect export.crossings.is_empty() and export.dead_ends_on("A", :right) == [(0, 10)]
+  expect export.unreachable == ["B"] and export.places() == [(0, 0, 10, 10), (210, 0, 10, 10)]
 }
 
 fn Stretch.has(self, name: Str, side: Side, pixel: Int) -> Bool {

@@ -60,6 +60,9 @@ pub fn Span.shifted(self, distance: Int) -> Span {
   Span { start: @start + distance, end: @end + distance }
 }
 
+// What's left once `margin` is taken off each end, which may be nothing.
+pub fn Span.inset(self, margin: Int) -> Span { Span { start: @start + margin, end: @end - margin } }
+
 pub data Rect { x: Span, y: Span }
 
 pub fn Rect.new(x: Int, y: Int, width: Int, height: Int) -> Rect {

@@ -1,6 +1,6 @@
 import ./desk { Desk }
 import ./reach
-import ./samples { coarse, crowded_desk, desk_of, fine, scaled }
+import ./samples { coarse, crowded_desk, desk_of, fine, guarded, level_pair, scaled }
 
 test "the pen reaches the last pixel, crosses with the next, and comes straight back" {
   map = EdgeMap(desk_of([coarse("A", 0, 0), fine("B", 520, 100)]))
@@ -19,6 +19,16 @@ test "the pen crosses upward, and stops at a dead end" {
     and pen.spot == Spot { screen: 1, x: 901, y: 1799 }
   expect pen.move(map, :left, 1000) == :stopped(EdgePixel { screen: 1, side: :left, pixel: 1799 })
   expect pen.spot == Spot { screen: 1, x: 0, y: 1799 }
+}
+
+test "the pen is held in a guarded corner, and crosses from the first pixel past the guard" {
+  map = EdgeMap(guarded(level_pair(), 5))
+  var pen = Pen(map, 0)
+  expect pen.move(map, :top, 1000) is :stopped(_) and pen.move(map, :right, 1000) is :stopped(_)
+  expect pen.spot == Spot { screen: 0, x: 1199, y: 0 }
+  expect pen.move(map, :bottom, 9) is :moved and pen.move(map, :right, 1) is :stopped(_)
+  expect pen.move(map, :bottom, 1) is :moved and pen.move(map, :right, 1) is :crossed(_, _)
+  expect pen.spot == Spot { screen: 1, x: 0, y: 21 }
 }
 
 test "the pen is always on a pixel of a screen that can be reached" (

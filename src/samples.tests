@@ -63,6 +63,17 @@ pub fn dense_pair(scale: Scale) -> Desk {
   desk_of([scaled(bare("A", 600, 4, 0, 0), scale), bare("B", 600, 2, 600, 0)])
 }
 
+// B has twice A's pixels each way, and is as large.
+pub fn level_pair() -> Desk {
+  desk_of([bare("A", 600, 2, 0, 0), bare("B", 600, 4, 600, 0)])
+}
+
+// Each has ten pixels of 10 mm to a side.
+pub fn blocky_pair() -> Desk {
+  a = Monitor { ..bare("A", 100, 1, 0, 0), height: 100, columns: 10, rows: 10 }
+  desk_of([a, Monitor { ..a, name: "B", left: 100 }])
+}
+
 // B is small, and stands beside the bottom of A. Their points are the same size.
 pub fn stepped_pair() -> Desk {
   desk_of([

@@ -20,8 +20,8 @@ pub fn Seam.entry(self, side: Side) -> Gate {
   if side.is_forward { @second } else { @first }
 }
 
-// The gates are the pixels in a stretch where the two pictures face each other, near enough and
-// with no part of another monitor between them.
+// The gates are the pixels in a stretch where the two pictures face each other, near enough,
+// clear of their guarded corners and with no part of another monitor between them.
 pub spec fn Seam.is_sound(self, desk: Desk) -> Bool {
   faces(desk, @axis, @first.screen, @second.screen, @stretch)
     and Ruler(desk.monitors[@first.screen], @axis.other()).covers(@stretch, @first.pixels)
@@ -32,9 +32,15 @@ pub spec fn faces(desk: Desk, axis: Axis, first: Size, second: Size, stretch: Sp
   if first >= desk.monitors.size or second >= desk.monitors.size { return false }
   (a, b) = (desk.monitors[first], desk.monitors[second])
   0 <= b.outline().span(axis).start - a.outline().span(axis).end <= desk.widest_gap.units
-    and lies_in(stretch, a.picture().span(axis.other()))
-    and lies_in(stretch, b.picture().span(axis.other()))
+    and lies_in(stretch, unguarded(desk, a, axis.other()))
+    and lies_in(stretch, unguarded(desk, b, axis.other()))
     and every other in desk.monitors { is_out_of_the_way(other, a, b, axis, stretch) }
+}
+
+// Where a picture's edges that run `along` may be crossed. A span has its start and not its end, so
+// a centre at exactly the guard's distance is guarded at the bottom or right end alone.
+pub fn unguarded(desk: Desk, monitor: Monitor, along: Axis) -> Span {
+  monitor.picture().span(along).inset(desk.corner_guard.units)
 }
 
 pub spec fn lies_in(inner: Span, outer: Span) -> Bool {
@@ -84,7 +90,7 @@ fn facing_stretches(desk: Desk, axis: Axis, first: Size, second: Size) -> List<S
 
   (a, b) = (desk.monitors[first], desk.monitors[second])
   between = Span { start: a.outline().span(axis).end, end: b.outline().span(axis).start }
-  shared = a.picture().span(axis.other()).intersection(b.picture().span(axis.other()))
+  shared = unguarded(desk, a, axis.other()).intersection(unguarded(desk, b, axis.other()))
   if not (0 <= between.size() <= desk.widest_gap.units) or shared.is_empty() { return [] }
 
   var stretches: List<Span> = [shared]
