@@ -26,7 +26,7 @@ pub data Notice { text: Text = "", is_warning: Bool = false }
 // A change to the desk goes back to placing, so what the other modes hold can't go stale.
 pub type Mode = placing | pen(Pen) | pixels(rects: List<Rect>, extras: List<Contact>)
 
-pub type Dialog = closed | monitor(Form) | gap(Text)
+pub type Dialog = closed | monitor(Form) | gap(Text) | guard(Text)
 
 // What the first monitor's form starts from: an ordinary one of 24 inches.
 const first_monitor = Monitor {
@@ -220,6 +220,7 @@ pub fn App.submit(edit self) {
     :closed => {}
     :monitor(form) => @submit_monitor(form)
     :gap(typed) => @submit_gap(typed)
+    :guard(typed) => @submit_guard(typed)
   }
 }
 
@@ -251,6 +252,17 @@ fn App.submit_gap(edit self, typed: Str) {
     gap = form.thickness(typed.trim()) else return @warn("The gap {form.Field.frame.rule}.")
     var desk = copy @map.desk
     desk.set_widest_gap(gap)
+    @change(desk, @selected)
+  }
+
+  @dialog = :closed
+}
+
+fn App.submit_guard(edit self, typed: Str) {
+  if not typed.is_blank() {
+    guard = form.thickness(typed.trim()) else return @warn("The guard {form.Field.frame.rule}.")
+    var desk = copy @map.desk
+    desk.set_corner_guard(guard)
     @change(desk, @selected)
   }
 

@@ -10,6 +10,7 @@ pub fn show(edit app: App) {
     :closed => return
     :monitor(form) => if form.is_new { "Add a monitor" } else { "Edit {form.base.name}" }
     :gap(_) => "The widest gap between frames that the pointer crosses"
+    :guard(_) => "The corner guard: how far from a corner the pointer is held"
   }
 
   ui.dialog("form", title, width: :fixed(68), () => {
@@ -35,6 +36,9 @@ fn fields(edit app: App) -> Bool {
       }
     }
     :gap(typed) => is_entered = input("Gap", edit typed, wording.mm(app.map.desk.widest_gap), "mm")
+    :guard(typed) => {
+      is_entered = input("Guard", edit typed, wording.mm(app.map.desk.corner_guard), "mm")
+    }
   }
 
   is_entered

@@ -62,6 +62,7 @@ fn desk_keys(edit app: App) {
   if ui.is_pressed(:char('a')) { app.start_adding() }
   if ui.is_pressed(:char('e')) or ui.is_pressed(:enter) { app.start_editing() }
   if ui.is_pressed(:char('g')) { app.dialog = :gap("") }
+  if ui.is_pressed(:char('c')) { app.dialog = :guard("") }
   if ui.is_pressed(:char('r')) { app.rotate() }
   if ui.is_pressed(:char('d')) { app.remove() }
   if ui.is_pressed(:char('m')) { app.make_main() }
@@ -81,14 +82,15 @@ pub fn help(app: App) -> List<(Text, Text)> {
   own: List<(Text, Text)> = match app.mode {
     :placing => [
       ("arrows", "move {wording.mm(Mm.units(app.step.size))} mm"),
+      ("shift", "snap"),
       ("+-", "step"),
-      ("shift-arrows", "snap"),
       ("a", "add"),
       ("e", "edit"),
       ("r", "rotate"),
       ("d", "delete"),
-      ("m", "main"),
       ("g", "gap"),
+      ("c", "corners"),
+      ("m", "main"),
       ("s", "match"),
       ("u", "undo"),
     ]

@@ -4,7 +4,7 @@ import sockets { FakeSignals }
 import system { FakeDisk, FakeEnv, FakeLog, FakeStdin, FakeStdout }
 import tasks
 import unix { FakeTerminal }
-import ./samples { coarse, desk_of }
+import ./samples { coarse, desk_of, level_pair }
 
 with Env = FakeEnv { vars: Map(), arguments: ["desk.json", "out.json"] },
   Fs, Disk, FileInfo, FileControl = FakeDisk.new(),
@@ -89,6 +89,17 @@ test "a scale is saved, and the next run shows it" {
   Stdout.out.clear()
   Stdin.after(1s, "q")
   expect main() == 0 and Stdout.out.contains("scale 200%")
+}
+
+test "the corner guard is saved, and the next run has it" {
+  run_as_written()
+  Fs.files["desk.json"] = desk_file.encode(level_pair()).into_bytes()
+  Stdin.after(1s, "c5\rq")
+  expect main() == 0 and json.parse(Fs.files["desk.json"]).at("corner_guard_mm").json() == "5.0"
+
+  Stdout.out.clear()
+  Stdin.after(1s, "q")
+  expect main() == 0 and Stdout.out.contains("10-589")
 }
 
 test "the last change is saved after a signal" {
@@ -185,6 +196,17 @@ test "an export from before there were scales, or extra contacts, is replaced by
   expect Fs.files["desk.json"] == trader
 
   expect after.at("extra_contacts").json() == "[]"
+}
+
+const unguarded_export: [u8] = embed "golden/unguarded_trader_export.json"
+
+test "a desk from before there was a corner guard isn't rewritten, and exports the same bytes" {
+  run_as_written()
+  Fs.files["desk.json"] = trader
+  Stdin.after(1s, "x")
+  Stdin.after(2s, "q")
+  expect main() == 0 and Fs.files["desk.json"] == trader
+  expect Fs.files["out.json"] == unguarded_export
 }
 
 test "matched scales are saved, and nothing is if none changed" {

@@ -7,8 +7,8 @@ import ./form { Field }
 import ./monitor { Mm }
 import ./reach
 import ./samples {
-  coarse, crowded_desk, dense_pair, desk_of, fine, overhanging_desk, scaled_overhanging_desk,
-  shifted_desk, square_desk, stepped_pair,
+  blocky_pair, coarse, crowded_desk, dense_pair, desk_of, fine, guarded, level_pair,
+  overhanging_desk, scaled_overhanging_desk, shifted_desk, square_desk, stepped_pair,
 }
 
 // B stands 100 mm higher than A.
@@ -190,6 +190,52 @@ test "both views show the selected monitor's scale, even after a long name" {
 test "the widest gap can be changed" {
   expect screen_after(pair(), "+hhg200\r").contains("Every screen can be reached")
   expect screen_after(pair(), "g-1\r").contains("The gap is 0 to 100,000 mm")
+}
+
+fn desk_after(desk: Desk, keys: Str) -> Desk {
+  var app = App(desk)
+  _ = play(edit app, keys)
+  app.map.desk
+}
+
+test "c sets the corner guard, and the map and the details show its dead ends" {
+  expect desk_after(level_pair(), "c5\r") == guarded(level_pair(), 5)
+  expect not screen_after(level_pair(), "").contains("╏")
+  screen = screen_after(level_pair(), "c5\r")
+  expect screen.contains("right   0-9 dead end  10-589 → B  590-599 dead end")
+  expect screen.count("╏╏") == 2 and screen.contains("┆┆")
+}
+
+test "the guard's form shows its value, and a blank or Esc keeps it" {
+  desk = guarded(level_pair(), 2.5)
+  expect screen_after(desk, "c").contains("Guard      2.5")
+  keys = each("c\r", "c \r", "c7\x1b", "c2.5\r")
+  expect desk_after(desk, keys + "+") == desk
+  expect screen_after(desk, keys + "u").contains("nothing to undo")
+}
+
+test "a bad guard is refused, and the desk is unchanged" {
+  keys = "c{each("-1", "2.55", "100000.1", "wide")}\r"
+  expect screen_after(pair(), keys).contains("The guard is 0 to 100,000 mm, to one decimal place.")
+  expect desk_after(pair(), keys) == pair()
+}
+
+test "one u undoes a change of the guard" {
+  expect screen_after(blocky_pair(), "c35\rc35.1\r").contains("Can't be reached from A: B")
+  expect screen_after(blocky_pair(), "c35\rc35.1\ru")
+    .contains("0-2 dead end  3-5 → B  6-9 dead end")
+}
+
+test "other changes to the desk keep its guard" {
+  keys = each("k", "K", "r", "d", "dd", "\tm", "s", "a\r", "eZ\r", "g5\r", "ku")
+  expect desk_after(pair(), "c5\r" + keys).corner_guard == 5
+}
+
+test "c works, and is in the help, only where monitors can be moved" {
+  expect screen_after(pair(), "").contains("corners")
+  mode = each("p", "v")
+  expect not screen_after(pair(), mode).contains("corners")
+  expect desk_after(pair(), mode + "c5\r") == pair()
 }
 
 test "the pen reports each crossing and dead end, and moves no monitor" {
@@ -393,7 +439,7 @@ test "the help line lists s where it works" {
 // Keys, and whole forms that make monitors of extreme sizes in extreme places.
 const moves: List<Text> = [
   "h", "j", "k", "l", "H", "J", "K", "L", "\t", "+", "-", "r", "d", "m", "s", "u", "p", "v", "\x1b",
-  "a", "e", "g", "\r", "0", "a\r",
+  "a", "e", "g", "c", "\r", "0", "a\r",
   "a\t1x1\t1x1\t0\r",
   "a\t1000000x1000000\t100000x100000\t100000\r",
   "e\t1000000x1\t1x100000\r",
@@ -401,6 +447,8 @@ const moves: List<Text> = [
   "e\t\t\t\t\t-1000000\t1000000\r",
   "e漢字の長い長い長い名前\r",
   "g100000\r",
+  "c2.5\r",
+  "c100000\r",
   "e\t\t\t\t\t\t\t400\r",
 ]
 
