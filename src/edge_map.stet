@@ -2,10 +2,11 @@
 part proofs/edge_map
 
 import ./desk { Desk }
-import ./geometry { Rect, Side, Span, distance }
+import ./geometry { Axis, Rect, Side, Span, distance }
 import ./monitor { Monitor }
 import ./ruler {
-  Ruler, carried, carry, centre_is_in, comes_back, is_level, is_within_a_pixel, stays_level,
+  Ruler, carried, carry, centre_is_in, comes_back, is_level, is_within_a_pixel, keeps_margin,
+  stays_level,
 }
 import ./seams { Seam, are_sound, find_seams }
 

@@ -153,3 +153,36 @@ pub proof fn jumps_over_nothing(map: EdgeMap, from: EdgePixel) {
     from.pixel,
   )
 }
+
+// The pixel's centre is nearer than the guard to the top or left end of its edge, or no further
+// than the guard from the other end. Distances are times `2 * pixels`, so that they're exact.
+pub spec fn is_guarded(desk: Desk, at: EdgePixel) -> Bool {
+  if at.screen >= desk.monitors.size { return false }
+  along: Axis = if at.side is :left | :right { :vertical } else { :horizontal }
+  monitor = desk.monitors[at.screen]
+  (pixels, length) = (monitor.pixels(along), monitor.length(along).units)
+  from_start = (2 * at.pixel + 1) * length
+  guard = 2 * pixels * desk.corner_guard.units
+  from_start < guard or 2 * pixels * length - from_start <= guard
+}
+
+// The pointer never leaves a screen by a guarded pixel, or arrives at one.
+pub proof fn holds_the_corners(map: EdgeMap, from: EdgePixel) {
+  claim if map.cross(from) returns some(to) {
+    not is_guarded(map.desk, from) and not is_guarded(map.desk, to)
+  }
+
+  always_answers(map, from)
+  to = map.cross(from) else return
+  seam = map.seams.first_where(seam => leaves_by(from, seam)) else return
+  gate_is_unguarded(map, seam, from)
+  gate_is_unguarded(map, seam, to)
+}
+
+proof fn gate_is_unguarded(map: EdgeMap, seam: Seam, from: EdgePixel) {
+  require seam.is_sound(map.desk), leaves_by(from, seam)
+  claim not is_guarded(map.desk, from)
+
+  (ruler, gate) = (map.ruler(from.screen, from.side), seam.exit(from.side))
+  keeps_margin(ruler, map.desk.corner_guard.units, seam.stretch, gate.pixels, from.pixel)
+}

@@ -119,3 +119,14 @@ pub proof fn centre_is_in(ruler: Ruler, stretch: Span, pixels: Span, pixel: Int)
   require ruler.covers(stretch, pixels), pixels.has(pixel)
   claim stretch.has(ruler.centre(pixel))
 }
+
+// If a stretch keeps `margin` from the ruler's ends, so do the centres of its pixels.
+pub proof fn keeps_margin(ruler: Ruler, margin: Int, stretch: Span, pixels: Span, pixel: Int) {
+  require ruler.covers(stretch, pixels), pixels.has(pixel)
+  require ruler.span.start + margin <= stretch.start, stretch.end <= ruler.span.end - margin
+
+  spec length = ruler.span.end - ruler.span.start
+  claim 2 * ruler.pixels * margin
+    <= (2 * pixel + 1) * length
+    < 2 * ruler.pixels * length - 2 * ruler.pixels * margin
+}
