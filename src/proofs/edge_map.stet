@@ -172,11 +172,11 @@ pub proof fn holds_the_corners(map: EdgeMap, from: EdgePixel) {
     not is_guarded(map.desk, from) and not is_guarded(map.desk, to)
   }
 
-  always_answers(map, from)
-  to = map.cross(from) else return
   seam = map.seams.first_where(seam => leaves_by(from, seam)) else return
   gate_is_unguarded(map, seam, from)
-  gate_is_unguarded(map, seam, to)
+
+  // Where it arrives is a pixel of the same seam's other gate.
+  if map.cross(from) returns some(to) { gate_is_unguarded(map, seam, to) }
 }
 
 proof fn gate_is_unguarded(map: EdgeMap, seam: Seam, from: EdgePixel) {
