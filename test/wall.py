@@ -1,6 +1,6 @@
 #!/usr/bin/env python3
 """Exports a wall of 400 mismatched monitors from the built program, before and after matching
-their scales, and checks the files."""
+their scales and then guarding their corners, and checks the files."""
 import fcntl, itertools, json, os, pty, random, select, struct, termios, time
 
 SIDE = 20
@@ -47,6 +47,9 @@ press(b"vs", b"changed")
 press(b"v", b"keeps")
 press(b"x", b"Exported")
 matched = exported()
+press(b"vc5\r", b"dead")
+press(b"x", b"Exported")
+guarded = exported()
 press(b"q", b"\x1b[?1049l")
 assert os.waitpid(pid, 0)[1] == 0
 
@@ -81,3 +84,13 @@ check(unscaled)
 check(matched)
 assert {screen["scale_percent"] for screen in matched["arrangement"]} == {100, 150}
 assert pixels(matched) == pixels(unscaled)
+
+check(guarded)
+by_name = {monitor["name"]: monitor for monitor in monitors}
+for crossing in guarded["crossings"]:
+    gate = crossing["from"]
+    monitor, is_upright = by_name[gate["screen"]], gate["side"] in ("left", "right")
+    length, count = ((monitor["height_mm"], monitor["rows"]) if is_upright
+                     else (monitor["width_mm"], monitor["columns"]))
+    first, last = gate["start"], gate["start"] + gate["count"] - 1
+    assert 5 <= (first + 0.5) * length / count and (last + 0.5) * length / count < length - 5, gate
