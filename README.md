@@ -40,11 +40,21 @@ Once a session has saved, it watches the desk's file. If something else changes 
 | Shift-arrows or `HJKL` | Snap it flush or level with the next monitor, jumping over any in the way |
 | `r`, `m` | Rotate it, or make it the main screen |
 | `g` | Set the widest gap between frames that the pointer crosses, which starts at 100 mm |
+| `c` | Set the corner guard, which holds the pointer in the corners, and starts at 0 mm |
 | `s` | Match every other monitor's scale to the selected one's |
 | `u` | Undo |
 | `p` | Take the test pen. Arrows move it, and Shift-arrows run it to the edge and across |
 | `v` | View the arrangement in points, how far each crossing would jump in it, the worst jump, and its extra contacts |
 | `x`, `q` | Export, or quit |
+
+## The corner guard
+A pointer that's thrown into a corner, at a close button or a menu, can slip onto the next screen. In the example above, 14 of the 24 corners let it out. With a corner guard of 5 mm, none does. Press `c` to set it for the whole desk, from 0 to 100,000 mm, to one decimal place. It's saved as `corner_guard_mm`.
+
+A pixel of an edge is *guarded* if its centre is nearer than the guard to either end of that edge. That's measured along the picture as it stands, without the frame, at any scale. A centre at exactly the guard's distance is guarded at the bottom or right end, and not at the top or left end.
+
+A guarded pixel is a dead end. So is whatever faces a guarded length from another screen, since there would be no way back, and so is a stretch that's left with under three pixels. A large guard can cover a whole edge, and make a screen unreachable.
+
+**The guard is in the crossings only.** An arrangement can't hold the pointer in a corner: wherever two screens touch in it, the pointer gets through. The arrangement is worked out from the crossings that the guard leaves.
 
 ## Scales and points
 Many systems arrange screens by their scaled size, so the arrangement is measured in *points*. A 3840×2160 monitor at 150% is 2560×1440 points. **For a system that arranges real pixels, leave every scale at 100,** where a point is a pixel.
@@ -78,6 +88,7 @@ These hold for every desk, at any scales, unless memory runs out.
 - A pixel of an edge is in at most one crossing, so it leads to at most one other screen. A corner pixel is on two edges, and can lead to a different screen by each.
 - After any crossing there's a way straight back, which lands on the same edge within one pixel of the coarser screen. Both lookups always give an answer: neither can panic or run forever.
 - A crossing keeps the pointer's real height (or, going up or down, its real position along the desk) to within one and a half pixels of the coarser screen. It leads to the picture that's straight out from the pixel, never through another monitor or its frame, or over more than the widest gap. Pictures and frames are where the monitors' measurements put them.
+- The pointer never leaves a screen by a guarded pixel, and never arrives at one.
 - The screens named as unreachable are exactly those that no chain of crossings joins to the main one.
 
 All of that is about the crossings that were found. That none is missed is only tested.
@@ -105,10 +116,11 @@ All of that is about the crossings that were found. That none is missed is only 
 ## What's only tested
 - That the crossings' pixels, the dead ends, the pen and the unreachable list are the same at any scales. Generated desks at mixed scales are compared with the same desks at 100.
 - The jumps. On generated desks, the worst jump in `v` is compared with every screen's lines.
-- That every stretch that should be a crossing is one. Every edge pixel of generated desks is compared with a plain model that looks straight out from it.
+- That every stretch that should be a crossing is one. Every edge pixel of generated desks is compared with a plain model that looks straight out from it. About half of those desks have a corner guard. The same test checks that neighbouring dead ends are listed as one.
+- That a guard of 0 changes nothing. The example's export is compared, byte for byte, with one from before there was a guard.
 - That the arrangement lines up the crossings well. Generated grids of equal monitors, each up to 10 mm out of place, keep every crossing. Mismatched monitors often lose some, which `v` shows. It's built a screen at a time, so it isn't always the best possible.
 - That positions don't overflow, on a wall of 400 monitors and on mixes of the largest and smallest resolutions and scales.
 - The screen, the keys, the forms and the pen, and where a monitor goes when it has no room. On generated desks, what `v` counts and marks as lost or extra is compared with the export.
 - That `x` replaces an earlier export, including one with no scales or no `extra_contacts`, and never a desk.
-- That a desk saved without scales opens at 100, isn't rewritten, and keeps its positions.
+- That a desk saved without scales opens at 100, isn't rewritten, and keeps its positions. Likewise, one saved without a corner guard opens at 0.
 - Saving the desk and reading it back, including a failing disk, a power cut after a save, two copies at once, and the warning. Generated sessions overwrite, remove and put back the file, in every view and form.
