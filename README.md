@@ -82,36 +82,37 @@ Pixel `p` of `from` leads to this pixel of `to`, with the division rounded down:
     to.start + (2 * (p - from.start) + 1) * to.count / (2 * from.count)
 
 ## What's proved
-These hold for every desk, at any scales, unless memory runs out.
+These hold for every desk, at any scales and any corner guard, unless memory runs out. They start from the desk's measurements and the crossings that the program found. Reading the measurements from a form or a file is only tested, and so is that no crossing is missed.
 
 **Crossing**
-- A pixel of an edge is in at most one crossing, so it leads to at most one other screen. A corner pixel is on two edges, and can lead to a different screen by each.
-- After any crossing there's a way straight back, which lands on the same edge within one pixel of the coarser screen. Both lookups always give an answer: neither can panic or run forever.
-- A crossing keeps the pointer's real height (or, going up or down, its real position along the desk) to within one and a half pixels of the coarser screen. It leads to the picture that's straight out from the pixel, never through another monitor or its frame, or over more than the widest gap. Pictures and frames are where the monitors' measurements put them.
-- The pointer never leaves a screen by a guarded pixel, and never arrives at one.
-- The screens named as unreachable are exactly those that no chain of crossings joins to the main one.
 
-All of that is about the crossings that were found. That none is missed is only tested.
+These rules are about the crossings. A system that's given only the arrangement doesn't follow them: there, the pointer can jump in height, and can pass a dead end or a guarded corner.
+- A pixel of an edge is in at most one crossing, so it leads to at most one other screen. A corner pixel is on two edges, and can lead to a different screen by each.
+- After any crossing there's a way straight back, which lands on the same edge within one pixel of the coarser screen. Looking up where a pixel leads can't panic or run forever.
+- A crossing keeps the pointer's real height (or, going up or down, its real position along the desk) to within one and a half pixels of the coarser screen. It leads to the picture that's straight out from the pixel, never through another monitor or its frame, or over more than the widest gap.
+- No crossing leaves a screen by a guarded pixel, or arrives at one.
+- The screens named as unreachable are exactly those that no chain of crossings joins to the main one.
 
 **The arrangement**
 - It has every screen at its size in points, rounded as above, with the main one at 0, 0, and no two overlap.
-- A chain of touching screens leads from one screen to another just if a chain of crossings does. So the main screen is joined to every screen that isn't named as unreachable, and to none that is. The two chains may go by different screens, so a crossing can be lost, and screens can touch at a dead end.
-- Working it out always finishes, and finds a place for every screen. It can't panic, except in the helpers that add up positions, where overflow is checked at run time.
+- The pointer can get from one screen to another in the arrangement if it can by the crossings, and not otherwise. It may have to go by other screens, since a crossing can be lost, and screens can touch at a dead end.
+- Working it out always finishes, and finds a place for every screen. It can only panic if adding up positions overflows, which is checked at run time.
 
 **The export**
 - Every edge pixel is listed exactly once, in a crossing or a dead end.
 - The formula above takes each pixel of a crossing to where the program's own lookup does, and a dead end's pixels lead nowhere. Each crossing is also listed in the other direction, and the formula comes back by it within one pixel of the coarser screen.
-- Each screen has its own name, size in points, rotation, scale and resolution, and the exported positions keep the arrangement's rules above. `unreachable` has the screens described above, and `is_in_arrangement` is true just where the other screen is straight across from a point that one of the crossing's own pixels lies in, and touches it.
-- Two screens that touch have either a crossing or an extra contact on that side, and never both. Screens that don't touch have no extra contact. Each is listed once in each direction, and covers exactly the pixels that lie in the touching points.
+- Each screen has its own name, size in points, rotation, scale and resolution. The positions and `unreachable` keep the rules above.
+- `is_in_arrangement` is true if the arrangement takes at least one of the crossing's `from` pixels to the other screen, and false otherwise. One pixel is enough, so true doesn't mean that the whole crossing works.
+- An extra contact is listed wherever two screens touch and have no crossing between them on that side, and nowhere else. It's there once in each direction, and covers exactly the pixels that lie in the touching points. Two screens that do have a crossing on that side may also touch at a dead end, and that isn't listed.
 - The JSON text stands for exactly those values. That making the export doesn't panic is only tested, and so is writing it to the file.
 
 **The desk**
-- No two monitors overlap on the desk or share a name, even in a file that was edited by hand.
-- Adding, replacing or deleting a monitor, or making it the main one, loses and alters no other. Which monitor a key acts on is only tested.
+- No two monitors on an open desk overlap or share a name, even if its file was edited by hand.
+- Adding, editing or deleting a monitor, or making it the main one, loses and alters no other. That each key makes the right change to the right monitor is only tested, and so are undoing and saving.
 - The interface's list of unreachable screens is never out of date. Drawing it is only tested.
 
 **Matching**
-- Every other monitor gets exactly the scale described above, and is listed as held just if that came out beyond a limit. The selected monitor, and everything but the scales, stays as it was. The notice and its count, saving and undoing are only tested.
+- Every other monitor gets exactly the scale described above, and the monitors listed as held are exactly those whose scale came out beyond a limit. The selected monitor, and everything but the scales, stays as it was. The notice and its count are only tested.
 
 ## What's only tested
 - That the crossings' pixels, the dead ends, the pen and the unreachable list are the same at any scales. Generated desks at mixed scales are compared with the same desks at 100.
