@@ -1,7 +1,7 @@
 import random
-import ./monitor { Mm }
+import ./monitor { Mm, Position }
 import ./reach { reached }
-import ./samples { coarse, crowded_desk, desk_of, fine, scaled }
+import ./samples { coarse, crowded_desk, desk_of, fine, frameless, scaled, ultrawide_desk }
 
 fn corners(monitors: [Monitor]) -> List<(Int, Int)> {
   arrange(EdgeMap(desk_of(monitors))).map(rect => (rect.x.start, rect.y.start))
@@ -81,11 +81,8 @@ test "screens that can't be reached stand apart, and keep their own seams" {
     == [(0, 0), (2200, 0), (1200, 0)]
 }
 
-test "the same screens can be reached in the arrangement as on the desk" (seed: u64) {
-  map = EdgeMap(crowded_desk(seed))
-  rects = arrange(map)
-  expect (rects[0].x.start, rects[0].y.start) == (0, 0)
-
+// The screens that a chain of contacts joins to the main one.
+fn touching_group(rects: [Rect]) -> List<Size> {
   var found: List<Size> = [0]
   for _ in rects {
     for screen, rect in rects {
@@ -95,7 +92,14 @@ test "the same screens can be reached in the arrangement as on the desk" (seed: 
     }
   }
 
-  expect found.sorted() == reached(map).sorted()
+  found
+}
+
+test "the same screens can be reached in the arrangement as on the desk" (seed: u64) {
+  map = EdgeMap(crowded_desk(seed))
+  rects = arrange(map)
+  expect (rects[0].x.start, rects[0].y.start) == (0, 0)
+  expect touching_group(rects).sorted() == reached(map).sorted()
 }
 
 test "the worst jump is at an end of the shared edge" {
@@ -135,4 +139,72 @@ test "the largest and smallest resolutions can be arranged together" (
     expect rects.count(other => rect.overlaps(other)) == 1
     expect rects.any(other => Side.all.any(side => rect.touches(other, side)))
   }
+}
+
+// The crossings that leave a screen by one side, for another that's wholly beyond the opposite one.
+fn backward_crossings(map: EdgeMap, rects: [Rect]) -> List<Text> {
+  map.all_runs().filter_map(run => {
+    other = (try run.seam).entry(run.side).screen
+    (from, to) = (rects[run.screen], rects[other])
+    is_backward = match run.side {
+      :left => to.x.start >= from.x.end
+      :right => to.x.end <= from.x.start
+      :top => to.y.start >= from.y.end
+      :bottom => to.y.end <= from.y.start
+    }
+
+    if not is_backward { return none }
+    "{map.desk.monitors[run.screen].name} {run.side} {map.desk.monitors[other].name}"
+  })
+}
+
+test "a monitor that stands on an ultrawide stays above it, and those at its sides still cross" {
+  map = EdgeMap(ultrawide_desk(300, 0, 50))
+  rects = arrange(map)
+  expect rects[1].y.start <= -2160 and backward_crossings(map, rects) == []
+
+  beside_wide = map.seams.filter(
+    seam => seam.axis is :horizontal and (seam.first.screen == 0 or seam.second.screen == 0)
+  )
+  expect beside_wide.map(seam => is_kept(map, seam, rects)) == [true, true]
+}
+
+const top_lefts: List<Position> = [300, 350, 400, 500]
+const side_ups: List<Position> = [0, 50, 100, 140]
+
+test "the upper monitor stays above the ultrawide, wherever it and the side ones stand" {
+  map = EdgeMap(ultrawide_desk(each(top_lefts), each(side_ups), each(side_ups)))
+  rects = arrange(map)
+  expect rects[1].y.end <= 0 and backward_crossings(map, rects) == []
+}
+
+// Each line has the three measurements of an `ultrawide_desk`, and then its screens' corners.
+const settled_ultrawides: Str = embed "golden/ultrawide_corners.txt"
+
+test "the ultrawide desks that were always the right way round keep their positions" {
+  var lines = List<Text>()
+  for top in top_lefts {
+    for left in side_ups {
+      for right in side_ups {
+        lines.push("{top} {left} {right}: {corners(ultrawide_desk(top, left, right).monitors)}")
+      }
+    }
+  }
+
+  expect settled_ultrawides.lines().size == 49
+  for line in settled_ultrawides.lines() { expect lines.has(line) }
+}
+
+test "left and right aren't swapped" {
+  map = EdgeMap(desk_of([
+    frameless("A", (400, 300), (800, 600), 700, 200),
+    frameless("B", (800, 300), (1600, 600), 1000, 600),
+    frameless("C", (300, 600), (600, 1200), 300, 200),
+    frameless("D", (600, 300), (3600, 1800), 1100, 300),
+    frameless("E", (300, 600), (1200, 2400), 700, 700),
+  ]))
+  rects = arrange(map)
+  expect backward_crossings(map, rects) == []
+  expect touching_group(rects).size == 5
+  for rect in rects { expect rects.count(other => rect.overlaps(other)) == 1 }
 }

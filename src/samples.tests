@@ -2,7 +2,7 @@
 import random
 import ./desk { Desk }
 import ./geometry { Side }
-import ./monitor { Length, Mm, Monitor, Name, Position, Scale, Thickness }
+import ./monitor { Length, Mm, Monitor, Name, PixelCount, Position, Scale, Thickness }
 
 // A picture of 500 by 300 mm, with 2 pixels to the millimetre, in a frame of 10 mm.
 pub fn coarse(name: Name, left: Position, bottom: Position) -> Monitor {
@@ -97,6 +97,27 @@ pub fn square_desk() -> Desk {
     bare("B", 600, 2, 0, 300),
     bare("C", 600, 2, 600, 0),
     bare("D", 600, 2, 600, 300),
+  ])
+}
+
+pub fn frameless(
+  name: Name,
+  size: (Length, Length),
+  resolution: (PixelCount, PixelCount),
+  left: Position,
+  bottom: Position,
+) -> Monitor {
+  ((width, height), (columns, rows)) = (size, resolution)
+  Monitor { name, width, height, columns, rows, frame: 0, rotation: 0, left, bottom }
+}
+
+// Top stands on Wide, and has more pixels than fit between the portrait monitors at Wide's sides.
+pub fn ultrawide_desk(top_left: Position, left_up: Position, right_up: Position) -> Desk {
+  desk_of([
+    frameless("Wide", (800, 340), (3440, 1440), 300, 100),
+    frameless("Top", (600, 340), (3840, 2160), top_left, 440),
+    frameless("Left", (530, 300), (1920, 1080), 0, left_up).rotated(),
+    frameless("Right", (530, 300), (1920, 1080), 1100, right_up).rotated(),
   ])
 }
 
