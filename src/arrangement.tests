@@ -1,7 +1,9 @@
 import random
 import ./monitor { Mm, Position }
 import ./reach { reached }
-import ./samples { coarse, crowded_desk, desk_of, fine, frameless, scaled, ultrawide_desk }
+import ./samples {
+  coarse, common_desk, crowded_desk, desk_of, fine, frameless, scaled, ultrawide_desk,
+}
 
 fn corners(monitors: [Monitor]) -> List<(Int, Int)> {
   arrange(EdgeMap(desk_of(monitors))).map(rect => (rect.x.start, rect.y.start))
@@ -207,4 +209,13 @@ test "left and right aren't swapped" {
   expect backward_crossings(map, rects) == []
   expect touching_group(rects).size == 5
   for rect in rects { expect rects.count(other => rect.overlaps(other)) == 1 }
+}
+
+// Only a few desks in a thousand are hard to get right, so each run draws many.
+test "no two of up to six common monitors in rows or columns are the wrong way round" (seed: u64) {
+  var rng = random.new(seed)
+  for _ in 0..200 {
+    map = EdgeMap(common_desk(edit rng))
+    expect backward_crossings(map, arrange(map)) == []
+  }
 }

@@ -1,7 +1,7 @@
 // Monitors and desks for the tests.
 import random
 import ./desk { Desk }
-import ./geometry { Side }
+import ./geometry { Axis, Rect, Side }
 import ./monitor { Length, Mm, Monitor, Name, PixelCount, Position, Scale, Thickness }
 
 // A picture of 500 by 300 mm, with 2 pixels to the millimetre, in a frame of 10 mm.
@@ -161,5 +161,60 @@ pub fn crowded_desk(seed: u64) -> Desk {
   }
 
   if rng.below(2) == 0 { desk.set_corner_guard(some_mm(edit rng, 0, 6)) }
+  desk
+}
+
+// Pictures and resolutions that are sold today, from a laptop's to a 49-inch ultrawide's.
+const common_models: List<((Length, Length), (PixelCount, PixelCount))> = [
+  ((286.1, 178.8), (2560, 1600)),
+  ((344.2, 193.6), (1366, 768)),
+  ((344.2, 193.6), (1920, 1080)),
+  ((344.2, 193.6), (3840, 2160)),
+  ((376.3, 301), (1280, 1024)),
+  ((518.4, 324), (1920, 1200)),
+  ((531.4, 298.9), (1920, 1080)),
+  ((597.7, 336.2), (1920, 1080)),
+  ((597.7, 336.2), (2560, 1440)),
+  ((597.7, 336.2), (3840, 2160)),
+  ((597.7, 336.2), (5120, 2880)),
+  ((708.5, 398.5), (3840, 2160)),
+  ((800, 335), (3440, 1440)),
+  ((941.2, 529.4), (3840, 2160)),
+  ((1193, 336), (5120, 1440)),
+]
+
+// Three to six common monitors, in rows or in columns. Any of them may be the main one.
+pub fn common_desk(edit rng: random.Rng) -> Desk {
+  along = Axis.all[rng.below(2)]
+  outward = Side.all.filter(side => side.axis != along)[rng.below(2)]
+  (is_scaled, is_tight, is_level) = (rng.below(3) == 0, rng.below(2) == 0, rng.below(3) == 0)
+  var monitors = List<Monitor>(), line_end = 0
+  for number in 0..3 + rng.below(4) {
+    (size, resolution) = common_models[rng.below(common_models.size)]
+    monitor = Monitor {
+      ..frameless("M{number}", size, resolution, 0, 0),
+      frame: if is_tight { 0 } else { some_mm(edit rng, 0, 20) },
+      rotation: if rng.below(4) == 0 { 90 } else { 0 },
+      scale: if is_scaled { 100 + 25 * rng.below(5) } else { 100 },
+    }
+
+    // Each follows the last or starts a new line, and rests on whatever is in its way.
+    if rng.below(3) == 0 { line_end = rng.below(8000) - 4000 }
+    gap = if is_tight { 0 } else { rng.below(300) }
+    lift = if is_level { 0 } else { rng.below(1500) }
+    outline = monitor.outline()
+      .against(Rect(0, 0, 0, 0), along.forward())
+      .against(Rect(0, 0, 0, 0), outward)
+      .shifted(along, line_end + gap)
+      .shifted(outward.axis, outward.sign() * lift)
+      .pushed_clear(outward, monitors.map(other => other.outline()))
+    line_end = outline.span(along).end
+    monitors.push(monitor.moved_to(outline) else panic("the desk is small"))
+  }
+
+  rng.shuffle(edit monitors)
+  var desk = desk_of(monitors)
+  if rng.below(3) == 0 { desk.set_widest_gap(some_mm(edit rng, 0, 1000)) }
+  if rng.below(4) == 0 { desk.set_corner_guard(5) }
   desk
 }
