@@ -60,7 +60,8 @@ None.
   small even so, it ends in an ellipsis, and the export has the whole list.
 - In the arrangement, a crossing is lined up by the middle of the points that its pixels lie in.
 - In the arrangement, height comes before keeping every crossing, so rows of mismatched monitors
-  often lose one between them.
+  often lose one between them. Both are given up where they'd put two screens the wrong way round,
+  and then any screen that's joined to those two may move.
 - In the arrangement, side-by-side screens whose tops or bottoms are within a tenth of their height
   of each other are made flush, if that lets more of the facing screens touch or lines them up
   better.

@@ -14,12 +14,24 @@ import ./seams { Seam }
 // The points left empty before a group of screens that the main one doesn't lead to.
 const island_gap = 200
 
+// How many of a group's screens it may be built out from, to get them all the right way round.
+// That's all of them on a desk of six, and keeps a large wall quick.
+const most_starts = 6
+
 // A place for each screen, or none if it hasn't been placed yet.
 type Places = List<Rect?>
 
 // How screens that stand side by side are lined up: just as they stand, or with their tops or
 // bottoms made flush where they nearly are.
 type Lineup = exact | flush
+
+// Which neighbours are placed first: those side by side, those one above the other, or those whose
+// frames are nearest. Rows usually are, since a jump in height is what loses the pointer.
+type Order = rows | columns | nearest
+
+// One way of building a group. A careful one gives up heights and crossings so as not to put two
+// screens the wrong way round.
+data Plan { lineup: Lineup, order: Order = :rows, is_careful: Bool = false }
 
 // A seam from a screen that has its place, `anchor`, to one that's looking for its own. `exit`
 // and `entry` are the points that its gates lie in, on the anchor and on the other screen.
@@ -71,6 +83,7 @@ pub fn arrange(map: EdgeMap) -> List<Rect> {
   claim never panics except [
     Rect.against,
     Rect.gap_to,
+    Rect.measured_from,
     Span.shifted,
     Span.size,
     Span.middle,
@@ -174,6 +187,9 @@ pub fn is_kept(map: EdgeMap, seam: Seam, rects: [Rect]) -> Bool {
   side = seam.axis.forward()
   can_cross(map, seam, side, rects) and can_cross(map, seam, side.opposite(), rects)
 }
+
+// Whether two screens are the wrong way round, if a crossing leaves `from` by `side` for `to`.
+fn is_reversed(from: Rect, side: Side, to: Rect) -> Bool { from.gap_to(to, side.opposite()) >= 0 }
 
 // The furthest that the arrangement moves the pointer out of line, in millimetres, as it crosses
 // between a seam's screens. That's at one end of the stretch where they touch. None if the seam
@@ -294,21 +310,71 @@ fn screen_rect(monitor: Monitor) -> Rect {
 // against without coming apart. So both lineups are tried.
 fn best_group(map: EdgeMap, start: Size) -> Places {
   require start < map.desk.monitors.size
+  claim is_group(result, start, map)
 
-  (exact, flush) = (arrange_group(map, start, :exact), arrange_group(map, start, :flush))
-  if group_cost(map, flush) < group_cost(map, exact) { flush } else { exact }
+  exact = arrange_group(map, start, Plan { lineup: :exact })
+  flush = arrange_group(map, start, Plan { lineup: :flush })
+  right_way_round(map, cheaper(map, exact, flush), start)
 }
 
-// The real length of the seams whose screens don't touch, and then the worst slip in height on the
-// rest.
-fn group_cost(map: EdgeMap, group: [Rect?]) -> (Int, Int) {
+// A group that has two screens the wrong way round is built again, with care. The screens that are
+// placed first can leave a later one no good place, so several orders are tried.
+fn right_way_round(map: EdgeMap, group: [Rect?], start: Size) -> Places {
+  proved require is_group(group, start, map)
+  claim is_group(result, start, map)
+
+  var best: Places = group, starts = 0
+  for first, place in group {
+    invariant is_group(best, start, map)
+
+    if place is none { continue }
+    if starts == most_starts or group_cost(map, best).0 == 0 { break }
+
+    starts += 1
+    for order in Order.all {
+      invariant is_group(best, start, map)
+
+      for lineup in Lineup.all {
+        invariant is_group(best, start, map)
+
+        rebuilt = arrange_group(map, first, Plan { lineup, order, is_careful: true })
+        proof has_start(map, group, start, rebuilt, first)
+        moved = with_origin_at(rebuilt, start)
+        proof is_still_a_group(map, rebuilt, first, moved, start)
+        best = cheaper(map, best, moved)
+      }
+    }
+  }
+
+  best
+}
+
+// The same group, moved so that the upper left corner of `screen` is at 0, 0.
+fn with_origin_at(group: [Rect?], screen: Size) -> Places {
+  proved require is_placed(group, screen)
+  claim is_at_origin(result[screen]) and is_moved_as_one(result, group)
+
+  origin = group[screen] else panic("a group has the same screens from any start")
+  group.map(place => place.map(rect => rect.measured_from(origin)))
+}
+
+fn cheaper(map: EdgeMap, take group: Places, take other: Places) -> Places {
+  claim result == group or result == other
+
+  if group_cost(map, other) < group_cost(map, group) { other } else { group }
+}
+
+// The number of seams whose screens are the wrong way round, then the real length of those whose
+// screens don't touch, and then the worst slip in height on the rest.
+fn group_cost(map: EdgeMap, group: [Rect?]) -> (Int, Int, Int) {
   require group.size == map.desk.monitors.size
 
-  var lost = List<Seam>(), worst_slip = 0
+  var reversed = List<Seam>(), lost = List<Seam>(), worst_slip = 0
   for seam in map.seams {
     anchor = group[seam.first.screen] else continue
     place = group[seam.second.screen] else continue
     tie = Tie(map, seam, seam.axis.forward(), anchor, :exact)
+    if is_reversed(anchor, tie.side, place) { reversed.push(seam) }
     if not anchor.touches(place, tie.side) {
       lost.push(seam)
     } else if seam.axis is :horizontal {
@@ -316,15 +382,13 @@ fn group_cost(map: EdgeMap, group: [Rect?]) -> (Int, Int) {
     }
   }
 
-  (lost.sum(seam => seam.stretch.size()), worst_slip)
+  (reversed.size, lost.sum(seam => seam.stretch.size()), worst_slip)
 }
 
 // Places `start` and the screens that it leads to, one at a time, each against an earlier one.
-fn arrange_group(map: EdgeMap, start: Size, lineup: Lineup) -> Places {
+fn arrange_group(map: EdgeMap, start: Size, plan: Plan) -> Places {
   require start < map.desk.monitors.size
-  claim is_tidy(result, map.desk.monitors)
-  claim is_at_origin(result[start]) and is_closed(result, map.seams)
-  claim every split: List<Bool> { holds_together(split, result, start, map.seams) }
+  claim is_group(result, start, map)
 
   var places: Places = List.filled(map.desk.monitors.size, none)
   places[start] = screen_rect(map.desk.monitors[start])
@@ -335,20 +399,29 @@ fn arrange_group(map: EdgeMap, start: Size, lineup: Lineup) -> Places {
     invariant every split: List<Bool> { holds_together(split, places, start, map.seams) }
     decreases places.count(place => place is none)
 
-    ties = loose_ties(map, places, lineup)
-
-    // Side-by-side screens go first, since a jump in height is what loses the pointer.
-    strongest =
-      ties.max_by(tie => (tie.seam.axis is :horizontal, tie.seam.stretch.size())) else return places
+    ties = loose_ties(map, places, plan.lineup)
+    strongest = ties.max_by(tie => priority(map, tie.seam, plan.order)) else return places
     screen = strongest.screen()
     own_ties = ties.filter(tie => tie.screen() == screen)
-    place = best_place(screen_rect(map.desk.monitors[screen]), own_ties, taken(places))
+    place = best_place(screen_rect(map.desk.monitors[screen]), own_ties, taken(places), plan)
     spec before = places
     places[screen] = place
     prove every split: List<Bool> { holds_together(split, places, start, map.seams) } by {
       still_holds_together(split, map, before, places, start, strongest, place)
     }
   }
+}
+
+// The seam with the highest is followed first. Among equals in the order, that's the longest.
+fn priority(map: EdgeMap, seam: Seam, order: Order) -> (Int, Int) {
+  (first, second) = (map.desk.monitors[seam.first.screen], map.desk.monitors[seam.second.screen])
+  rank = match order {
+    :rows => if seam.axis is :horizontal { 1 } else { 0 }
+    :columns => if seam.axis is :vertical { 1 } else { 0 }
+    :nearest => -first.outline().gap_to(second.outline(), seam.axis.forward())
+  }
+
+  (rank, seam.stretch.size())
 }
 
 fn loose_ties(map: EdgeMap, places: [Rect?], lineup: Lineup) -> List<Tie> {
@@ -425,14 +498,15 @@ fn Tie.proposals(self, rect: Rect, obstacles: [Rect]) -> List<Rect> {
 }
 
 // Parting a seam's screens is worse than any slip, and a long seam counts for more than a short
-// one.
-fn cost(place: Rect, ties: [Tie]) -> (Int, Int) {
+// one. In a careful plan, having them the wrong way round is worse still.
+fn cost(place: Rect, ties: [Tie], plan: Plan) -> (Int, Int, Int) {
+  reversed = ties.count(tie => plan.is_careful and is_reversed(tie.anchor, tie.side, place))
   lost = ties.filter(tie => not tie.anchor.touches(place, tie.side))
   slip = ties.sum(tie => tie.error(place).abs() + tie.anchor.gap_to(place, tie.side).abs())
-  (lost.sum(tie => tie.seam.stretch.size()), slip)
+  (reversed, lost.sum(tie => tie.seam.stretch.size()), slip)
 }
 
-fn best_place(rect: Rect, ties: [Tie], obstacles: [Rect]) -> Rect {
+fn best_place(rect: Rect, ties: [Tie], obstacles: [Rect], plan: Plan) -> Rect {
   proved require not ties.is_empty()
   proved require every tie in ties { tie.fits(rect) and obstacles.has(tie.anchor) }
   claim is_free_place(result, rect, obstacles)
@@ -447,8 +521,14 @@ fn best_place(rect: Rect, ties: [Tie], obstacles: [Rect]) -> Rect {
 
     for proposal in tie.proposals(rect, obstacles) {
       places.push(proposal.pushed_clear(tie.side, obstacles))
+
+      // Pushing a screen away from one neighbour can take it right past another.
+      if plan.is_careful {
+        other_ways = Side.all.filter(way => way != tie.side)
+        places.append(other_ways.map(way => proposal.pushed_clear(way, obstacles)))
+      }
     }
   }
 
-  places.min_by(place => cost(place, ties)) else panic("a screen is only placed by a tie")
+  places.min_by(place => cost(place, ties, plan)) else panic("a screen is only placed by a tie")
 }

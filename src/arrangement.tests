@@ -1,4 +1,5 @@
 import random
+import ./desk { Desk }
 import ./monitor { Mm, Position }
 import ./reach { reached }
 import ./samples {
@@ -218,4 +219,30 @@ test "no two of up to six common monitors in rows or columns are the wrong way r
     map = EdgeMap(common_desk(edit rng))
     expect backward_crossings(map, arrange(map)) == []
   }
+}
+
+test "a column isn't turned over by a long crossing that skips two of its screens" {
+  monitors = [
+    frameless("A", (286.1, 178.8), (2560, 1600), 0, 335),
+    frameless("B", (597.7, 336.2), (2560, 1440), 0, 692.6),
+    frameless("C", (376.3, 301), (1280, 1024), 800, 972.3),
+    frameless("D", (800, 335), (3440, 1440), 0, 0),
+    frameless("E", (286.1, 178.8), (2560, 1600), 0, 513.8),
+  ]
+  map = EdgeMap(Desk.of(monitors, widest_gap: 400))
+  expect backward_crossings(map, arrange(map)) == []
+}
+
+test "a desk that can't be built the right way round from its main screen is built from another" {
+  monitors = [
+    frameless("A", (597.7, 336.2), (5120, 2880), 336, 0),
+    frameless("B", (1193, 336), (5120, 1440), 0, 148.5).rotated(),
+    frameless("C", (286.1, 178.8), (2560, 1600), 336, 622.3).rotated(),
+    frameless("D", (286.1, 178.8), (2560, 1600), 336, 336.2).rotated(),
+    frameless("E", (941.2, 529.4), (3840, 2160), 1277.2, 524.2),
+    frameless("F", (941.2, 529.4), (3840, 2160), 336, 908.4),
+  ]
+  map = EdgeMap(Desk.of(monitors, widest_gap: 625))
+  rects = arrange(map)
+  expect backward_crossings(map, rects) == [] and (rects[0].x.start, rects[0].y.start) == (0, 0)
 }

@@ -94,6 +94,11 @@ pub fn Rect.shifted(self, axis: Axis, distance: Int) -> Rect {
   }
 }
 
+// The same rectangle, with the upper left corner of `origin` taken as 0, 0.
+pub fn Rect.measured_from(self, origin: Rect) -> Rect {
+  Rect { x: @x.shifted(-origin.x.start), y: @y.shifted(-origin.y.start) }
+}
+
 // How far `to` lies beyond that side of `from`. It spells out the four sides, so that claims don't
 // share a slip in Side's table.
 pub spec fn distance(from: Rect, side: Side, to: Rect) -> Int {

@@ -57,6 +57,34 @@ spec fn holds_together(split: [Bool], group: [Rect?], start: Int, seams: [Seam])
   }
 }
 
+// `start`, at 0, 0, and just the screens that it leads to, joined up by their own contacts.
+spec fn is_group(group: [Rect?], start: Int, map: EdgeMap) -> Bool {
+  is_tidy(group, map.desk.monitors)
+    and 0 <= start < group.size
+    and is_at_origin(group[start])
+    and is_closed(group, map.seams)
+    and every split: List<Bool> { holds_together(split, group, start, map.seams) }
+}
+
+spec fn is_moved_as_one(moved: [Rect?], group: [Rect?]) -> Bool {
+  moved.size == group.size
+    and (every i in 0..group.size {
+      (moved[i] is none) == (group[i] is none)
+        and if moved[i] is some(a) and group[i] is some(b) { same_size(a, b) }
+    })
+    and every i in 0..group.size {
+      every j in 0..group.size {
+        if moved[i] is some(a)
+            and moved[j] is some(b)
+            and group[i] is some(c)
+            and group[j] is some(d) {
+          a.x.start - b.x.start == c.x.start - d.x.start
+            and a.y.start - b.y.start == c.y.start - d.y.start
+        }
+      }
+    }
+}
+
 // `joins_the_same_screens`, for one split and the screens that have been placed so far.
 spec fn is_faithful(split: [Bool], places: [Rect?], seams: [Seam]) -> Bool {
   if keeps_contacts(split, places) {
@@ -104,6 +132,35 @@ proof fn still_holds_together(
   require after == before.with_item_at(tie.screen(), place)
   require any other in before { are_in_contact(other, place) }
   claim holds_together(split, after, start, map.seams)
+}
+
+// A group that's built out from another of its screens still has the one that it began with.
+proof fn has_start(map: EdgeMap, group: [Rect?], start: Int, rebuilt: [Rect?], first: Int) {
+  require is_group(group, start, map), is_placed(group, first), is_group(rebuilt, first, map)
+  claim is_placed(rebuilt, start)
+
+  split = rebuilt.map(place => place is none)
+  prove cuts_no_seam(split, map.seams)
+  prove holds_together(split, group, start, map.seams)
+}
+
+proof fn is_still_a_group(map: EdgeMap, group: [Rect?], first: Int, moved: [Rect?], start: Int) {
+  require is_group(group, first, map), is_moved_as_one(moved, group)
+  require is_placed(group, start), is_at_origin(moved[start])
+  claim is_group(moved, start, map)
+
+  prove is_tidy(moved, map.desk.monitors)
+  prove is_closed(moved, map.seams)
+  prove every i in 0..group.size {
+    every j in 0..group.size {
+      are_in_contact(moved[i], moved[j]) == are_in_contact(group[i], group[j])
+    }
+  }
+
+  prove every split: List<Bool> { holds_together(split, moved, start, map.seams) } by {
+    prove holds_together(split, group, first, map.seams)
+    prove if keeps_contacts(split, moved) { keeps_contacts(split, group) }
+  }
 }
 
 proof fn group_is_new(map: EdgeMap, places: [Rect?], group: [Rect?], start: Size) {
