@@ -1,44 +1,10 @@
 // These tests run the real main on a simulated machine, while something else changes its file.
-import extra/tui
-import server/scenarios { HostProcess, main_host, read_file, remove_file, wait, write_file }
+import server/scenarios { main_host, read_file, remove_file, wait, write_file }
 import ./desk_file
 import ./main { run_main }
 import ./monitor { Mm }
 import ./samples { coarse, desk_of }
-
-const trader: Str = embed "../examples/trader.json"
-
-// A running copy of the program, and the size of its terminal.
-data Session { process: HostProcess, columns: tui.Dimension, rows: tui.Dimension }
-
-fn Session.open(desk: Str, columns: tui.Dimension = 80, rows: tui.Dimension = 24) -> Session {
-  write_file("desk.json", desk)
-  process = scenarios.start_command("desk.json out.json", has_terminal: true)
-  process.resize(columns, rows)
-  wait(1s)
-  Session { process, columns, rows }
-}
-
-// Also leaves time for a change to be saved.
-fn Session.press(self, keys: Str) {
-  @process.type_text(keys)
-  wait(1s)
-}
-
-fn Session.shows(self, text: Str) -> Bool {
-  var screen = tui.Pane.new(@columns, @rows, 0)
-  _ = screen.push(@process.terminal_output())
-  screen.frame(0).text().contains(text)
-}
-
-fn Session.quit(self) -> Int? {
-  @process.type_text("\x1bq")
-  @process.wait_for_exit(1s)
-}
-
-fn desk_text() -> Text {
-  read_file("desk.json") else panic("the desk's file is missing")
-}
+import ./sessions { Session, desk_text, trader }
 
 test "an overwritten desk is told of with no key pressed, until it's put back" with scenarios {
   scenarios.run(run_main, autostart: false, () => {
