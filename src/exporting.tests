@@ -1,9 +1,10 @@
 // These tests run the real main on a simulated machine, and read what it says of an export.
+import json
 import server/scenarios { read_file }
 import ./desk { Desk }
 import ./desk_file
 import ./main { run_main }
-import ./samples { coarse, desk_of, overhanging_desk, shifted_desk, ultrawide_desk }
+import ./samples { coarse, crowded_desk, desk_of, overhanging_desk, shifted_desk, ultrawide_desk }
 import ./sessions { Session, trader }
 
 const unguarded_export: Str = embed "golden/unguarded_trader_export.json"
@@ -42,5 +43,37 @@ test "x warns of just what there is to warn of" with scenarios {
     session = Session.open(desk_file.encode(desk))
     session.press("x")
     expect session.notice() == "Exported to out.json{warning}."
+  })
+}
+
+// The number just before `noun` in `text`, or none if it has no such word.
+fn count_of(noun: Str, text: Str) -> Int? {
+  (before, some(_)) = text.cut_text(" {noun}") else return none
+  (try before.words().last()).to_int() else panic("a count comes before {noun}")
+}
+
+test "x tells of every flaw that's in the file that it wrote, and of no other" (seed: u64)
+    with scenarios {
+  scenarios.run(run_main, autostart: false, () => {
+    session = Session.open(desk_file.encode(crowded_desk(seed)), columns: 200)
+    session.press("x")
+    notice = session.notice()
+    export = json.parse(read_file("out.json") else panic("nothing was exported"))
+
+    // The file has each crossing and contact once in each direction.
+    crossings = export.at("crossings").list(f: entry => entry.tree())
+    blocked = crossings.filter(crossing => not crossing.at("is_in_arrangement").bool())
+    lost = crossings.count(crossing => {
+      blocked.any(entry => ["from", "to"].any(end => entry.at(end).equals(crossing.at("from"))))
+    })
+
+    extras = export.at("extra_contacts").list(f: entry => entry.tree()).size
+    for (noun, ways) in [("crossing", lost), ("extra contact", extras)] {
+      expect count_of(noun, notice) == if ways == 0 { none } else { ways / 2 }
+    }
+
+    expect notice.contains("see v") == (lost + extras > 0)
+    unreachable = export.at("unreachable").list(f: name => name.text())
+    expect notice.ends_with("{unreachable.join(", ")} unreachable.") == not unreachable.is_empty()
   })
 }
