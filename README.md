@@ -45,7 +45,8 @@ Once a session has saved, it watches the desk's file. If something else changes 
 | `u` | Undo |
 | `p` | Take the test pen. Arrows move it, and Shift-arrows run it to the edge and across |
 | `v` | View the arrangement in points, how far each crossing would jump in it, the worst jump, and its extra contacts |
-| `x`, `q` | Export, or quit |
+| `x` | Export. It warns of unreachable screens, and of how many crossings are lost and how many extra contacts there are, counted as in `v` |
+| `q` | Quit |
 
 ## The corner guard
 A pointer that's thrown into a corner, at a close button or a menu, can slip onto the next screen. In the example above, 14 of the 24 corners let it out. With a corner guard of 5 mm, none does. Press `c` to set it for the whole desk, from 0 to 100,000 mm, to one decimal place. It's saved as `corner_guard_mm`.

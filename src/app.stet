@@ -1,5 +1,5 @@
 // The state of the interface, and what the technician can do to it.
-import ./arrangement { Contact, arrange, extra_contacts }
+import ./arrangement { Contact, arrange, count_lost, count_pairs, extra_contacts }
 import ./desk { Desk }
 import ./edge_map { EdgeMap }
 import ./form { Form }
@@ -93,6 +93,20 @@ pub fn App.show_pixels(edit self) {
   if @monitor() is none { return @warn("Add a monitor first.") }
   rects = arrange(@map)
   @mode = :pixels(rects, extra_contacts(@map, rects))
+}
+
+// Says that the screens were exported at `rects`, and warns of whatever won't work there.
+pub fn App.tell_of_export(edit self, file: Str, rects: [Rect]) {
+  (lost, extras) = (count_lost(@map, rects), count_pairs(extra_contacts(@map, rects)))
+  var counts = List<Text>()
+  if lost > 0 { counts.push("{lost.with_noun("crossing")} lost") }
+  if extras > 0 { counts.push(extras.with_noun("extra contact")) }
+
+  var flaws = List<Text>()
+  if not counts.is_empty() { flaws.push("{counts.join(" and ")} (see v)") }
+  if not @unreachable.is_empty() { flaws.push("{@unreachable.join(", ")} unreachable") }
+  if flaws.is_empty() { return @tell("Exported to {file}.") }
+  @warn("Exported to {file}, with {flaws.join(", and with ")}.")
 }
 
 pub fn App.move_pen(edit self, side: Side, distance: Int) {

@@ -188,6 +188,10 @@ pub fn is_kept(map: EdgeMap, seam: Seam, rects: [Rect]) -> Bool {
   can_cross(map, seam, side, rects) and can_cross(map, seam, side.opposite(), rects)
 }
 
+pub fn count_lost(map: EdgeMap, rects: [Rect]) -> Int {
+  map.seams.count(seam => not is_kept(map, seam, rects))
+}
+
 // Whether two screens are the wrong way round, if a crossing leaves `from` by `side` for `to`.
 fn is_reversed(from: Rect, side: Side, to: Rect) -> Bool { from.gap_to(to, side.opposite()) >= 0 }
 
@@ -257,6 +261,11 @@ pub fn extra_contacts(map: EdgeMap, rects: [Rect]) -> List<Contact> {
   }
 
   contacts
+}
+
+// Counts each pair of screens once, though `contacts` has it in both directions.
+pub fn count_pairs(contacts: [Contact]) -> Int {
+  contacts.count(contact => contact.side.is_forward)
 }
 
 pub fn has_seam(map: EdgeMap, screen: Size, side: Side, other: Size) -> Bool {

@@ -15,7 +15,7 @@ import ./reach { unreachable_names }
 import ./ruler { carried, comes_back, is_within_a_pixel }
 import ./seams { Seam }
 
-data Export is Json {
+pub type Export {
   unreachable: List<Text>,
   arrangement: List<Screen>,
   crossings: List<Crossing>,
@@ -23,6 +23,8 @@ data Export is Json {
   // Older exports don't have this, and still have to be known for exports.
   extra_contacts: List<ExtraContact> = [],
 }
+
+Export is Json
 
 // Its place and size are in points. `columns` and `rows` are its pixels, as it stands.
 data Screen {
@@ -143,7 +145,7 @@ fn screen_at(map: EdgeMap, index: Size, rect: Rect) -> Screen {
   }
 }
 
-fn Export.new(map: EdgeMap) -> Export {
+pub fn Export.new(map: EdgeMap) -> Export {
   claim result.unreachable == unreachable_names(map)
   claim result.arrangement.size == map.desk.monitors.size
   claim every i, monitor in map.desk.monitors {
@@ -196,10 +198,17 @@ fn Export.new(map: EdgeMap) -> Export {
   export
 }
 
-pub fn to_json(map: EdgeMap) -> Text {
-  claim json.means(result, Export(map))
+// Where it has each screen.
+pub fn Export.rects(self) -> List<Rect> {
+  claim @places_screens_at(result)
 
-  json.pretty(json.encode(Export(map))) + "\n"
+  @arrangement.map(screen => Rect(screen.x, screen.y, screen.width, screen.height))
+}
+
+pub fn Export.to_json(self) -> Text {
+  claim json.means(result, self)
+
+  json.pretty(json.encode(self)) + "\n"
 }
 
 pub fn is_export(bytes: [u8]) -> Bool {

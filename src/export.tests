@@ -7,6 +7,8 @@ import ./samples {
   overhanging_desk, scaled, scaled_overhanging_desk, stepped_pair, shifted_desk, square_desk,
 }
 
+fn to_json(map: EdgeMap) -> Text { Export(map).to_json() }
+
 test "the export has the arrangement, both ways of each crossing, the dead ends and the names" {
   text = to_json(EdgeMap(desk_of([coarse("A", 0, 0), fine("B", 520, 100), coarse("C", 0, 900)])))
   compact = text.replace(" ", "").replace("\n", "")

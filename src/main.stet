@@ -9,6 +9,7 @@ import extra/term_ui as ui
 import extra/tui { Style }
 import ./app { App }
 import ./desk_file
+import ./export { Export }
 import ./storage { Storage }
 import ./view
 
@@ -52,13 +53,10 @@ fn save_warning(problem: Str) {
 
 fn export_to(path: Path, edit app: App) {
   if app.monitor() is none { return app.warn("Add a monitor first.") }
-  storage.write_export(path, app.map) catch e { return app.warn("Not exported: {e}.") }
 
-  if app.unreachable.is_empty() {
-    app.tell("Exported to {path.display()}.")
-  } else {
-    app.warn("Exported to {path.display()}, with {app.unreachable.join(", ")} unreachable.")
-  }
+  exported = Export(app.map)
+  storage.write_export(path, exported) catch e { return app.warn("Not exported: {e}.") }
+  app.tell_of_export("{path.display()}", exported.rects())
 }
 
 // Takes over the terminal, runs the view until it ends, and then puts the terminal back.

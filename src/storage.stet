@@ -2,8 +2,7 @@
 import io
 import ./desk { Desk }
 import ./desk_file
-import ./edge_map { EdgeMap }
-import ./export
+import ./export { Export }
 
 // How long to wait for another copy of the program that's saving. The screen is frozen meanwhile.
 const longest_wait = 2s
@@ -88,8 +87,8 @@ pub NotAnExport is Shown {
 }
 
 // Only replaces an earlier export, so that a slip on the command line can't cost a desk.
-pub fn write_export(path: Path, map: EdgeMap) {
-  bytes = export.to_json(map).into_bytes()
+pub fn write_export(path: Path, exported: Export) {
+  bytes = exported.to_json().into_bytes()
   io.update(path, wait: longest_wait, contents => {
     if contents is some(found) and not found.is_empty() and not export.is_export(found) {
       fail NotAnExport {}

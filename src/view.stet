@@ -2,7 +2,7 @@
 import extra/term_ui as ui
 import extra/tui { Run, Style }
 import ./app { App }
-import ./arrangement { Contact, is_kept, worst_jump, worst_jump_of_all }
+import ./arrangement { Contact, count_lost, count_pairs, worst_jump, worst_jump_of_all }
 import ./dialogs
 import ./drawing { Mark }
 import ./geometry { Rect, Side }
@@ -104,11 +104,11 @@ fn desk_page(app: App, monitor: Monitor, pen: Pen?) {
 }
 
 fn arrangement_summary(app: App, rects: [Rect], extras: [Contact]) -> Text {
-  kept = app.map.seams.count(seam => is_kept(app.map, seam, rects))
+  kept = app.map.seams.size - count_lost(app.map, rects)
   summary = "keeps {kept} of {app.map.seams.size.with_noun("crossing", "crossings")}"
 
   var flaws = List<Text>()
-  pairs = extras.count(contact => contact.side.is_forward)
+  pairs = count_pairs(extras)
   if pairs > 0 {
     flaws.push(pairs.with_noun("extra contact", "extra contacts"))
   }

@@ -2,7 +2,7 @@ import json
 import ./desk { Desk }
 import ./desk_file
 import ./edge_map { EdgeMap }
-import ./export
+import ./export { Export }
 import ./form { Field }
 import ./monitor { Mm }
 import ./reach
@@ -327,7 +327,7 @@ test "a crossing that only works one way isn't kept, and is lost from where the 
 }
 
 fn exported(map: EdgeMap, list: Str) -> List<json.Tree> {
-  json.parse(export.to_json(map)).at(list).list(f: entry => entry.tree())
+  json.parse(Export(map).to_json()).at(list).list(f: entry => entry.tree())
 }
 
 // Such as "A top C".
