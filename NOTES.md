@@ -21,6 +21,7 @@ None.
     pen and the unreachable list are the same at any scales.
 11. The pointer never leaves a screen by a guarded pixel.
 12. A corner guard of 0 guards nothing, and changes no crossing, dead end or position.
+13. No two screens are exported the wrong way round without my being told.
 
 ## Other rules that a user would notice
 - A corner pixel is one pixel on each of two edges, so it can lead to a different screen by each. It's

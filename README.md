@@ -45,7 +45,7 @@ Once a session has saved, it watches the desk's file. If something else changes 
 | `u` | Undo |
 | `p` | Take the test pen. Arrows move it, and Shift-arrows run it to the edge and across |
 | `v` | View the arrangement in points, how far each crossing would jump in it, the worst jump, and its extra contacts |
-| `x` | Export. It warns of unreachable screens, and of how many crossings are lost and how many extra contacts there are, counted as in `v` |
+| `x` | Export. It names screens that are unreachable or the wrong way round, and counts the lost crossings and extra contacts as `v` does |
 | `q` | Quit |
 
 ## The corner guard
@@ -69,6 +69,11 @@ A scale only changes the arrangement. The crossings, the dead ends and the pen a
 **Matching.** The pointer jumps least when a point is the same real size on every screen. Give one monitor the scale that you want, and press `s`. Each of the others gets that scale, times its own density, divided by the selected one's, to the nearest 25 with halves up. A density is columns over the picture's width, before rotation. A scale that comes out under 100 or over 400 is held at that limit, and the notice names the monitor. One `u` undoes it all.
 
 In the example above, setting Orders to 150 and pressing `s` cuts the worst jump from 272 mm to 46.
+
+## The wrong way round
+Two screens are *the wrong way round* if a crossing leaves one of them by some side, and the arrangement has the other wholly beyond the opposite side, touching or not. Avoiding that comes before keeping heights or other crossings.
+
+**The program can't always avoid it.** It only tries a few ways of building the arrangement. Those have been enough for every drawn desk of up to six common monitors in rows or columns, but can fall short with more monitors, or with very unequal densities. Then `x` still exports, and both `x` and `v` name the two screens. Matching the scales may help.
 
 ## The export
 It's JSON. Pixels count from 0 at the top or the left of a screen as it stands, after rotation. Every `start` and `count` is in real pixels, at any scale.

@@ -1,5 +1,5 @@
 // The state of the interface, and what the technician can do to it.
-import ./arrangement { Contact, arrange, count_lost, count_pairs, extra_contacts }
+import ./arrangement { Contact, arrange, count_lost, count_pairs, extra_contacts, reversed_pairs }
 import ./desk { Desk }
 import ./edge_map { EdgeMap }
 import ./form { Form }
@@ -103,6 +103,11 @@ pub fn App.tell_of_export(edit self, file: Str, rects: [Rect]) {
   if extras > 0 { counts.push(extras.with_noun("extra contact")) }
 
   var flaws = List<Text>()
+  reversed = reversed_pairs(@map, rects)
+  if not reversed.is_empty() {
+    flaws.push("{wording.pairs(@map, reversed)} the wrong way round")
+  }
+
   if not counts.is_empty() { flaws.push("{counts.join(" and ")} (see v)") }
   if not @unreachable.is_empty() { flaws.push("{@unreachable.join(", ")} unreachable") }
   if flaws.is_empty() { return @tell("Exported to {file}.") }

@@ -4,7 +4,7 @@ part proofs/arrangement
 
 import ./edge_map { EdgeMap, is_on_edge }
 import ./geometry {
-  Axis, Rect, Side, Span, are_touching, is_across, is_flush, is_free_place, same_size,
+  Axis, Rect, Side, Span, are_touching, distance, is_across, is_flush, is_free_place, same_size,
 }
 import ./monitor { Monitor }
 import ./points { pixels_lying_in, point_of, points_holding }
@@ -194,6 +194,42 @@ pub fn count_lost(map: EdgeMap, rects: [Rect]) -> Int {
 
 // Whether two screens are the wrong way round, if a crossing leaves `from` by `side` for `to`.
 fn is_reversed(from: Rect, side: Side, to: Rect) -> Bool { from.gap_to(to, side.opposite()) >= 0 }
+
+// A crossing leaves `screen` by some side, and `other` is wholly beyond the opposite one.
+pub spec fn are_wrong_way_round(map: EdgeMap, rects: [Rect], screen: Size, other: Size) -> Bool {
+  screen < rects.size and other < rects.size and any side: Side {
+    has_seam(map, screen, side, other)
+      and distance(rects[screen], side.opposite(), rects[other]) >= 0
+  }
+}
+
+// The pairs of screens that are the wrong way round, each once.
+pub fn reversed_pairs(map: EdgeMap, rects: [Rect]) -> List<(Size, Size)> {
+  require rects.size == map.desk.monitors.size
+  claim every screen: Size {
+    every other: Size {
+      (result.has((screen, other)) or result.has((other, screen)))
+        == are_wrong_way_round(map, rects, screen, other)
+    }
+  }
+
+  var pairs = List<(Size, Size)>()
+  for at, seam in map.seams {
+    invariant every done in map.seams[..at] {
+      (one, other) = (done.first.screen, done.second.screen)
+      if distance(rects[one], done.axis.forward().opposite(), rects[other]) >= 0 {
+        pairs.has((one, other))
+      }
+    }
+
+    (first, second) = (seam.first.screen, seam.second.screen)
+    if is_reversed(rects[first], seam.axis.forward(), rects[second]) {
+      pairs.push_unique((first, second))
+    }
+  }
+
+  pairs
+}
 
 // The furthest that the arrangement moves the pointer out of line, in millimetres, as it crosses
 // between a seam's screens. That's at one end of the stretch where they touch. None if the seam

@@ -246,3 +246,14 @@ test "a desk that can't be built the right way round from its main screen is bui
   rects = arrange(map)
   expect backward_crossings(map, rects) == [] and (rects[0].x.start, rects[0].y.start) == (0, 0)
 }
+
+test "a pair is the wrong way round once one is wholly beyond the other, and is listed once" {
+  // C is in the gap between A and B, so they have a crossing above it and another below.
+  c = frameless("C", (50, 50), (100, 100), 530, 100)
+  map = EdgeMap(desk_of([coarse("A", 0, 0), coarse("B", 600, 0), c]))
+  expect map.seams.count(seam => (seam.first.screen, seam.second.screen) == (0, 1)) == 2
+
+  (x, y) = (each(-1001, -1000, -999), each(600, 5000))
+  rects = [Rect(0, 0, 1000, 600), Rect(x, y, 1000, 600), Rect(0, -100, 100, 100)]
+  expect reversed_pairs(map, rects) == if x <= -1000 { [(0, 1), (2, 1)] } else { [] }
+}

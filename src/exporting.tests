@@ -5,7 +5,7 @@ import ./desk { Desk }
 import ./desk_file
 import ./main { run_main }
 import ./samples {
-  coarse, crowded_desk, desk_of, fine, overhanging_desk, shifted_desk, ultrawide_desk,
+  coarse, crowded_desk, desk_of, fine, overhanging_desk, shifted_desk, tangled_desk, ultrawide_desk,
 }
 import ./sessions { Session, trader }
 
@@ -47,6 +47,22 @@ test "x warns of just what there is to warn of" with scenarios {
     session = Session.open(desk_file.encode(desk))
     session.press("x")
     expect session.notice() == "Exported to out.json{warning}."
+  })
+}
+
+test "x and v name two screens that couldn't be put the right way round" with scenarios {
+  scenarios.run(run_main, autostart: false, () => {
+    session = Session.open(desk_file.encode(tangled_desk()))
+    session.press("x")
+    expect session.notice().starts_with("Exported to out.json, with F and G the wrong way round, ")
+    expect session.shows("(see v).")
+    session.press("v")
+    expect session.shows("The wrong way round: F and G")
+
+    // F stands on G, and is exported wholly below it.
+    screens = json.parse(read_file("out.json") else "").at("arrangement").list(f: it => it.tree())
+    (f, g) = (screens[5], screens[6])
+    expect f.at("y").int() >= g.at("y").int() + g.at("height").int()
   })
 }
 

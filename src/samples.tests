@@ -121,6 +121,19 @@ pub fn ultrawide_desk(top_left: Position, left_up: Position, right_up: Position)
   ])
 }
 
+// Some have ten times the others' pixels to the millimetre, and F comes out below G.
+pub fn tangled_desk() -> Desk {
+  desk_of([
+    frameless("A", (300, 300), (6000, 6000), 300, 300),
+    frameless("B", (500, 300), (1000, 600), 600, 0),
+    frameless("C", (400, 300), (4000, 3000), 600, 300),
+    frameless("D", (100, 200), (2000, 4000), 600, 600),
+    frameless("E", (500, 600), (1000, 1200), 1000, 300),
+    frameless("F", (600, 400), (6000, 4000), 600, 900),
+    frameless("G", (400, 100), (800, 200), 300, 800),
+  ])
+}
+
 // A number of millimetres from `low` to `high`, in tenths.
 fn some_mm(edit rng: random.Rng, low: Int, high: Int) -> Mm {
   Mm.units(10 * low + rng.below(10 * (high - low) + 1))

@@ -2,7 +2,9 @@
 import extra/term_ui as ui
 import extra/tui { Run, Style }
 import ./app { App }
-import ./arrangement { Contact, count_lost, count_pairs, worst_jump, worst_jump_of_all }
+import ./arrangement {
+  Contact, count_lost, count_pairs, reversed_pairs, worst_jump, worst_jump_of_all,
+}
 import ./dialogs
 import ./drawing { Mark }
 import ./geometry { Rect, Side }
@@ -125,6 +127,11 @@ fn pixel_page(app: App, monitor: Monitor, rects: [Rect], extras: [Contact]) {
   ui.canvas(
     (edit frame) => drawing.draw_pixels(edit frame, app.map, rects, app.unreachable, app.selected)
   )
+  reversed = reversed_pairs(app.map, rects)
+  if not reversed.is_empty() {
+    ui.text("The wrong way round: {wording.pairs(app.map, reversed)}", style: alarm)
+  }
+
   reach_line(app)
   rect = rects[app.selected]
   place = "{wording.size_in_points(monitor)} at {rect.x.start}, {rect.y.start} in points"

@@ -317,6 +317,7 @@ test "the pixel arrangement counts its extra contacts, and names the selected sc
 
   square = screen_after(square_desk(), "v")
   expect square.contains("keeps 4 of 4 crossings") and not square.contains("extra")
+  expect not square.contains("wrong way")
 }
 
 test "a crossing that only works one way isn't kept, and is lost from where the pointer sticks" {

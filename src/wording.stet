@@ -28,6 +28,12 @@ pub fn run_text(map: EdgeMap, run: Run, side: Side) -> Text {
   "{pixels} → {map.desk.monitors[seam.entry(side).screen].name}"
 }
 
+// Such as "A and B, C and D".
+pub fn pairs(map: EdgeMap, screens: [(Size, Size)]) -> Text {
+  monitors = map.desk.monitors
+  screens.map(((one, other)) => "{monitors[one].name} and {monitors[other].name}").join(", ")
+}
+
 pub fn pen_position(map: EdgeMap, spot: Spot) -> Text {
   left = map.ruler(spot.screen, :top).centre_mm(spot.x)
   up = -map.ruler(spot.screen, :left).centre_mm(spot.y)
