@@ -39,14 +39,39 @@ test "an idle session writes nothing, until its file is removed" with scenarios 
   })
 }
 
-test "a session that has changed nothing doesn't warn, or touch another desk" with scenarios {
+test "a desk that was only opened is told of and printed if its file is changed" with scenarios {
+  other = each("", desk_file.encode(desk_of([coarse("A", 0, 0)])))
   scenarios.run(run_main, autostart: false, () => {
     session = Session.open(trader)
-    other = desk_file.encode(desk_of([coarse("A", 0, 0)]))
     write_file("desk.json", other)
+    wait(2s)
+    expect session.shows("Not saved")
+    expect session.quit() == 1 and desk_text() == other
+    expect session.shows(`"name": "Mail"`)
+  })
+}
+
+test "a desk that was only opened is written again if its file is removed" with scenarios {
+  scenarios.run(run_main, autostart: false, () => {
+    session = Session.open(trader)
+    remove_file("desk.json")
+    wait(2s)
+    expect read_file("desk.json") == trader
+    expect not session.shows("Not saved") and session.quit() == 0
+  })
+}
+
+test "a file that nobody has changed isn't written, even on quitting" with scenarios {
+  keys = each("", "x", "k")
+  scenarios.run(run_main, autostart: false, () => {
+    session = Session.open(trader)
     wait(3s)
-    expect not session.shows("Not saved")
-    expect session.quit() == 0 and desk_text() == other
+    session.press(keys)
+    expect (desk_text() == trader) == (keys != "k")
+
+    changes = disk_changes()
+    wait(3s)
+    expect session.quit() == 0 and disk_changes() == changes
   })
 }
 
