@@ -92,15 +92,18 @@ fn desk_after(moves: Int) -> Text {
   desk_file.encode(desk_of([coarse("A", 0, Mm.units(100 * moves))]))
 }
 
-test "two seconds after anything, my work is in the file or I'm warned, on any page" (
+// As a person might lay it out, so that it shows if the file is written afresh.
+fn first_desk() -> Text { desk_after(0).replace("  ", " ") }
+
+test "two seconds after anything, my desk is in the file or I'm warned, on any page" (
   events: Events,
 ) with scenarios {
   (columns, rows) = each((80, 24), (80, 11), (40, 8))
   scenarios.run(run_main, autostart: false, () => {
-    session = Session.open(desk_after(0), columns, rows)
+    session = Session.open(first_desk(), columns, rows)
 
     // `own` is what the program last read or saved, and `file` is what the file should hold.
-    var moves = 0, own = desk_after(0)
+    var moves = 0, own = first_desk()
     var file: Text? = own
     for event in events {
       match event {
@@ -110,7 +113,7 @@ test "two seconds after anything, my work is in the file or I'm warned, on any p
         }
         :open(page) => session.press("\x1b{page.key}")
         :overwrite(intruder) => file = match intruder {
-          :first_desk => desk_after(0)
+          :first_desk => first_desk()
           :same_size => own.replace("A", "B")
           :cut_short => own.trim_end()
           :longer => own + own
@@ -125,16 +128,16 @@ test "two seconds after anything, my work is in the file or I'm warned, on any p
       }
 
       wait(2s)
-      if moves > 0 and (file is none or file == own) {
-        own = desk_after(moves)
+      if file is none or file == own {
+        if moves > 0 { own = desk_after(moves) }
         file = own
       }
 
       expect read_file("desk.json") == file
-      expect session.shows("Not saved") == (moves > 0 and file != own)
+      expect session.shows("Not saved") == (file != own)
     }
 
-    expect session.quit() == if moves > 0 and file != own { 1 } else { 0 }
+    expect session.quit() == if file != own { 1 } else { 0 }
     expect read_file("desk.json") == file
   })
 }
