@@ -79,6 +79,9 @@ None.
   If that's still so on quitting, the desk is printed, and the exit code is 1.
 - The desk's file is compared byte for byte, so the same desk laid out differently counts as a
   change. A file that can no longer be read brings up the warning too. No rescue copy is written.
+- A removed file is written again byte for byte, if the desk hasn't changed since.
+- A new desk that has no file and no change has nothing to lose. So it writes nothing, and gives no
+  warning if something else makes the file.
 - The export is JSON. Quitting doesn't warn that it's older than the desk.
 - An export only replaces an empty file or an earlier export, with or without `extra_contacts` and
   scales. An empty desk isn't exported.

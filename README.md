@@ -30,7 +30,7 @@ Arrange monitors of different sizes as they really stand, and work out where the
 
 The first file is the desk, which is saved as you work. Name a new file to start with an empty desk. The second is where `x` exports to.
 
-Once a session has saved, it watches the desk's file. If something else changes it, "Not saved" appears within two seconds, and the other contents are left alone. The warning goes if the file is put back, and a removed file is written again. A change in the last two seconds before the terminal closes can go untold, and so can one while the program is suspended.
+The program watches the desk's file from the moment that it's opened. If something else changes it, "Not saved" appears within two seconds, and the other contents are left alone. Quitting then prints the desk, and exits with 1. The warning goes if the file is put back, and a removed file is written again. A file that nobody has changed is never rewritten. A change in the last two seconds before the terminal closes can go untold, and so can one while the program is suspended.
 
 | Key | What it does |
 |-|-|

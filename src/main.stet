@@ -32,8 +32,6 @@ type State { app: App, storage: Storage, save_problem: Text? = none }
 
 // Work goes on after a failure, under a warning that stays until the desk is in its file again.
 fn autosave(edit state: State) {
-  if not state.storage.has_work(state.app.map.desk) { return }
-
   if ui.every("save", save_interval) {
     state.save_problem = none
     state.storage.keep(state.app.map.desk) catch e { state.save_problem = "{e}" }
@@ -90,7 +88,7 @@ fn main() -> u8 {
   }
 
   // The desk is saved however the session ended, even if the terminal went away.
-  state.storage.finish(state.app.map.desk) catch e {
+  state.storage.keep(state.app.map.desk) catch e {
     Console.print(desk_file.encode(state.app.map.desk))
     return io.report(1, "deskmap: can't save the desk, so it's printed above: {e}")
   }

@@ -9,12 +9,13 @@ const longest_wait = 2s
 
 pub type Storage {
   path: Path,
+  // The desk that was last read or saved, and its file's bytes, or none if it has never had a file.
   pub readonly saved: Desk,
+  saved_bytes: List<u8>? = none,
   // What the file may hold if nobody else has touched it. There can be several, since a save that
   // fails may still have replaced the file.
   expected: List<List<u8>>,
   is_in_doubt: Bool = false,
-  has_saved: Bool = false,
 }
 
 pub data ChangedElsewhere {}
@@ -30,7 +31,7 @@ fn contents_of(path: Path) -> List<u8>? {
 // A missing file is an empty desk.
 pub fn Storage.open(path: Path) -> Storage {
   bytes = contents_of(path) else return Storage { path, saved: Desk(), expected: [] }
-  Storage { path, saved: desk_file.decode(bytes), expected: [bytes] }
+  Storage { path, saved: desk_file.decode(bytes), saved_bytes: bytes, expected: [bytes] }
 }
 
 // After a save that failed, even the desk that was last saved has to be written again.
@@ -43,7 +44,9 @@ fn Storage.check_is_expected(self, found: [u8]) {
 pub fn Storage.save(edit self, desk: Desk) {
   if @holds(desk) { return }
 
-  bytes = desk_file.encode(desk).into_bytes()
+  // A desk that hasn't changed goes back just as it was laid out.
+  unchanged = if desk == @saved { @saved_bytes } else { none }
+  bytes = unchanged else desk_file.encode(desk).into_bytes()
   @expected.push_unique(bytes)
   @is_in_doubt = true
   io.update(@path, wait: longest_wait, contents => {
@@ -51,16 +54,14 @@ pub fn Storage.save(edit self, desk: Desk) {
     bytes
   })
 
-  (@saved, @expected, @is_in_doubt, @has_saved) = (desk, [bytes], false, true)
+  (@saved, @expected, @is_in_doubt) = (desk, [bytes], false)
+  @saved_bytes = bytes
 }
 
-// Whether the session has work of its own to keep in the file, saved or not.
-pub fn Storage.has_work(self, desk: Desk) -> Bool { @has_saved or not @holds(desk) }
-
-// Like `save`, but also makes sure that a desk which was saved earlier is still in the file. That
-// only reads, unless the file has been removed, so it can be called all the time.
+// Like `save`, but also makes sure that a desk which was read or saved earlier is still in the
+// file. That only reads, unless the file has been removed, so it can be called all the time.
 pub fn Storage.keep(edit self, desk: Desk) {
-  if @has_saved and @holds(desk) {
+  if @saved_bytes is not none and @holds(desk) {
     // Reading a pipe or a huge file that has taken the desk's place would freeze the screen.
     if io.stat(@path) is some(stat) and not @expected.any(known => known.size == stat.size) {
       fail ChangedElsewhere {}
@@ -70,13 +71,6 @@ pub fn Storage.keep(edit self, desk: Desk) {
     @is_in_doubt = true
   }
 
-  @save(desk)
-}
-
-// The session's last save. Work that was saved earlier may have been overwritten since, so this
-// looks at the file even if the desk hasn't changed again.
-pub fn Storage.finish(edit self, desk: Desk) {
-  if @has_saved { @is_in_doubt = true }
   @save(desk)
 }
 

@@ -46,7 +46,7 @@ test "a desk that has been saved survives a power cut" {
 test "a copy that only looked leaves another's work alone" {
   var (looking, working) = (Storage.open("desk.json"), Storage.open("desk.json"))
   working.save(desk_of([coarse("A", 0, 0)]))
-  expect looking.finish(Desk()) succeeds
+  expect looking.keep(Desk()) succeeds
   expect Storage.open("desk.json").saved == working.saved
 }
 
