@@ -21,6 +21,21 @@ pub fn Session.press(self, keys: Str) {
   wait(1s)
 }
 
+pub table Page | key: Str {
+  placing      | ""
+  pen          | "p"
+  pixels       | "v"
+  adding       | "a"
+  editing      | "e"
+  gap          | "g"
+  guard        | "c"
+}
+
+pub fn Session.go_to(self, page: Page) {
+  @press("\x1b")
+  @press(page.key)
+}
+
 pub fn Session.screen(self) -> Text {
   var screen = tui.Pane.new(@columns, @rows, 0)
   _ = screen.push(@process.terminal_output())
@@ -30,7 +45,8 @@ pub fn Session.screen(self) -> Text {
 pub fn Session.shows(self, text: Str) -> Bool { @screen().contains(text) }
 
 pub fn Session.quit(self) -> Int? {
-  @process.type_text("\x1bq")
+  @press("\x1b")
+  @process.type_text("q")
   @process.wait_for_exit(1s)
 }
 

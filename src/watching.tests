@@ -4,7 +4,7 @@ import ./desk_file
 import ./main { run_main }
 import ./monitor { Mm }
 import ./samples { coarse, desk_of }
-import ./sessions { Session, desk_text, trader }
+import ./sessions { Page, Session, desk_text, trader }
 
 test "an overwritten desk is told of with no key pressed, until it's put back" with scenarios {
   scenarios.run(run_main, autostart: false, () => {
@@ -75,15 +75,6 @@ test "a file that nobody has changed isn't written, even on quitting" with scena
   })
 }
 
-table Page | key: Str {
-  placing  | ""
-  pen      | "p"
-  pixels   | "v"
-  adding   | "a"
-  editing  | "e"
-  gap      | "g"
-}
-
 type Intruder = first_desk | same_size | cut_short | longer | nothing
 type Event = move | open(Page) | overwrite(Intruder) | remove | put_back
 type Events = List<Event> where it.size <= 12
@@ -108,10 +99,11 @@ test "two seconds after anything, my desk is in the file or I'm warned, on any p
     for event in events {
       match event {
         :move => {
-          session.press("\x1bk")
+          session.go_to(:placing)
+          session.press("k")
           moves += 1
         }
-        :open(page) => session.press("\x1b{page.key}")
+        :open(page) => session.go_to(page)
         :overwrite(intruder) => file = match intruder {
           :first_desk => first_desk()
           :same_size => own.replace("A", "B")
