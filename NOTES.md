@@ -56,6 +56,7 @@ None.
   that line gives the pen's position instead.
 - Making a screen the main one swaps it with the first in Tab's order.
 - A run of arrow moves is undone as one. Undo doesn't outlast the session.
+- Like a letter, any other key but Esc that comes at once after Esc counts as Alt.
 - A move of the pen ends as soon as it has crossed, so the opposite arrow comes straight back.
 - The list of unreachable screens takes the rows that it needs from the map. If the terminal is too
   small even so, it ends in an ellipsis, and the export has the whole list.

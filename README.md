@@ -47,6 +47,9 @@ The program watches the desk's file from the moment that it's opened. If somethi
 | `v` | View the arrangement in points, how far each crossing would jump in it, the worst jump, and its extra contacts |
 | `x` | Export. It names screens that are unreachable or the wrong way round, and counts the lost crossings and extra contacts as `v` does |
 | `q` | Quit |
+| Esc | Cancel a form, or leave the pen or the arrangement |
+
+Alt with a letter never closes a form or runs a command. In a field, Alt-B and Alt-F move by a word, and Alt-D deletes one. Terminals send Alt as Esc, so **a letter that comes at once after Esc, within 50 ms, counts as Alt.** A script that types Esc has to pause after it.
 
 ## The corner guard
 A pointer that's thrown into a corner, at a close button or a menu, can slip onto the next screen. In the example above, 14 of the 24 corners let it out. With a corner guard of 5 mm, none does. Press `c` to set it for the whole desk, from 0 to 100,000 mm, to one decimal place. It's saved as `corner_guard_mm`.

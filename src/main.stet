@@ -25,8 +25,8 @@ Options is cli.Cli { desk as "DESK", export as "EXPORT" }
 const time_to_stop = 5s
 const save_interval = 250ms
 
-// With the mouse off, text can be selected as usual. Without Alt, a key can follow Esc at once.
-const keys_only = ui.Options { uses_mouse: false, uses_alt: false }
+// With the mouse off, text can be selected as usual.
+const keys_only = ui.Options { uses_mouse: false }
 
 type State { app: App, storage: Storage, save_problem: Text? = none }
 

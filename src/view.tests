@@ -14,6 +14,7 @@ import ./samples {
 // B stands 100 mm higher than A.
 fn pair() -> Desk { desk_of([coarse("A", 0, 0), fine("B", 520, 100)]) }
 
+// An Esc in `keys` is pressed by itself, whatever follows it. alt.tests has the other reading.
 fn play(edit app: App, keys: Str, size: (Int, Int) = (80, 24)) -> Text {
   var session = ui.Session.new(size)
   session.send_keys(keys, uses_alt: false)
