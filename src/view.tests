@@ -4,10 +4,10 @@ import ./desk_file
 import ./edge_map { EdgeMap }
 import ./export { Export }
 import ./form { Field }
-import ./monitor { Mm }
+import ./monitor { Mm, Position }
 import ./reach
 import ./samples {
-  blocky_pair, coarse, crowded_desk, dense_pair, desk_of, fine, guarded, level_pair,
+  blocky_pair, coarse, crowded_desk, dense_pair, desk_of, fine, frameless, guarded, level_pair,
   overhanging_desk, scaled_overhanging_desk, shifted_desk, square_desk, stepped_pair,
 }
 
@@ -103,6 +103,52 @@ test "a monitor that has no room to turn is moved" {
   stack = desk_of([coarse("A", 0, 0), coarse("B", 0, 500)])
   expect monitors_after(stack, "r")[0] == coarse("A", 0, -20).rotated()
   expect screen_after(stack, "r").contains("A was moved")
+}
+
+// The first monitor's Left, Up and rotation.
+fn stance_after(desk: Desk, keys: Str) -> Text {
+  monitor = monitors_after(desk, keys)[0]
+  "{wording.mm(monitor.left)}, {wording.mm(monitor.bottom)} at {monitor.rotation}"
+}
+
+test "Orders turns beside the others and not under the desk, and four turns put it back" {
+  desk = desk_file.decode(trader)
+  (keys, stance, is_moved) = each(
+    ("r", "-389.4, 80 at 90", true),
+    ("rr", "360, 80 at 180", false),
+    ("rrr", "-389.4, 80 at 270", true),
+    ("rrrr", "360, 80 at 0", false),
+    ("rrrru", "-389.4, 80 at 270", false),
+  )
+  expect stance_after(desk, keys) == stance
+  expect screen_after(desk, keys).contains("Orders was moved") == is_moved
+}
+
+// B is 50 mm above A, so A has no room to turn.
+fn stack(a_up: Position, b_up: Position) -> Desk {
+  desk_of([
+    frameless("A", (600, 300), (1200, 600), 0, a_up),
+    frameless("B", (600, 300), (1200, 600), -100, b_up),
+  ])
+}
+
+test "room is made on the desk, or no lower than a monitor that's under it started" {
+  keys = each("r", "e\t\t\t\t90\r")
+  expect stance_after(stack(100, 450), keys) == "-400, 100 at 90"
+  expect stance_after(stack(300, 650), keys) == "0, 50 at 90"
+  expect stance_after(stack(250, 600), keys) == "0, 0 at 90"
+  expect stance_after(stack(-50, 300), keys) == "-400, -50 at 90"
+}
+
+test "after any other key, a turn starts from where the monitor is" {
+  between = each("+", "z", "\x1b", "vv", "\t\t", "e\r", "ru")
+  expect stance_after(stack(100, 450), "r{between}r") == "-400, 100 at 180"
+}
+
+test "arrows, snaps and typed positions may go under the desk" {
+  expect stance_after(stack(0, 350), "j") == "0, -10 at 0"
+  expect stance_after(stack(350, -100), "JJ") == "0, -400 at 0"
+  expect stance_after(stack(0, 350), "e\t\t\t\t90\t\t-250\r") == "0, -250 at 90"
 }
 
 test "a monitor stops at the end of the range" {
