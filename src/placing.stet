@@ -43,6 +43,9 @@ fn level_shifts(own: Span, other: Span) -> List<Int> {
 // Where the monitor is if there's room there, and otherwise the free place that it takes the least
 // moving across, plus up or down, to get to.
 pub fn nearest_free(monitor: Monitor, others: [Monitor]) -> Rect {
+  // Making room never pushes a monitor under the desk, or further under.
+  claim -result.y.end >= min(0, monitor.bottom.units)
+
   (outline, obstacles) = (monitor.outline(), others.map(other => other.outline()))
 
   // Unless that place is straight up or down, a frame at its side stops it from being nearer.

@@ -151,6 +151,32 @@ test "arrows, snaps and typed positions may go under the desk" {
   expect stance_after(stack(0, 350), "e\t\t\t\t90\t\t-250\r") == "0, -250 at 90"
 }
 
+test "no way of making room pushes a monitor under the desk, or further under" (seed: u64) {
+  // Turning, and forms that turn, widen the frame, enlarge the picture and add a larger monitor.
+  keys = each("r", "rrr", "e\t\t\t\t270\r", "e\t\t\t9\r", "e\t\t70x70\r", "a\t\t70x70\r")
+  desk = crowded_desk(seed)
+  var app = App(desk)
+  _ = play(edit app, "\t".repeat(Int(seed % 4)))
+  start = desk.monitors[app.selected].bottom
+  _ = play(edit app, keys)
+  expect app.map.desk.monitors[app.selected].bottom >= min(start, 0)
+}
+
+test "four turns put any monitor back, and each is undone by itself" (seed: u64) {
+  var app = App(crowded_desk(seed)), desks = List<Desk>()
+  _ = play(edit app, "\t".repeat(Int(seed % 4)))
+  for _ in 0..4 {
+    desks.push(app.map.desk)
+    _ = play(edit app, "r")
+  }
+
+  expect app.map.desk == desks[0]
+  for desk in reverse desks {
+    _ = play(edit app, "u")
+    expect app.map.desk == desk
+  }
+}
+
 test "a monitor stops at the end of the range" {
   expect screen_after(desk_of([coarse("A", 1_000_000, 0)]), "l").contains("A can't go that far")
 }
