@@ -22,6 +22,7 @@ None.
 11. The pointer never leaves a screen by a guarded pixel.
 12. A corner guard of 0 guards nothing, and changes no crossing, dead end or position.
 13. No two screens are exported the wrong way round without my being told.
+14. Making room never pushes a monitor under the desk, or further under.
 
 ## Other rules that a user would notice
 - A corner pixel is one pixel on each of two edges, so it can lead to a different screen by each. It's
@@ -41,9 +42,10 @@ None.
   100 m and 1 to 1,000,000 pixels, a frame, the widest gap or the corner guard is at most 100 m,
   and a position is within 1 km of 0.
 - An arrow stops a monitor against another's frame. One that has no room to turn or grow is moved
-  to the nearest free place, by distance across plus distance up or down, with a warning. A typed
-  position that overlaps is refused instead. Between close neighbours, the nearest free place can be
-  a whole screen away.
+  to the nearest free place that keeps rule 14, by distance across plus distance up or down, with a
+  warning. That place can be a whole screen away. A typed position that overlaps is refused instead.
+  Arrows, snaps and typed positions may go under the desk.
+- Any key but `r` ends a run of turns, even one that does nothing. Each turn is undone by itself.
 - A new monitor starts as a copy of the selected one, scale included, in the first room to its
   right. The first has a scale of 100.
 - A desk that was saved without scales has them all at 100, and gains `scale_percent` only when it's

@@ -38,7 +38,8 @@ The program watches the desk's file from the moment that it's opened. If somethi
 | Tab, Shift-Tab | Select another monitor |
 | Arrows or `hjkl` | Move it by a step, which `+` and `-` change |
 | Shift-arrows or `HJKL` | Snap it flush or level with the next monitor, jumping over any in the way |
-| `r`, `m` | Rotate it, or make it the main screen |
+| `r` | Rotate it. If it has no room, it goes to the nearest free place, but never under the desk, or further under. Presses in a row each start from where it first stood, so four put it back |
+| `m` | Make it the main screen |
 | `g` | Set the widest gap between frames that the pointer crosses, which starts at 100 mm |
 | `c` | Set the corner guard, which holds the pointer in the corners, and starts at 0 mm |
 | `s` | Match every other monitor's scale to the selected one's |

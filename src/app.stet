@@ -56,6 +56,8 @@ pub type App {
   past: List<Frozen<Version>> = [],
   // Whether the last change was a slide of the selected monitor. A run of those is undone as one.
   is_sliding: Bool = false,
+  // The selected monitor as it was before a run of turns, until another key ends the run.
+  before_turns: Monitor? = none,
 }
   // The names that the screen shows are never out of date.
   claim @unreachable == unreachable_names(@map)
@@ -182,12 +184,19 @@ pub fn App.snap(edit self, side: Side) {
   @put(monitor, outline)
 }
 
+// Each turn of a run starts from where the monitor stood before the first, so four put it back.
 pub fn App.rotate(edit self) {
-  turned = (@monitor() else return).rotated()
+  monitor = @monitor() else return
+  start = @before_turns else monitor
+  turned = Monitor { ..monitor.rotated(), left: start.left, bottom: start.bottom }
+  @before_turns = start
+
   outline = placing.nearest_free(turned, @others())
   if outline != turned.outline() { @warn("{turned.name} was moved, to make room.") }
   @put(turned, outline)
 }
+
+pub fn App.stop_turning(edit self) { @before_turns = none }
 
 pub fn App.remove(edit self) {
   monitor = @monitor() else return

@@ -25,9 +25,10 @@ fn is_moved_far(side: Side) -> Bool {
 }
 
 pub fn handle(edit app: App) {
-  // A notice lasts until the next key.
-  ui.intercept_keys(_ => {
+  // A notice lasts until the next key, and a run of turns until any other.
+  ui.intercept_keys(event => {
     app.notice = Notice {}
+    if event is not :key(:char('r'), :plain) { app.stop_turning() }
     false
   })
 

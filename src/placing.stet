@@ -59,6 +59,9 @@ pub fn nearest_free(monitor: Monitor, others: [Monitor]) -> Rect {
     places.push(moved.pushed_clear(:bottom, obstacles))
   }
 
+  // The desk's top is at 0, and y grows downward.
+  lowest = max(0, outline.y.end)
+  places.retain(place => place.y.end <= lowest)
   places.min_by(
     place => (place.x.start - outline.x.start).abs() + (place.y.start - outline.y.start).abs()
   ) else panic("there's always room above")

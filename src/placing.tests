@@ -30,16 +30,17 @@ test "a monitor with no room goes to the nearest place that has some" {
 }
 
 // A frameless monitor of 1 to 8 whole millimetres each way, so that a test can try every place.
+// Some are under the desk.
 fn tiny(edit rng: random.Rng) -> Monitor {
   Monitor {
-    ..coarse("M", Mm.units(10 * rng.below(16)), Mm.units(10 * rng.below(16))),
+    ..coarse("M", Mm.units(10 * rng.below(16)), Mm.units(10 * rng.below(16) - 40)),
     width: Mm.units(10 + 10 * rng.below(8)),
     height: Mm.units(10 + 10 * rng.below(8)),
     frame: 0,
   }
 }
 
-test "no free place is nearer than the one that's chosen" (seed: u64) {
+test "no free place that's high enough is nearer than the one that's chosen" (seed: u64) {
   var rng = random.new(seed)
   monitor = tiny(edit rng)
   others = List.filled_by(rng.below(12), _ => tiny(edit rng))
@@ -51,7 +52,8 @@ test "no free place is nearer than the one that's chosen" (seed: u64) {
   for across in -240..=240 by 10 {
     for down in -240..=240 by 10 {
       place = start.shifted(:horizontal, across).shifted(:vertical, down)
-      if across.abs() + down.abs() < moved {
+      is_high_enough = monitor.bottom.units - down >= min(0, monitor.bottom.units)
+      if is_high_enough and across.abs() + down.abs() < moved {
         expect others.any(other => place.overlaps(other.outline()))
       }
     }

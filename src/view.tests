@@ -101,7 +101,7 @@ test "shift and an arrow snaps" {
 
 test "a monitor that has no room to turn is moved" {
   stack = desk_of([coarse("A", 0, 0), coarse("B", 0, 500)])
-  expect monitors_after(stack, "r")[0] == coarse("A", 0, -20).rotated()
+  expect monitors_after(stack, "r")[0] == coarse("A", -320, 0).rotated()
   expect screen_after(stack, "r").contains("A was moved")
 }
 
@@ -235,8 +235,8 @@ test "a monitor that grows moves to make room" {
 
 test "a monitor that grows in the corner of a grid stays in that corner" {
   grid =
-    desk_of([coarse("A", 0, 0), coarse("B", 520, 0), coarse("C", 0, 320), coarse("D", 520, 320)])
-  expect monitors_after(grid, "e\t\t\t10.5\r")[0] == Monitor { ..coarse("A", -1, -1), frame: 10.5 }
+    desk_of([coarse("A", 0, 1), coarse("B", 520, 1), coarse("C", 0, 321), coarse("D", 520, 321)])
+  expect monitors_after(grid, "e\t\t\t10.5\r")[0] == Monitor { ..coarse("A", -1, 0), frame: 10.5 }
 }
 
 // The keys that edit the selected monitor's scale, which is the form's last field.
