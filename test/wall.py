@@ -66,6 +66,12 @@ def check(export):
         assert (a["x"] + a["width"] <= b["x"] or b["x"] + b["width"] <= a["x"]
                 or a["y"] + a["height"] <= b["y"] or b["y"] + b["height"] <= a["y"]), (a, b)
 
+    placed = {screen["name"]: screen for screen in export["arrangement"]}
+    for name, side, other in map(way, export["crossings"]):
+        a, b = placed[name], placed[other]
+        assert side != "right" or b["x"] + b["width"] > a["x"], (a, b)
+        assert side != "bottom" or b["y"] + b["height"] > a["y"], (a, b)
+
     touching = set()
     for a, b in itertools.permutations(export["arrangement"], 2):
         for at, size, along, length, side, back in [("x", "width", "y", "height", "right", "left"),

@@ -3,11 +3,22 @@
 import fcntl, os, pathlib, pty, select, struct, termios, time
 
 desk = pathlib.Path("desk.json")
-pid, terminal = pty.fork()
-if pid == 0:
-    fcntl.ioctl(0, termios.TIOCSWINSZ, struct.pack("HHHH", 24, 80, 0, 0))
-    program = os.environ["PROGRAM"]
-    os.execve(program, [program, "desk.json", "out.json"], dict(os.environ, TERM="xterm"))
+
+
+def start():
+    global pid, terminal
+    pid, terminal = pty.fork()
+    if pid == 0:
+        fcntl.ioctl(0, termios.TIOCSWINSZ, struct.pack("HHHH", 24, 80, 0, 0))
+        program = os.environ["PROGRAM"]
+        os.execve(program, [program, "desk.json", "out.json"], dict(os.environ, TERM="xterm"))
+    wait_until(lambda drawn: b"quit" in drawn, 60)
+
+
+def finish(keys, expected):
+    os.write(terminal, keys)
+    wait_until(lambda drawn: expected in drawn, 60)
+    return os.waitstatus_to_exitcode(os.waitpid(pid, 0)[1])
 
 
 def wait_until(is_done, seconds):
@@ -32,7 +43,7 @@ def grow_huge():
     os.truncate(desk, 1 << 36)
 
 
-wait_until(lambda drawn: b"quit" in drawn, 60)
+start()
 os.write(terminal, b"aLeft\r")
 wait_until(lambda _: desk.exists(), 60)
 saved = desk.read_bytes()
@@ -46,7 +57,21 @@ for meddle in (overwrite, replace_by_pipe, grow_huge):
     wait_until(lambda drawn: desk.exists() and b"quit" in drawn, 2)
     assert desk.read_bytes() == saved
 
-os.write(terminal, b"q")
-wait_until(lambda drawn: b"\x1b[?1049l" in drawn, 60)
-assert os.waitpid(pid, 0)[1] == 0
+assert finish(b"q", b"\x1b[?1049l") == 0
 assert os.listdir() == ["desk.json"]
+
+# A session that only looks and exports leaves the very same file.
+desk.write_bytes(saved.replace(b"\n", b""))
+before = desk.stat()
+start()
+time.sleep(1)
+assert finish(b"xq", b"\x1b[?1049l") == 0
+after = desk.stat()
+assert (after.st_ino, after.st_mtime_ns) == (before.st_ino, before.st_mtime_ns)
+
+# It's watched all the same.
+start()
+desk.write_bytes(b"")
+wait_until(lambda drawn: b"Not saved" in drawn, 2)
+assert finish(b"q", b"printed above") == 1
+assert desk.read_bytes() == b""
