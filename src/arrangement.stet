@@ -557,6 +557,27 @@ fn best_place(rect: Rect, ties: [Tie], obstacles: [Rect], plan: Plan) -> Rect {
   claim is_free_place(result, rect, obstacles)
   claim any obstacle in obstacles { are_touching(obstacle, result) }
 
+  usual = cheapest_place(rect, ties, obstacles, plan, pushes_any_way: false)
+  (reversed, _, _) = cost(usual, ties, plan)
+  if reversed == 0 { return usual }
+
+  // Pushing a screen away from one neighbour has taken it right past another. Pushing it the other
+  // ways is slow on a large wall, since that goes back through the screens that have been placed.
+  cheapest_place(rect, ties, obstacles, plan, pushes_any_way: true)
+}
+
+fn cheapest_place(
+  rect: Rect,
+  ties: [Tie],
+  obstacles: [Rect],
+  plan: Plan,
+  pushes_any_way: Bool,
+) -> Rect {
+  proved require not ties.is_empty()
+  proved require every tie in ties { tie.fits(rect) and obstacles.has(tie.anchor) }
+  claim is_free_place(result, rect, obstacles)
+  claim any obstacle in obstacles { are_touching(obstacle, result) }
+
   var places = List<Rect>()
   for tie in ties {
     invariant every place in places { is_free_place(place, rect, obstacles) }
@@ -566,9 +587,7 @@ fn best_place(rect: Rect, ties: [Tie], obstacles: [Rect], plan: Plan) -> Rect {
 
     for proposal in tie.proposals(rect, obstacles) {
       places.push(proposal.pushed_clear(tie.side, obstacles))
-
-      // Pushing a screen away from one neighbour can take it right past another.
-      if plan.is_careful {
+      if pushes_any_way {
         other_ways = Side.all.filter(way => way != tie.side)
         places.append(other_ways.map(way => proposal.pushed_clear(way, obstacles)))
       }
