@@ -77,7 +77,7 @@ In the example above, setting Orders to 150 and pressing `s` cuts the worst jump
 ## The wrong way round
 Two screens are *the wrong way round* if a crossing leaves one of them by some side, and the arrangement has the other wholly beyond the opposite side, touching or not. Avoiding that comes before keeping heights or other crossings.
 
-**The program can't always avoid it.** It only tries a few ways of building the arrangement. Those have been enough for every drawn desk of up to six common monitors in rows or columns, but can fall short with more monitors, or with very unequal densities. Then `x` still exports, and both `x` and `v` name the two screens. Matching the scales may help.
+**The program can't always avoid it.** It only tries a few ways of building the arrangement. Those have been enough for every drawn desk of up to six common monitors in rows or columns, but can fall short with more monitors, or with very unequal densities. Then `x` still exports, and both `x` and `v` name the two screens. Matching the scales may help. The extra tries are only made for a desk that needs them, and take several times as long, which shows on a wall of thousands of monitors.
 
 ## The export
 It's JSON. Pixels count from 0 at the top or the left of a screen as it stands, after rotation. Every `start` and `count` is in real pixels, at any scale.
@@ -106,6 +106,7 @@ These rules are about the crossings. A system that's given only the arrangement 
 **The arrangement**
 - It has every screen at its size in points, rounded as above, with the main one at 0, 0, and no two overlap.
 - The pointer can get from one screen to another in the arrangement if it can by the crossings, and not otherwise. It may have to go by other screens, since a crossing can be lost, and screens can touch at a dead end.
+- The list of pairs that are the wrong way round has every such pair, and no other. Showing it in `x` and `v` is only tested.
 - Working it out always finishes, and finds a place for every screen. It can only panic if adding up positions overflows, which is checked at run time.
 
 **The export**
@@ -119,6 +120,7 @@ These rules are about the crossings. A system that's given only the arrangement 
 **The desk**
 - No two monitors on an open desk overlap or share a name, even if its file was edited by hand.
 - Adding, editing or deleting a monitor, or making it the main one, loses and alters no other. That each key makes the right change to the right monitor is only tested, and so are undoing and saving.
+- The place that's found to make room is never under the desk, or further under than the monitor was. That it's free and the nearest is only tested, and so is that `r` and the forms use it.
 - The interface's list of unreachable screens is never out of date. Drawing it is only tested.
 
 **Matching**
@@ -130,8 +132,9 @@ These rules are about the crossings. A system that's given only the arrangement 
 - That every stretch that should be a crossing is one. Every edge pixel of generated desks is compared with a plain model that looks straight out from it. About half of those desks have a corner guard. The same test checks that neighbouring dead ends are listed as one.
 - That a guard of 0 changes nothing. The example's export is compared, byte for byte, with one from before there was a guard.
 - That the arrangement lines up the crossings well. Generated grids of equal monitors, each up to 10 mm out of place, keep every crossing. Mismatched monitors often lose some, which `v` shows. It's built a screen at a time, so it isn't always the best possible.
+- That no two screens are the wrong way round. Each run draws thousands of desks of three to six common monitors in rows or columns, with mixed frames, rotations, scales, gaps and guards.
 - That positions don't overflow, on a wall of 400 monitors and on mixes of the largest and smallest resolutions and scales.
-- The screen, the keys, the forms and the pen, and where a monitor goes when it has no room. On generated desks, what `v` counts and marks as lost or extra is compared with the export.
+- The screen, the keys, the forms and the pen, and where a monitor goes when it has no room. On generated desks, what `v` and `x` count, and what `v` marks as lost or extra, is compared with the export, and four turns put a monitor back. Alt is tried with every letter, in every view and form.
 - That `x` replaces an earlier export, including one with no scales or no `extra_contacts`, and never a desk.
 - That a desk saved without scales opens at 100, isn't rewritten, and keeps its positions. Likewise, one saved without a corner guard opens at 0.
-- Saving the desk and reading it back, including a failing disk, a power cut after a save, two copies at once, and the warning. Generated sessions overwrite, remove and put back the file, in every view and form.
+- Saving the desk and reading it back, including a failing disk, a power cut after a save, two copies at once, and the warning. Generated sessions overwrite, remove and put back the file, in every view and form, before and after the first change.
