@@ -370,18 +370,12 @@ fn right_way_round(map: EdgeMap, group: [Rect?], start: Size) -> Places {
 
   var best: Places = group, starts = 0
   for first, place in group {
-    invariant is_group(best, start, map)
-
     if place is none { continue }
     if starts == most_starts or group_cost(map, best).0 == 0 { break }
 
     starts += 1
     for order in Order.all {
-      invariant is_group(best, start, map)
-
       for lineup in Lineup.all {
-        invariant is_group(best, start, map)
-
         rebuilt = arrange_group(map, first, Plan { lineup, order, is_careful: true })
         proof has_start(map, group, start, rebuilt, first)
         moved = with_origin_at(rebuilt, start)

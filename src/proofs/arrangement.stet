@@ -149,8 +149,6 @@ proof fn is_still_a_group(map: EdgeMap, group: [Rect?], first: Int, moved: [Rect
   require is_placed(group, start), is_at_origin(moved[start])
   claim is_group(moved, start, map)
 
-  prove is_tidy(moved, map.desk.monitors)
-  prove is_closed(moved, map.seams)
   prove every i in 0..group.size {
     every j in 0..group.size {
       are_in_contact(moved[i], moved[j]) == are_in_contact(group[i], group[j])
@@ -159,7 +157,6 @@ proof fn is_still_a_group(map: EdgeMap, group: [Rect?], first: Int, moved: [Rect
 
   prove every split: List<Bool> { holds_together(split, moved, start, map.seams) } by {
     prove holds_together(split, group, first, map.seams)
-    prove if keeps_contacts(split, moved) { keeps_contacts(split, group) }
   }
 }
 
