@@ -2,7 +2,8 @@
 // and that letter together.
 import server/scenarios { read_file }
 import ./main { run_main }
-import ./sessions { Page, Session, desk_text, trader }
+import ./samples { trader }
+import ./sessions { Page, Session, desk_text }
 
 test "Alt-D leaves a form open, and only a plain d deletes a monitor" with scenarios {
   scenarios.run(run_main, autostart: false, () => {

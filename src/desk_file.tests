@@ -1,4 +1,4 @@
-import ./samples { coarse, crowded_desk, desk_of, guarded }
+import ./samples { coarse, crowded_desk, desk_of, guarded, trader }
 
 test "a desk reads back as it was saved" (seed: u64) {
   desk = crowded_desk(seed)
@@ -31,8 +31,6 @@ test "the corner guard is saved as corner_guard_mm, and has the limits of the wi
   bad = each("-1", "2.55", "100000.1", `"wide"`, "null")
   expect decode(text.replace(saved, `"corner_guard_mm": ` + bad).bytes) fails json.Error { .. }
 }
-
-const trader: Str = embed "../examples/trader.json"
 
 test "a desk that was saved without scales opens at 100" {
   expect not trader.contains("scale")

@@ -1,9 +1,8 @@
-import ./desk_file
 import ./monitor { Monitor }
-import ./samples { coarse, crowded_desk, desk_of, fine, guarded }
+import ./samples { coarse, crowded_desk, desk_of, fine, guarded, raised_pair, trader_desk }
 
 test "the pointer keeps its height between screens of different densities" {
-  map = EdgeMap(desk_of([coarse("A", 0, 0), fine("B", 520, 100)]))
+  map = EdgeMap(raised_pair())
   expect map.cross(EdgePixel { screen: 0, side: :right, pixel: 100 })
     == EdgePixel { screen: 1, side: :left, pixel: 901 }
   expect map.cross(EdgePixel { screen: 1, side: :left, pixel: 900 })
@@ -18,8 +17,6 @@ test "an edge is made of crossings and dead ends" {
     == [(0, 360, false), (360, 400, true), (400, 1000, false)]
   expect map.runs(0, :left) == [dead_end(0, :left, 0, 1000)]
 }
-
-const trader: [u8] = embed "../examples/trader.json"
 
 // How many corners let the pointer out, by either of their edges.
 fn open_corners(map: EdgeMap) -> Int {
@@ -41,7 +38,7 @@ fn open_corners(map: EdgeMap) -> Int {
 }
 
 test "a guard closes all of the trader's corners, and keeps every crossing" {
-  desk = desk_file.decode(trader)
+  desk = trader_desk()
   (plain, held) = (EdgeMap(desk), EdgeMap(guarded(desk, 5)))
   expect open_corners(plain) == 14 and open_corners(held) == 0
   expect held.seams.size == plain.seams.size

@@ -1,10 +1,10 @@
-import ./desk_file
 import ./desk { Desk }
 import ./edge_map { EdgePixel }
 import ./monitor { Monitor }
 import ./samples {
-  blocky_pair, coarse, crowded_desk, dense_pair, desk_of, fine, guarded, level_pair,
-  overhanging_desk, scaled, scaled_overhanging_desk, stepped_pair, shifted_desk, square_desk,
+  blocky_pair, coarse, crowded_desk, dense_pair, desk_of, fine, guarded, level_pair, mixed_grid,
+  overhanging_desk, scaled, scaled_overhanging_desk, shifted_desk, square_desk, stepped_pair,
+  trader_desk, unscaled,
 }
 
 fn to_json(map: EdgeMap) -> Text { Export(map).to_json() }
@@ -32,10 +32,8 @@ test "a screen is exported with its rotation, and its size as it stands" {
     == [Screen { name: "A", x: 0, y: 0, width, height, rotation, columns: width, rows: height }]
 }
 
-const trader: [u8] = embed "../examples/trader.json"
-
 test "the trader's Chat screen is exported turned, with its long edge against Orders" {
-  export = json.decode<Export>(to_json(EdgeMap(desk_file.decode(trader))))
+  export = json.decode<Export>(to_json(EdgeMap(trader_desk())))
   expect export.arrangement.map(screen => screen.rotation) == [0, 90, 0, 0, 0, 0]
 
   // Orders' picture runs from 95.9 to 494.4 mm below the top of Chat's, which is 531.4 mm tall.
@@ -55,9 +53,7 @@ test "the trader's Chat screen is exported turned, with its long edge against Or
 }
 
 test "a crossing that the arrangement can't keep says so" {
-  // The fine screens are too tall in pixels for D to touch both B and C.
-  grid = [fine("A", 0, 0), coarse("B", 520, 0), fine("C", 0, 320), coarse("D", 520, 320)]
-  export = Export(EdgeMap(desk_of(grid)))
+  export = Export(EdgeMap(mixed_grid()))
   expect export.crossings.count(crossing => not crossing.is_in_arrangement) == 2
 }
 
@@ -158,9 +154,7 @@ test "the crossings' pixels, the dead ends and the unreachable list are the same
 ) {
   desk = crowded_desk(seed)
   mixed = exported(desk)
-  plain = exported(
-    Desk.of(desk.monitors.map(monitor => scaled(monitor, 100)), desk.widest_gap, desk.corner_guard)
-  )
+  plain = exported(unscaled(desk))
   expect mixed.crossings.map(way => (way.from, way.to))
     == plain.crossings.map(way => (way.from, way.to))
   expect mixed.dead_ends == plain.dead_ends and mixed.unreachable == plain.unreachable

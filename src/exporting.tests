@@ -5,11 +5,10 @@ import ./desk { Desk }
 import ./desk_file
 import ./main { run_main }
 import ./samples {
-  coarse, crowded_desk, desk_of, fine, overhanging_desk, shifted_desk, tangled_desk, ultrawide_desk,
+  coarse, crowded_desk, desk_of, mixed_grid, overhanging_desk, shifted_desk, tangled_desk, trader,
+  trader_export, ultrawide_desk,
 }
-import ./sessions { Session, trader }
-
-const unguarded_export: Str = embed "golden/unguarded_trader_export.json"
+import ./sessions { Session }
 
 // The screen's line that tells of the export.
 fn Session.notice(self) -> Text {
@@ -22,18 +21,17 @@ test "x warns that the example loses two crossings, and exports it all the same"
     session = Session.open(trader)
     session.press("x")
     expect session.notice() == "Exported to out.json, with 2 crossings lost (see v)."
-    expect read_file("out.json") == unguarded_export
+    expect read_file("out.json") == trader_export
   })
 }
 
 test "x warns of just what there is to warn of" with scenarios {
   pair = overhanging_desk().monitors[..2]
-  grid = [fine("A", 0, 0), coarse("B", 520, 0), fine("C", 0, 320), coarse("D", 520, 320)]
   far = coarse("Far", 5000, 0)
   (desk, warning): (Desk, Str) = each(
     (desk_of(pair), ""),
     (overhanging_desk(), ", with 1 extra contact (see v)"),
-    (desk_of(grid), ", with 1 crossing lost and 1 extra contact (see v)"),
+    (mixed_grid(), ", with 1 crossing lost and 1 extra contact (see v)"),
     (ultrawide_desk(300, 0, 0), ", with 2 crossings lost and 1 extra contact (see v)"),
     (shifted_desk(), ", with 2 crossings lost and 1 extra contact (see v)"),
     (desk_of(pair + [far]), ", with Far unreachable"),

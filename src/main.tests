@@ -4,7 +4,7 @@ import sockets { FakeSignals }
 import system { FakeDisk, FakeEnv, FakeLog, FakeStdin, FakeStdout }
 import tasks
 import unix { FakeTerminal }
-import ./samples { coarse, desk_of, level_pair }
+import ./samples { coarse, desk_of, level_pair, trader, trader_export }
 
 with Env = FakeEnv { vars: Map(), arguments: ["desk.json", "out.json"] },
   Fs, Disk, FileInfo, FileControl = FakeDisk.new(),
@@ -169,14 +169,13 @@ test "x exports from any page, and replaces the last export" {
   expect exported.at("arrangement").item(0).at("name").text() == "x"
 }
 
-const trader: [u8] = embed "../examples/trader.json"
 const old_export: [u8] = embed "golden/old_trader_export.json"
 
 test "an export from before there were scales, or extra contacts, is replaced by the same values" {
   run_as_written()
   earlier =
     old_export.replace(`"dead_ends"`, each(`"dead_ends"`, `"extra_contacts": [], "dead_ends"`))
-  (Fs.files["desk.json"], Fs.files["out.json"]) = (trader, earlier)
+  (Fs.files["desk.json"], Fs.files["out.json"]) = (copy trader.bytes, earlier)
   Stdin.after(1s, "xv")
   Stdin.after(2s, "q")
   expect main() == 0 and Stdout.out.contains("keeps 7 of 9 crossings")
@@ -198,20 +197,18 @@ test "an export from before there were scales, or extra contacts, is replaced by
   expect after.at("extra_contacts").json() == "[]"
 }
 
-const unguarded_export: [u8] = embed "golden/unguarded_trader_export.json"
-
 test "a desk from before there was a corner guard isn't rewritten, and exports the same bytes" {
   run_as_written()
-  Fs.files["desk.json"] = trader
+  Fs.files["desk.json"] = copy trader.bytes
   Stdin.after(1s, "x")
   Stdin.after(2s, "q")
   expect main() == 0 and Fs.files["desk.json"] == trader
-  expect Fs.files["out.json"] == unguarded_export
+  expect Fs.files["out.json"] == trader_export
 }
 
 test "matched scales are saved, and nothing is if none changed" {
   run_as_written()
-  Fs.files["desk.json"] = trader
+  Fs.files["desk.json"] = copy trader.bytes
   Stdin.after(1s, "sq")
   expect main() == 0 and Fs.files["desk.json"] == trader
 

@@ -1,9 +1,8 @@
-import ./desk { Desk }
 import ./reach
-import ./samples { coarse, crowded_desk, desk_of, fine, guarded, level_pair, scaled }
+import ./samples { coarse, crowded_desk, desk_of, fine, guarded, level_pair, raised_pair, unscaled }
 
 test "the pen reaches the last pixel, crosses with the next, and comes straight back" {
-  map = EdgeMap(desk_of([coarse("A", 0, 0), fine("B", 520, 100)]))
+  map = EdgeMap(raised_pair())
   var pen = Pen(map, 0)
   expect pen.move(map, :right, 499) is :moved and pen.spot == Spot { screen: 0, x: 999, y: 300 }
   expect pen.move(map, :right, 1) is :crossed(_, _)
@@ -49,9 +48,7 @@ test "the pen is always on a pixel of a screen that can be reached" (
 test "the pen goes the same way at any scales" (seed: u64, moves: List<(Side, u8)>) {
   desk = crowded_desk(seed)
   mixed = EdgeMap(desk)
-  plain = EdgeMap(
-    Desk.of(desk.monitors.map(monitor => scaled(monitor, 100)), desk.widest_gap, desk.corner_guard)
-  )
+  plain = EdgeMap(unscaled(desk))
   var (pen, plain_pen) = (Pen(mixed, 0), Pen(plain, 0))
   for (side, distance) in moves {
     expect pen.move(mixed, side, distance) == plain_pen.move(plain, side, distance)

@@ -1,6 +1,7 @@
 // Monitors and desks for the tests.
 import random
 import ./desk { Desk }
+import ./desk_file
 import ./geometry { Axis, Rect, Side }
 import ./monitor { Length, Mm, Monitor, Name, PixelCount, Position, Scale, Thickness }
 
@@ -24,82 +25,6 @@ pub fn fine(name: Name, left: Position, bottom: Position) -> Monitor {
   Monitor { ..coarse(name, left, bottom), columns: 3000, rows: 1800 }
 }
 
-pub fn desk_of(monitors: [Monitor]) -> Desk {
-  Desk.of(monitors) catch clash { panic("the sample is wrong: {clash}") }
-}
-
-pub fn guarded(take desk: Desk, guard: Thickness) -> Desk {
-  desk.set_corner_guard(guard)
-  desk
-}
-
-// A picture that's 300 mm tall, with no frame.
-fn bare(
-  name: Name,
-  width: Length,
-  pixels_per_mm: Int,
-  left: Position,
-  bottom: Position,
-) -> Monitor {
-  (columns, rows) = (width.units / 10 * pixels_per_mm, 300 * pixels_per_mm)
-  Monitor { ..coarse(name, left, bottom), width, columns, rows, frame: 0 }
-}
-
-// C stands on B alone, but has so many pixels that it reaches over A in the arrangement.
-pub fn overhanging_desk() -> Desk {
-  desk_of([bare("A", 600, 2, 0, 0), bare("B", 600, 2, 600, 0), bare("C", 400, 4, 600, 300)])
-}
-
-// C stands on A and B. In the arrangement it's beside A, and only the part of it that was over A
-// touches B.
-pub fn shifted_desk() -> Desk {
-  desk_of([bare("A", 600, 4, 0, 0), bare("B", 400, 2, 600, 0), bare("C", 600, 4, 400, 300)])
-}
-
-pub fn scaled(monitor: Monitor, scale: Scale) -> Monitor { Monitor { ..monitor, scale } }
-
-// B has half of A's pixels each way, and is as large.
-pub fn dense_pair(scale: Scale) -> Desk {
-  desk_of([scaled(bare("A", 600, 4, 0, 0), scale), bare("B", 600, 2, 600, 0)])
-}
-
-// B has twice A's pixels each way, and is as large.
-pub fn level_pair() -> Desk {
-  desk_of([bare("A", 600, 2, 0, 0), bare("B", 600, 4, 600, 0)])
-}
-
-// Each has ten pixels of 10 mm to a side.
-pub fn blocky_pair() -> Desk {
-  a = Monitor { ..bare("A", 100, 1, 0, 0), height: 100, columns: 10, rows: 10 }
-  desk_of([a, Monitor { ..a, name: "B", left: 100 }])
-}
-
-// B is small, and stands beside the bottom of A. Their points are the same size.
-pub fn stepped_pair() -> Desk {
-  desk_of([
-    scaled(bare("A", 600, 4, 0, 0), 200),
-    Monitor { ..bare("B", 200, 2, 600, 0), height: 100, rows: 200 },
-  ])
-}
-
-// The same points as `overhanging_desk`, but A and C have more pixels in them.
-pub fn scaled_overhanging_desk() -> Desk {
-  desk_of([
-    scaled(bare("A", 600, 3, 0, 0), 150),
-    bare("B", 600, 2, 600, 0),
-    scaled(bare("C", 400, 5, 600, 300), 125),
-  ])
-}
-
-pub fn square_desk() -> Desk {
-  desk_of([
-    bare("A", 600, 2, 0, 0),
-    bare("B", 600, 2, 0, 300),
-    bare("C", 600, 2, 600, 0),
-    bare("D", 600, 2, 600, 300),
-  ])
-}
-
 pub fn frameless(
   name: Name,
   size: (Length, Length),
@@ -109,6 +34,102 @@ pub fn frameless(
 ) -> Monitor {
   ((width, height), (columns, rows)) = (size, resolution)
   Monitor { name, width, height, columns, rows, frame: 0, rotation: 0, left, bottom }
+}
+
+pub fn scaled(monitor: Monitor, scale: Scale) -> Monitor { Monitor { ..monitor, scale } }
+
+pub fn desk_of(monitors: [Monitor]) -> Desk {
+  Desk.of(monitors) catch clash { panic("the sample is wrong: {clash}") }
+}
+
+pub fn guarded(take desk: Desk, guard: Thickness) -> Desk {
+  desk.set_corner_guard(guard)
+  desk
+}
+
+pub fn unscaled(desk: Desk) -> Desk {
+  Desk.of(desk.monitors.map(monitor => scaled(monitor, 100)), desk.widest_gap, desk.corner_guard)
+}
+
+// The example's file, which has no scales and no corner guard, and its export.
+pub const trader: Str = embed "../examples/trader.json"
+pub const trader_export: Str = embed "golden/unguarded_trader_export.json"
+
+pub fn trader_desk() -> Desk { desk_file.decode(trader) }
+
+// B stands 100 mm higher than A.
+pub fn raised_pair() -> Desk { desk_of([coarse("A", 0, 0), fine("B", 520, 100)]) }
+
+// The fine screens are too tall in pixels for D to touch both B and C in the arrangement.
+pub fn mixed_grid() -> Desk {
+  desk_of([fine("A", 0, 0), coarse("B", 520, 0), fine("C", 0, 320), coarse("D", 520, 320)])
+}
+
+// C stands on B alone, but has so many pixels that it reaches over A in the arrangement.
+pub fn overhanging_desk() -> Desk {
+  desk_of([
+    frameless("A", (600, 300), (1200, 600), 0, 0),
+    frameless("B", (600, 300), (1200, 600), 600, 0),
+    frameless("C", (400, 300), (1600, 1200), 600, 300),
+  ])
+}
+
+// C stands on A and B. In the arrangement it's beside A, and only the part of it that was over A
+// touches B.
+pub fn shifted_desk() -> Desk {
+  desk_of([
+    frameless("A", (600, 300), (2400, 1200), 0, 0),
+    frameless("B", (400, 300), (800, 600), 600, 0),
+    frameless("C", (600, 300), (2400, 1200), 400, 300),
+  ])
+}
+
+// B has half of A's pixels each way, and is as large.
+pub fn dense_pair(scale: Scale) -> Desk {
+  desk_of([
+    scaled(frameless("A", (600, 300), (2400, 1200), 0, 0), scale),
+    frameless("B", (600, 300), (1200, 600), 600, 0),
+  ])
+}
+
+// B has twice A's pixels each way, and is as large.
+pub fn level_pair() -> Desk {
+  desk_of([
+    frameless("A", (600, 300), (1200, 600), 0, 0),
+    frameless("B", (600, 300), (2400, 1200), 600, 0),
+  ])
+}
+
+// Each has ten pixels of 10 mm to a side.
+pub fn blocky_pair() -> Desk {
+  a = frameless("A", (100, 100), (10, 10), 0, 0)
+  desk_of([a, Monitor { ..a, name: "B", left: 100 }])
+}
+
+// B is small, and stands beside the bottom of A. Their points are the same size.
+pub fn stepped_pair() -> Desk {
+  desk_of([
+    scaled(frameless("A", (600, 300), (2400, 1200), 0, 0), 200),
+    frameless("B", (200, 100), (400, 200), 600, 0),
+  ])
+}
+
+// The same points as `overhanging_desk`, but A and C have more pixels in them.
+pub fn scaled_overhanging_desk() -> Desk {
+  desk_of([
+    scaled(frameless("A", (600, 300), (1800, 900), 0, 0), 150),
+    frameless("B", (600, 300), (1200, 600), 600, 0),
+    scaled(frameless("C", (400, 300), (2000, 1500), 600, 300), 125),
+  ])
+}
+
+pub fn square_desk() -> Desk {
+  desk_of([
+    frameless("A", (600, 300), (1200, 600), 0, 0),
+    frameless("B", (600, 300), (1200, 600), 0, 300),
+    frameless("C", (600, 300), (1200, 600), 600, 0),
+    frameless("D", (600, 300), (1200, 600), 600, 300),
+  ])
 }
 
 // Top stands on Wide, and has more pixels than fit between the portrait monitors at Wide's sides.

@@ -2,8 +2,6 @@
 import extra/tui
 import server/scenarios { HostProcess, read_file, wait, write_file }
 
-pub const trader: Str = embed "../examples/trader.json"
-
 // A running copy of the program, and the size of its terminal.
 pub data Session { process: HostProcess, columns: tui.Dimension, rows: tui.Dimension }
 

@@ -1,6 +1,5 @@
 import json
 import ./desk { Desk }
-import ./desk_file
 import ./edge_map { EdgeMap }
 import ./export { Export }
 import ./form { Field }
@@ -8,11 +7,9 @@ import ./monitor { Mm, Position }
 import ./reach
 import ./samples {
   blocky_pair, coarse, crowded_desk, dense_pair, desk_of, fine, frameless, guarded, level_pair,
-  overhanging_desk, scaled_overhanging_desk, shifted_desk, square_desk, stepped_pair,
+  mixed_grid, overhanging_desk, raised_pair, scaled_overhanging_desk, shifted_desk, square_desk,
+  stepped_pair, trader_desk,
 }
-
-// B stands 100 mm higher than A.
-fn pair() -> Desk { desk_of([coarse("A", 0, 0), fine("B", 520, 100)]) }
 
 // An Esc in `keys` is pressed by itself, whatever follows it. alt.tests has the other reading.
 fn play(edit app: App, keys: Str, size: (Int, Int) = (80, 24)) -> Text {
@@ -27,19 +24,19 @@ fn screen_after(desk: Desk, keys: Str) -> Text {
 }
 
 test "the selected screen's edges are listed" {
-  expect screen_after(pair(), "").contains("right   0-399 → B  400-599 dead end")
-  expect screen_after(pair(), "\t").contains("left    0-599 dead end  600-1799 → A")
-  expect screen_after(pair(), "\t\t").contains("[A]")
-    and screen_after(pair(), "\x1b[Z").contains("[B]")
+  expect screen_after(raised_pair(), "").contains("right   0-399 → B  400-599 dead end")
+  expect screen_after(raised_pair(), "\t").contains("left    0-599 dead end  600-1799 → A")
+  expect screen_after(raised_pair(), "\t\t").contains("[A]")
+    and screen_after(raised_pair(), "\x1b[Z").contains("[B]")
 }
 
 test "the map marks crossings and dead ends" {
-  screen = screen_after(pair(), "")
+  screen = screen_after(raised_pair(), "")
   expect screen.contains("┆┆") and screen.contains("┌━━━") and screen.contains("╏")
 }
 
 test "screens that can't be reached are named" {
-  expect screen_after(pair(), "").contains("Every screen can be reached from A.")
+  expect screen_after(raised_pair(), "").contains("Every screen can be reached from A.")
   apart = desk_of([coarse("A", 0, 0), coarse("B", 700, 0), coarse("C", 1220, 0)])
   expect screen_after(apart, "").contains("Can't be reached from A: B, C")
 }
@@ -82,21 +79,21 @@ fn monitors_after(desk: Desk, keys: Str) -> List<Monitor> {
 }
 
 test "arrows move a monitor by the step, and its crossings follow" {
-  expect monitors_after(pair(), "\x1b[A\x1b[D")[0] == coarse("A", -10, 10)
-  expect monitors_after(pair(), "+k--j--h")[0] == coarse("A", -0.1, 99)
-  expect screen_after(pair(), "+k").contains("right   0-599 → B")
-  expect screen_after(pair(), "+hh").contains("Can't be reached from A: B")
+  expect monitors_after(raised_pair(), "\x1b[A\x1b[D")[0] == coarse("A", -10, 10)
+  expect monitors_after(raised_pair(), "+k--j--h")[0] == coarse("A", -0.1, 99)
+  expect screen_after(raised_pair(), "+k").contains("right   0-599 → B")
+  expect screen_after(raised_pair(), "+hh").contains("Can't be reached from A: B")
 }
 
 test "a monitor stops at a frame, and says so until the next key" {
-  expect monitors_after(pair(), "l") == pair().monitors
-  expect screen_after(pair(), "l").contains("A is against another frame")
-  expect not screen_after(pair(), "l+").contains("against")
+  expect monitors_after(raised_pair(), "l") == raised_pair().monitors
+  expect screen_after(raised_pair(), "l").contains("A is against another frame")
+  expect not screen_after(raised_pair(), "l+").contains("against")
 }
 
 test "shift and an arrow snaps" {
-  expect monitors_after(pair(), "\x1b[1;2A")[0] == coarse("A", 0, 100)
-  expect monitors_after(pair(), "L")[0] == coarse("A", 1040, 0)
+  expect monitors_after(raised_pair(), "\x1b[1;2A")[0] == coarse("A", 0, 100)
+  expect monitors_after(raised_pair(), "L")[0] == coarse("A", 1040, 0)
 }
 
 test "a monitor that has no room to turn is moved" {
@@ -112,7 +109,7 @@ fn stance_after(desk: Desk, keys: Str) -> Text {
 }
 
 test "Orders turns beside the others and not under the desk, and four turns put it back" {
-  desk = desk_file.decode(trader)
+  desk = trader_desk()
   (keys, stance, is_moved) = each(
     ("r", "-389.4, 80 at 90", true),
     ("rr", "360, 80 at 180", false),
@@ -182,11 +179,11 @@ test "a monitor stops at the end of the range" {
 }
 
 test "undo takes back a deletion, a new main screen, or a whole run of moves" {
-  expect monitors_after(pair(), "d") == [fine("B", 520, 100)]
-  expect monitors_after(pair(), "\tm") == pair().monitors.reversed()
-  expect monitors_after(pair(), "\tmdddkruuu") == pair().monitors
-  expect monitors_after(pair(), "kk\tkklu") == [coarse("A", 0, 20), fine("B", 520, 100)]
-  expect screen_after(pair(), "u").contains("nothing to undo")
+  expect monitors_after(raised_pair(), "d") == [fine("B", 520, 100)]
+  expect monitors_after(raised_pair(), "\tm") == raised_pair().monitors.reversed()
+  expect monitors_after(raised_pair(), "\tmdddkruuu") == raised_pair().monitors
+  expect monitors_after(raised_pair(), "kk\tkklu") == [coarse("A", 0, 20), fine("B", 520, 100)]
+  expect screen_after(raised_pair(), "u").contains("nothing to undo")
 }
 
 test "monitors are added side by side, each like the one before" {
@@ -198,19 +195,19 @@ test "monitors are added side by side, each like the one before" {
 }
 
 test "keys that are typed into a form aren't commands" {
-  expect monitors_after(pair(), "eqdru\r") == [coarse("qdru", 0, 0), fine("B", 520, 100)]
-  expect monitors_after(pair(), "eZ\x1bk")[0] == coarse("A", 0, 10)
+  expect monitors_after(raised_pair(), "eqdru\r") == [coarse("qdru", 0, 0), fine("B", 520, 100)]
+  expect monitors_after(raised_pair(), "eZ\x1bk")[0] == coarse("A", 0, 10)
 }
 
 test "a form with a mistake stays open and says what it is" {
-  expect screen_after(pair(), "e\t\t\t\t45\r").contains("Rotation is 0, 90, 180 or 270.")
-  expect screen_after(pair(), "eB\r").contains("two monitors can't both be called B")
-  expect screen_after(pair(), "e\t\t\t\t\t5\r").contains("A would overlap B")
-  expect monitors_after(pair(), "e\t\t\t\t\t5\r\x15-5\r")[0] == coarse("A", -5, 0)
+  expect screen_after(raised_pair(), "e\t\t\t\t45\r").contains("Rotation is 0, 90, 180 or 270.")
+  expect screen_after(raised_pair(), "eB\r").contains("two monitors can't both be called B")
+  expect screen_after(raised_pair(), "e\t\t\t\t\t5\r").contains("A would overlap B")
+  expect monitors_after(raised_pair(), "e\t\t\t\t\t5\r\x15-5\r")[0] == coarse("A", -5, 0)
 }
 
 test "the form says that a picture is measured unrotated, to a tenth of a millimetre" {
-  screen = screen_after(pair(), "re\t\t596.74x335.66\r")
+  screen = screen_after(raised_pair(), "re\t\t596.74x335.66\r")
   expect screen.lines().any(line => line.contains("596.74") and line.contains("unrotated"))
   expect screen.contains("decimal")
 }
@@ -230,7 +227,8 @@ test "the form shows every value of an ordinary monitor, from 40 columns up" {
 }
 
 test "a monitor that grows moves to make room" {
-  expect monitors_after(pair(), "e\t\t\t12\r")[0] == Monitor { ..coarse("A", -4, 0), frame: 12 }
+  expect monitors_after(raised_pair(), "e\t\t\t12\r")[0]
+    == Monitor { ..coarse("A", -4, 0), frame: 12 }
 }
 
 test "a monitor that grows in the corner of a grid stays in that corner" {
@@ -243,15 +241,15 @@ test "a monitor that grows in the corner of a grid stays in that corner" {
 fn set_scale(typed: Str) -> Text { "e\t\t\t\t\t\t\t{typed}\r" }
 
 test "a scale is edited in the form, and a new monitor copies the selected one's" {
-  monitors = monitors_after(pair(), set_scale("200%") + "a\r")
+  monitors = monitors_after(raised_pair(), set_scale("200%") + "a\r")
   expect monitors.map(monitor => monitor.scale) == [200, 100, 200]
   expect monitors[0] == Monitor { ..coarse("A", 0, 0), scale: 200 }
 }
 
 test "a bad scale is refused, and the desk is unchanged" {
   keys = set_scale(each("99", "401", "150.5", "big"))
-  expect screen_after(pair(), keys).contains("Scale is a whole percentage from 100 to 400.")
-  expect monitors_after(pair(), keys) == pair().monitors
+  expect screen_after(raised_pair(), keys).contains("Scale is a whole percentage from 100 to 400.")
+  expect monitors_after(raised_pair(), keys) == raised_pair().monitors
 }
 
 test "both views show the selected monitor's scale, even after a long name" {
@@ -261,8 +259,8 @@ test "both views show the selected monitor's scale, even after a long name" {
 }
 
 test "the widest gap can be changed" {
-  expect screen_after(pair(), "+hhg200\r").contains("Every screen can be reached")
-  expect screen_after(pair(), "g-1\r").contains("The gap is 0 to 100,000 mm")
+  expect screen_after(raised_pair(), "+hhg200\r").contains("Every screen can be reached")
+  expect screen_after(raised_pair(), "g-1\r").contains("The gap is 0 to 100,000 mm")
 }
 
 fn desk_after(desk: Desk, keys: Str) -> Desk {
@@ -289,8 +287,9 @@ test "the guard's form shows its value, and a blank or Esc keeps it" {
 
 test "a bad guard is refused, and the desk is unchanged" {
   keys = "c{each("-1", "2.55", "100000.1", "wide")}\r"
-  expect screen_after(pair(), keys).contains("The guard is 0 to 100,000 mm, to one decimal place.")
-  expect desk_after(pair(), keys) == pair()
+  expect screen_after(raised_pair(), keys)
+    .contains("The guard is 0 to 100,000 mm, to one decimal place.")
+  expect desk_after(raised_pair(), keys) == raised_pair()
 }
 
 test "one u undoes a change of the guard" {
@@ -301,41 +300,41 @@ test "one u undoes a change of the guard" {
 
 test "other changes to the desk keep its guard" {
   keys = each("k", "K", "r", "d", "dd", "\tm", "s", "a\r", "eZ\r", "g5\r", "ku")
-  expect desk_after(pair(), "c5\r" + keys).corner_guard == 5
+  expect desk_after(raised_pair(), "c5\r" + keys).corner_guard == 5
 }
 
 test "c works, and is in the help, only where monitors can be moved" {
-  expect screen_after(pair(), "").contains("corners")
+  expect screen_after(raised_pair(), "").contains("corners")
   mode = each("p", "v")
-  expect not screen_after(pair(), mode).contains("corners")
-  expect desk_after(pair(), mode + "c5\r") == pair()
+  expect not screen_after(raised_pair(), mode).contains("corners")
+  expect desk_after(raised_pair(), mode + "c5\r") == raised_pair()
 }
 
 test "the pen reports each crossing and dead end, and moves no monitor" {
-  expect screen_after(pair(), "pl")
+  expect screen_after(raised_pair(), "pl")
     .contains("pen at pixel 600, 300, which is left 310.3, up 159.8 mm")
-  expect screen_after(pair(), "pL")
+  expect screen_after(raised_pair(), "pL")
     .contains("Crossed A 300 → B 1501, 0.00 mm out of line. Straight back is 300.")
-  expect screen_after(pair(), "pL").contains("[B]") and screen_after(pair(), "pL").contains("···┆●")
-  expect screen_after(pair(), "pjL").contains("Dead end: pixel 400 of the right edge of A")
-  expect monitors_after(pair(), "phkrd") == pair().monitors
+  expect screen_after(raised_pair(), "pL").contains("[B]")
+    and screen_after(raised_pair(), "pL").contains("···┆●")
+  expect screen_after(raised_pair(), "pjL").contains("Dead end: pixel 400 of the right edge of A")
+  expect monitors_after(raised_pair(), "phkrd") == raised_pair().monitors
 }
 
 test "the pen can be put on another screen, or put away" {
-  expect screen_after(pair(), "p\t").contains("pen at pixel 1500, 900")
-  expect not screen_after(pair(), each("pp", "p\x1b+")).contains("●")
+  expect screen_after(raised_pair(), "p\t").contains("pen at pixel 1500, 900")
+  expect not screen_after(raised_pair(), each("pp", "p\x1b+")).contains("●")
   expect screen_after(Desk(), "p").contains("Add a monitor first.")
 }
 
 test "the pixel arrangement says how near it comes to the edge map" {
-  screen = screen_after(pair(), "v\t")
+  screen = screen_after(raised_pair(), "v\t")
   expect screen.contains("keeps 1 of 1 crossing") and screen.contains("3000×1800 at 1000, -1000")
   expect screen.contains("left    A: jumps up to 133 mm")
-  expect screen_after(pair(), "vv").contains("Desk map")
+  expect screen_after(raised_pair(), "vv").contains("Desk map")
 
-  grid = desk_of([fine("A", 0, 0), coarse("B", 520, 0), fine("C", 0, 320), coarse("D", 520, 320)])
-  expect screen_after(grid, "v").contains("keeps 3 of 4 crossings")
-  expect screen_after(grid, "v\x1b[Z").contains(": lost")
+  expect screen_after(mixed_grid(), "v").contains("keeps 3 of 4 crossings")
+  expect screen_after(mixed_grid(), "v\x1b[Z").contains(": lost")
 }
 
 test "the arrangement's sizes and positions are in points, and the desk's sizes in pixels" {
@@ -455,14 +454,12 @@ test "the pixel arrangement loses the same crossings as the export" (seed: u64) 
   expect heading.contains("keeps {kept_both_ways / 2} of {crossings.size / 2} ")
 }
 
-const trader: [u8] = embed "../examples/trader.json"
-
 fn scales_after(desk: Desk, keys: Str) -> List<Int> {
   monitors_after(desk, keys).map(monitor => monitor.scale)
 }
 
 test "matching cures most of the trader's jumping, and is undone in one step" {
-  desk = desk_file.decode(trader)
+  desk = trader_desk()
   expect summary_after(desk, "v") == "keeps 7 of 9 crossings, with a worst jump of 272 mm"
 
   // They're Orders, Chat, Charts, News, Risk and Mail.
@@ -495,19 +492,19 @@ test "matching names the monitors that were held, and takes in those that can't 
 }
 
 test "s matches to the selected monitor, and only where monitors can be moved" {
-  expect scales_after(pair(), "s") == [100, 300]
-  expect screen_after(pair(), "s").contains("1 scale changed.")
-  expect scales_after(pair(), "\t" + set_scale("400") + "s") == [125, 400]
-  expect scales_after(pair(), each("ps", "vs", "su")) == [100, 100]
+  expect scales_after(raised_pair(), "s") == [100, 300]
+  expect screen_after(raised_pair(), "s").contains("1 scale changed.")
+  expect scales_after(raised_pair(), "\t" + set_scale("400") + "s") == [125, 400]
+  expect scales_after(raised_pair(), each("ps", "vs", "su")) == [100, 100]
   expect screen_after(Desk(), "s") == screen_after(Desk(), "")
 }
 
 test "the help line lists s where it works" {
-  expect screen_after(pair(), "").contains("match")
-  expect not screen_after(pair(), each("p", "v")).contains("match")
+  expect screen_after(raised_pair(), "").contains("match")
+  expect not screen_after(raised_pair(), each("p", "v")).contains("match")
 
   // A third row of help would come out of the map.
-  expect screen_after(pair(), "").lines()[22].starts_with("arrows")
+  expect screen_after(raised_pair(), "").lines()[22].starts_with("arrows")
 }
 
 // Keys, and whole forms that make monitors of extreme sizes in extreme places.

@@ -3,8 +3,8 @@ import server/scenarios { main_host, read_file, remove_file, wait, write_file }
 import ./desk_file
 import ./main { run_main }
 import ./monitor { Mm }
-import ./samples { coarse, desk_of }
-import ./sessions { Page, Session, desk_text, trader }
+import ./samples { coarse, desk_of, trader }
+import ./sessions { Page, Session, desk_text }
 
 test "an overwritten desk is told of with no key pressed, until it's put back" with scenarios {
   scenarios.run(run_main, autostart: false, () => {
