@@ -4,6 +4,7 @@ import ./edge_map { EdgeMap }
 import ./export { Export }
 import ./form { Field }
 import ./monitor { Mm, Position }
+import ./playing { after, play, set_scale, wide }
 import ./reach
 import ./samples {
   blocky_pair, coarse, crowded_desk, dense_pair, desk_of, fine, frameless, guarded, level_pair,
@@ -11,34 +12,21 @@ import ./samples {
   stepped_pair, trader_desk,
 }
 
-// An Esc in `keys` is pressed by itself, whatever follows it. alt.tests has the other reading.
-fn play(edit app: App, keys: Str, size: (Int, Int) = (80, 24)) -> Text {
-  var session = ui.Session.new(size)
-  session.send_keys(keys, uses_alt: false)
-  session.render((edit provider) => with ui.View = edit provider { show(edit app) }).text()
-}
-
-fn screen_after(desk: Desk, keys: Str) -> Text {
-  var app = App(desk)
-  play(edit app, keys)
-}
-
 test "the selected screen's edges are listed" {
-  expect screen_after(raised_pair(), "").contains("right   0-399 → B  400-599 dead end")
-  expect screen_after(raised_pair(), "\t").contains("left    0-599 dead end  600-1799 → A")
-  expect screen_after(raised_pair(), "\t\t").contains("[A]")
-    and screen_after(raised_pair(), "\x1b[Z").contains("[B]")
+  expect after(raised_pair(), "").shows("right   0-399 → B  400-599 dead end")
+  expect after(raised_pair(), "\t").shows("left    0-599 dead end  600-1799 → A")
+  expect after(raised_pair(), "\t\t").shows("[A]") and after(raised_pair(), "\x1b[Z").shows("[B]")
 }
 
 test "the map marks crossings and dead ends" {
-  screen = screen_after(raised_pair(), "")
+  screen = after(raised_pair(), "").screen
   expect screen.contains("┆┆") and screen.contains("┌━━━") and screen.contains("╏")
 }
 
 test "screens that can't be reached are named" {
-  expect screen_after(raised_pair(), "").contains("Every screen can be reached from A.")
+  expect after(raised_pair(), "").shows("Every screen can be reached from A.")
   apart = desk_of([coarse("A", 0, 0), coarse("B", 700, 0), coarse("C", 1220, 0)])
-  expect screen_after(apart, "").contains("Can't be reached from A: B, C")
+  expect after(apart, "").shows("Can't be reached from A: B, C")
 }
 
 test "five long names that can't be reached are all shown" {
@@ -47,7 +35,7 @@ test "five long names that can't be reached are all shown" {
     coarse("Dell UltraSharp U2720Q, Bloomberg terminal ({places[at]})", Mm.units(7000 * at), 0)
   }))
 
-  for place in places { expect screen_after(desk, "").contains("({place})") }
+  for place in places { expect after(desk, "").shows("({place})") }
 }
 
 test "every page names each screen that can't be reached, if the terminal has room" (
@@ -68,44 +56,30 @@ test "every page names each screen that can't be reached, if the terminal has ro
   for name in app.unreachable { expect named.contains(name) }
 }
 
-test "an empty desk says so" {
-  expect screen_after(Desk(), "\t").contains("The desk is empty.")
-}
-
-fn monitors_after(desk: Desk, keys: Str) -> List<Monitor> {
-  var app = App(desk)
-  _ = play(edit app, keys)
-  app.map.desk.monitors
-}
+test "an empty desk says so" { expect after(Desk(), "\t").shows("The desk is empty.") }
 
 test "arrows move a monitor by the step, and its crossings follow" {
-  expect monitors_after(raised_pair(), "\x1b[A\x1b[D")[0] == coarse("A", -10, 10)
-  expect monitors_after(raised_pair(), "+k--j--h")[0] == coarse("A", -0.1, 99)
-  expect screen_after(raised_pair(), "+k").contains("right   0-599 → B")
-  expect screen_after(raised_pair(), "+hh").contains("Can't be reached from A: B")
+  expect after(raised_pair(), "\x1b[A\x1b[D").desk.monitors[0] == coarse("A", -10, 10)
+  expect after(raised_pair(), "+k--j--h").desk.monitors[0] == coarse("A", -0.1, 99)
+  expect after(raised_pair(), "+k").shows("right   0-599 → B")
+  expect after(raised_pair(), "+hh").shows("Can't be reached from A: B")
 }
 
 test "a monitor stops at a frame, and says so until the next key" {
-  expect monitors_after(raised_pair(), "l") == raised_pair().monitors
-  expect screen_after(raised_pair(), "l").contains("A is against another frame")
-  expect not screen_after(raised_pair(), "l+").contains("against")
+  expect after(raised_pair(), "l").desk.monitors == raised_pair().monitors
+  expect after(raised_pair(), "l").shows("A is against another frame")
+  expect not after(raised_pair(), "l+").shows("against")
 }
 
 test "shift and an arrow snaps" {
-  expect monitors_after(raised_pair(), "\x1b[1;2A")[0] == coarse("A", 0, 100)
-  expect monitors_after(raised_pair(), "L")[0] == coarse("A", 1040, 0)
+  expect after(raised_pair(), "\x1b[1;2A").desk.monitors[0] == coarse("A", 0, 100)
+  expect after(raised_pair(), "L").desk.monitors[0] == coarse("A", 1040, 0)
 }
 
 test "a monitor that has no room to turn is moved" {
   stack = desk_of([coarse("A", 0, 0), coarse("B", 0, 500)])
-  expect monitors_after(stack, "r")[0] == coarse("A", -320, 0).rotated()
-  expect screen_after(stack, "r").contains("A was moved")
-}
-
-// The first monitor's Left, Up and rotation.
-fn stance_after(desk: Desk, keys: Str) -> Text {
-  monitor = monitors_after(desk, keys)[0]
-  "{wording.mm(monitor.left)}, {wording.mm(monitor.bottom)} at {monitor.rotation}"
+  expect after(stack, "r").desk.monitors[0] == coarse("A", -320, 0).rotated()
+  expect after(stack, "r").shows("A was moved")
 }
 
 test "Orders turns beside the others and not under the desk, and four turns put it back" {
@@ -117,8 +91,8 @@ test "Orders turns beside the others and not under the desk, and four turns put 
     ("rrrr", "360, 80 at 0", false),
     ("rrrru", "-389.4, 80 at 270", false),
   )
-  expect stance_after(desk, keys) == stance
-  expect screen_after(desk, keys).contains("Orders was moved") == is_moved
+  expect after(desk, keys).stance() == stance
+  expect after(desk, keys).shows("Orders was moved") == is_moved
 }
 
 // B is 50 mm above A, so A has no room to turn.
@@ -131,21 +105,21 @@ fn stack(a_up: Position, b_up: Position) -> Desk {
 
 test "room is made on the desk, or no lower than a monitor that's under it started" {
   keys = each("r", "e\t\t\t\t90\r")
-  expect stance_after(stack(100, 450), keys) == "-400, 100 at 90"
-  expect stance_after(stack(300, 650), keys) == "0, 50 at 90"
-  expect stance_after(stack(250, 600), keys) == "0, 0 at 90"
-  expect stance_after(stack(-50, 300), keys) == "-400, -50 at 90"
+  expect after(stack(100, 450), keys).stance() == "-400, 100 at 90"
+  expect after(stack(300, 650), keys).stance() == "0, 50 at 90"
+  expect after(stack(250, 600), keys).stance() == "0, 0 at 90"
+  expect after(stack(-50, 300), keys).stance() == "-400, -50 at 90"
 }
 
 test "after any other key, a turn starts from where the monitor is" {
   between = each("+", "z", "\x1b", "vv", "\t\t", "e\r", "ru")
-  expect stance_after(stack(100, 450), "r{between}r") == "-400, 100 at 180"
+  expect after(stack(100, 450), "r{between}r").stance() == "-400, 100 at 180"
 }
 
 test "arrows, snaps and typed positions may go under the desk" {
-  expect stance_after(stack(0, 350), "j") == "0, -10 at 0"
-  expect stance_after(stack(350, -100), "JJ") == "0, -400 at 0"
-  expect stance_after(stack(0, 350), "e\t\t\t\t90\t\t-250\r") == "0, -250 at 90"
+  expect after(stack(0, 350), "j").stance() == "0, -10 at 0"
+  expect after(stack(350, -100), "JJ").stance() == "0, -400 at 0"
+  expect after(stack(0, 350), "e\t\t\t\t90\t\t-250\r").stance() == "0, -250 at 90"
 }
 
 test "no way of making room pushes a monitor under the desk, or further under" (seed: u64) {
@@ -175,188 +149,170 @@ test "four turns put any monitor back, and each is undone by itself" (seed: u64)
 }
 
 test "a monitor stops at the end of the range" {
-  expect screen_after(desk_of([coarse("A", 1_000_000, 0)]), "l").contains("A can't go that far")
+  expect after(desk_of([coarse("A", 1_000_000, 0)]), "l").shows("A can't go that far")
 }
 
 test "undo takes back a deletion, a new main screen, or a whole run of moves" {
-  expect monitors_after(raised_pair(), "d") == [fine("B", 520, 100)]
-  expect monitors_after(raised_pair(), "\tm") == raised_pair().monitors.reversed()
-  expect monitors_after(raised_pair(), "\tmdddkruuu") == raised_pair().monitors
-  expect monitors_after(raised_pair(), "kk\tkklu") == [coarse("A", 0, 20), fine("B", 520, 100)]
-  expect screen_after(raised_pair(), "u").contains("nothing to undo")
+  expect after(raised_pair(), "d").desk.monitors == [fine("B", 520, 100)]
+  expect after(raised_pair(), "\tm").desk.monitors == raised_pair().monitors.reversed()
+  expect after(raised_pair(), "\tmdddkruuu").desk.monitors == raised_pair().monitors
+  expect after(raised_pair(), "kk\tkklu").desk.monitors == [coarse("A", 0, 20), fine("B", 520, 100)]
+  expect after(raised_pair(), "u").shows("nothing to undo")
 }
 
 test "monitors are added side by side, each like the one before" {
   [first, second] =
-    monitors_after(Desk(), "aLeft\t2560x1440\t27\t8\ra\r") else panic("two were added")
+    after(Desk(), "aLeft\t2560x1440\t27\t8\ra\r").desk.monitors else panic("two were added")
   expect first.name == "Left"
     and wording.measurements(first) == "597.7×336.2 mm, frame 8, 0°, left 0, up 100, scale 100%"
   expect second == Monitor { ..first, name: "Screen 2", left: 613.7 }
 }
 
 test "keys that are typed into a form aren't commands" {
-  expect monitors_after(raised_pair(), "eqdru\r") == [coarse("qdru", 0, 0), fine("B", 520, 100)]
-  expect monitors_after(raised_pair(), "eZ\x1bk")[0] == coarse("A", 0, 10)
+  expect after(raised_pair(), "eqdru\r").desk.monitors
+    == [coarse("qdru", 0, 0), fine("B", 520, 100)]
+  expect after(raised_pair(), "eZ\x1bk").desk.monitors[0] == coarse("A", 0, 10)
 }
 
 test "a form with a mistake stays open and says what it is" {
-  expect screen_after(raised_pair(), "e\t\t\t\t45\r").contains("Rotation is 0, 90, 180 or 270.")
-  expect screen_after(raised_pair(), "eB\r").contains("two monitors can't both be called B")
-  expect screen_after(raised_pair(), "e\t\t\t\t\t5\r").contains("A would overlap B")
-  expect monitors_after(raised_pair(), "e\t\t\t\t\t5\r\x15-5\r")[0] == coarse("A", -5, 0)
+  expect after(raised_pair(), "e\t\t\t\t45\r").shows("Rotation is 0, 90, 180 or 270.")
+  expect after(raised_pair(), "eB\r").shows("two monitors can't both be called B")
+  expect after(raised_pair(), "e\t\t\t\t\t5\r").shows("A would overlap B")
+  expect after(raised_pair(), "e\t\t\t\t\t5\r\x15-5\r").desk.monitors[0] == coarse("A", -5, 0)
 }
 
 test "the form says that a picture is measured unrotated, to a tenth of a millimetre" {
-  screen = screen_after(raised_pair(), "re\t\t596.74x335.66\r")
+  screen = after(raised_pair(), "re\t\t596.74x335.66\r").screen
   expect screen.lines().any(line => line.contains("596.74") and line.contains("unrotated"))
   expect screen.contains("decimal")
 }
 
 test "the form shows a whole value on a terminal of 40 columns" {
-  var app = App(desk_of([coarse("A", 360, 0)]))
-  expect play(edit app, "e", (40, 24)).contains("Left       360")
+  expect after(desk_of([coarse("A", 360, 0)]), "e", (40, 24)).shows("Left       360")
 }
 
 test "the form shows every value of an ordinary monitor, from 40 columns up" {
   monitor = Monitor { ..fine("Left upper", -1234.5, 506.5), width: 708.5, height: 398.5 }
-  var app = App(desk_of([monitor]))
-  screen = play(edit app, "e", (each(40..=80), 24))
+  screen = after(desk_of([monitor]), "e", (each(40..=80), 24)).screen
   for field in Field.all {
     expect screen.contains("{field.title.pad_end(10)} {field.value(monitor)}")
   }
 }
 
 test "a monitor that grows moves to make room" {
-  expect monitors_after(raised_pair(), "e\t\t\t12\r")[0]
+  expect after(raised_pair(), "e\t\t\t12\r").desk.monitors[0]
     == Monitor { ..coarse("A", -4, 0), frame: 12 }
 }
 
 test "a monitor that grows in the corner of a grid stays in that corner" {
   grid =
     desk_of([coarse("A", 0, 1), coarse("B", 520, 1), coarse("C", 0, 321), coarse("D", 520, 321)])
-  expect monitors_after(grid, "e\t\t\t10.5\r")[0] == Monitor { ..coarse("A", -1, 0), frame: 10.5 }
+  expect after(grid, "e\t\t\t10.5\r").desk.monitors[0]
+    == Monitor { ..coarse("A", -1, 0), frame: 10.5 }
 }
 
-// The keys that edit the selected monitor's scale, which is the form's last field.
-fn set_scale(typed: Str) -> Text { "e\t\t\t\t\t\t\t{typed}\r" }
-
 test "a scale is edited in the form, and a new monitor copies the selected one's" {
-  monitors = monitors_after(raised_pair(), set_scale("200%") + "a\r")
+  monitors = after(raised_pair(), set_scale("200%") + "a\r").desk.monitors
   expect monitors.map(monitor => monitor.scale) == [200, 100, 200]
   expect monitors[0] == Monitor { ..coarse("A", 0, 0), scale: 200 }
 }
 
 test "a bad scale is refused, and the desk is unchanged" {
   keys = set_scale(each("99", "401", "150.5", "big"))
-  expect screen_after(raised_pair(), keys).contains("Scale is a whole percentage from 100 to 400.")
-  expect monitors_after(raised_pair(), keys) == raised_pair().monitors
+  expect after(raised_pair(), keys).shows("Scale is a whole percentage from 100 to 400.")
+  expect after(raised_pair(), keys).desk.monitors == raised_pair().monitors
 }
 
 test "both views show the selected monitor's scale, even after a long name" {
   name = each("A", "Dell UltraSharp U2720Q, Bloomberg terminal (far-left)")
   desk = desk_of([Monitor { ..coarse(name, 0, 0), scale: 175 }])
-  expect screen_after(desk, each("", "v")).contains("175%")
+  expect after(desk, each("", "v")).shows("175%")
 }
 
 test "the widest gap can be changed" {
-  expect screen_after(raised_pair(), "+hhg200\r").contains("Every screen can be reached")
-  expect screen_after(raised_pair(), "g-1\r").contains("The gap is 0 to 100,000 mm")
-}
-
-fn desk_after(desk: Desk, keys: Str) -> Desk {
-  var app = App(desk)
-  _ = play(edit app, keys)
-  app.map.desk
+  expect after(raised_pair(), "+hhg200\r").shows("Every screen can be reached")
+  expect after(raised_pair(), "g-1\r").shows("The gap is 0 to 100,000 mm")
 }
 
 test "c sets the corner guard, and the map and the details show its dead ends" {
-  expect desk_after(level_pair(), "c5\r") == guarded(level_pair(), 5)
-  expect not screen_after(level_pair(), "").contains("╏")
-  screen = screen_after(level_pair(), "c5\r")
+  expect after(level_pair(), "c5\r").desk == guarded(level_pair(), 5)
+  expect not after(level_pair(), "").shows("╏")
+  screen = after(level_pair(), "c5\r").screen
   expect screen.contains("right   0-9 dead end  10-589 → B  590-599 dead end")
   expect screen.count("╏╏") == 2 and screen.contains("┆┆")
 }
 
 test "the guard's form shows its value, and a blank or Esc keeps it" {
   desk = guarded(level_pair(), 2.5)
-  expect screen_after(desk, "c").contains("Guard      2.5")
+  expect after(desk, "c").shows("Guard      2.5")
   keys = each("c\r", "c \r", "c7\x1b", "c2.5\r")
-  expect desk_after(desk, keys + "+") == desk
-  expect screen_after(desk, keys + "u").contains("nothing to undo")
+  expect after(desk, keys + "+").desk == desk
+  expect after(desk, keys + "u").shows("nothing to undo")
 }
 
 test "a bad guard is refused, and the desk is unchanged" {
   keys = "c{each("-1", "2.55", "100000.1", "wide")}\r"
-  expect screen_after(raised_pair(), keys)
-    .contains("The guard is 0 to 100,000 mm, to one decimal place.")
-  expect desk_after(raised_pair(), keys) == raised_pair()
+  expect after(raised_pair(), keys).shows("The guard is 0 to 100,000 mm, to one decimal place.")
+  expect after(raised_pair(), keys).desk == raised_pair()
 }
 
 test "one u undoes a change of the guard" {
-  expect screen_after(blocky_pair(), "c35\rc35.1\r").contains("Can't be reached from A: B")
-  expect screen_after(blocky_pair(), "c35\rc35.1\ru")
-    .contains("0-2 dead end  3-5 → B  6-9 dead end")
+  expect after(blocky_pair(), "c35\rc35.1\r").shows("Can't be reached from A: B")
+  expect after(blocky_pair(), "c35\rc35.1\ru").shows("0-2 dead end  3-5 → B  6-9 dead end")
 }
 
 test "other changes to the desk keep its guard" {
   keys = each("k", "K", "r", "d", "dd", "\tm", "s", "a\r", "eZ\r", "g5\r", "ku")
-  expect desk_after(raised_pair(), "c5\r" + keys).corner_guard == 5
+  expect after(raised_pair(), "c5\r" + keys).desk.corner_guard == 5
 }
 
 test "c works, and is in the help, only where monitors can be moved" {
-  expect screen_after(raised_pair(), "").contains("corners")
+  expect after(raised_pair(), "").shows("corners")
   mode = each("p", "v")
-  expect not screen_after(raised_pair(), mode).contains("corners")
-  expect desk_after(raised_pair(), mode + "c5\r") == raised_pair()
+  expect not after(raised_pair(), mode).shows("corners")
+  expect after(raised_pair(), mode + "c5\r").desk == raised_pair()
 }
 
 test "the pen reports each crossing and dead end, and moves no monitor" {
-  expect screen_after(raised_pair(), "pl")
-    .contains("pen at pixel 600, 300, which is left 310.3, up 159.8 mm")
-  expect screen_after(raised_pair(), "pL")
-    .contains("Crossed A 300 → B 1501, 0.00 mm out of line. Straight back is 300.")
-  expect screen_after(raised_pair(), "pL").contains("[B]")
-    and screen_after(raised_pair(), "pL").contains("···┆●")
-  expect screen_after(raised_pair(), "pjL").contains("Dead end: pixel 400 of the right edge of A")
-  expect monitors_after(raised_pair(), "phkrd") == raised_pair().monitors
+  expect after(raised_pair(), "pl").shows("pen at pixel 600, 300, which is left 310.3, up 159.8 mm")
+  expect after(raised_pair(), "pL")
+    .shows("Crossed A 300 → B 1501, 0.00 mm out of line. Straight back is 300.")
+  expect after(raised_pair(), "pL").shows("[B]") and after(raised_pair(), "pL").shows("···┆●")
+  expect after(raised_pair(), "pjL").shows("Dead end: pixel 400 of the right edge of A")
+  expect after(raised_pair(), "phkrd").desk.monitors == raised_pair().monitors
 }
 
 test "the pen can be put on another screen, or put away" {
-  expect screen_after(raised_pair(), "p\t").contains("pen at pixel 1500, 900")
-  expect not screen_after(raised_pair(), each("pp", "p\x1b+")).contains("●")
-  expect screen_after(Desk(), "p").contains("Add a monitor first.")
+  expect after(raised_pair(), "p\t").shows("pen at pixel 1500, 900")
+  expect not after(raised_pair(), each("pp", "p\x1b+")).shows("●")
+  expect after(Desk(), "p").shows("Add a monitor first.")
 }
 
 test "the pixel arrangement says how near it comes to the edge map" {
-  screen = screen_after(raised_pair(), "v\t")
+  screen = after(raised_pair(), "v\t").screen
   expect screen.contains("keeps 1 of 1 crossing") and screen.contains("3000×1800 at 1000, -1000")
   expect screen.contains("left    A: jumps up to 133 mm")
-  expect screen_after(raised_pair(), "vv").contains("Desk map")
+  expect after(raised_pair(), "vv").shows("Desk map")
 
-  expect screen_after(mixed_grid(), "v").contains("keeps 3 of 4 crossings")
-  expect screen_after(mixed_grid(), "v\x1b[Z").contains(": lost")
+  expect after(mixed_grid(), "v").shows("keeps 3 of 4 crossings")
+  expect after(mixed_grid(), "v\x1b[Z").shows(": lost")
 }
 
 test "the arrangement's sizes and positions are in points, and the desk's sizes in pixels" {
-  screen = screen_after(dense_pair(200), "v")
+  screen = after(dense_pair(200), "v").screen
   expect screen.contains("A  1200×600 at 0, 0 in points, scale 200%")
     and not screen.contains("2400")
-  expect screen_after(dense_pair(200), "v\t").contains("B  1200×600 at 1200, 0")
-  expect screen_after(dense_pair(200), "").contains("2400×1200")
-}
-
-// The arrangement's heading, on a terminal that's wide enough for it to take one line.
-fn summary_after(desk: Desk, keys: Str) -> Text {
-  var app = App(desk)
-  play(edit app, keys, (120, 24)).lines()[0].trim().trim_prefix("Pixel arrangement  ")
+  expect after(dense_pair(200), "v\t").shows("B  1200×600 at 1200, 0")
+  expect after(dense_pair(200), "").shows("2400×1200")
 }
 
 test "the heading gives the worst jump, which a scale can cure" {
-  expect summary_after(dense_pair(100), "v") == "keeps 1 of 1 crossing, with a worst jump of 75 mm"
+  expect after(dense_pair(100), "v", wide).summary()
+    == "keeps 1 of 1 crossing, with a worst jump of 75 mm"
   cured = "keeps 1 of 1 crossing, with a worst jump of 0 mm"
-  expect summary_after(dense_pair(100), set_scale("200%") + "v") == cured
-  expect summary_after(stepped_pair(), "v") == cured
-  expect summary_after(desk_of([coarse("A", 0, 0)]), "v") == "keeps 0 of 0 crossings"
+  expect after(dense_pair(100), set_scale("200%") + "v", wide).summary() == cured
+  expect after(stepped_pair(), "v", wide).summary() == cured
+  expect after(desk_of([coarse("A", 0, 0)]), "v", wide).summary() == "keeps 0 of 0 crossings"
 }
 
 test "the worst jump is the largest that any screen's lines show" (seed: u64) {
@@ -378,25 +334,24 @@ test "the worst jump is the largest that any screen's lines show" (seed: u64) {
 
 test "the pixel arrangement counts its extra contacts, and names the selected screen's" {
   desk = each(overhanging_desk(), scaled_overhanging_desk())
-  expect summary_after(desk, "v")
+  expect after(desk, "v", wide).summary()
     == "keeps 2 of 2 crossings, with 1 extra contact and a worst jump of 200 mm"
 
-  lines = screen_after(desk, "v\t\t").lines().map(line => "{line.trim()}")
+  lines = after(desk, "v\t\t").screen.lines().map(line => "{line.trim()}")
   expect lines.has("bottom  A: extra  B: jumps up to 200 mm")
 
-  var narrow = App(overhanging_desk())
-  expect play(edit narrow, "v", (40, 24)).contains("1 extra contact")
+  expect after(overhanging_desk(), "v", (40, 24)).shows("1 extra contact")
 
-  square = screen_after(square_desk(), "v")
+  square = after(square_desk(), "v").screen
   expect square.contains("keeps 4 of 4 crossings") and not square.contains("extra")
   expect not square.contains("wrong way")
 }
 
 test "a crossing that only works one way isn't kept, and is lost from where the pointer sticks" {
-  from_c = screen_after(shifted_desk(), "v\t\t")
+  from_c = after(shifted_desk(), "v\t\t").screen
   expect from_c.contains("keeps 1 of 3 crossings, with 1 extra contact")
   expect from_c.contains("bottom  A: lost  B: lost")
-  expect screen_after(shifted_desk(), "v\t").contains("top     C: jumps up to 400 mm")
+  expect after(shifted_desk(), "v\t").shows("top     C: jumps up to 400 mm")
 }
 
 fn exported(map: EdgeMap, list: Str) -> List<json.Tree> {
@@ -454,19 +409,16 @@ test "the pixel arrangement loses the same crossings as the export" (seed: u64) 
   expect heading.contains("keeps {kept_both_ways / 2} of {crossings.size / 2} ")
 }
 
-fn scales_after(desk: Desk, keys: Str) -> List<Int> {
-  monitors_after(desk, keys).map(monitor => monitor.scale)
-}
-
 test "matching cures most of the trader's jumping, and is undone in one step" {
   desk = trader_desk()
-  expect summary_after(desk, "v") == "keeps 7 of 9 crossings, with a worst jump of 272 mm"
+  expect after(desk, "v", wide).summary() == "keeps 7 of 9 crossings, with a worst jump of 272 mm"
 
   // They're Orders, Chat, Charts, News, Risk and Mail.
   keys = set_scale("150") + "s"
-  expect scales_after(desk, keys) == [150, 100, 125, 100, 125, 100]
-  expect summary_after(desk, keys + "v") == "keeps 8 of 9 crossings, with a worst jump of 46 mm"
-  expect scales_after(desk, keys + "vvsu") == [150, 100, 100, 100, 100, 100]
+  expect after(desk, keys).scales() == [150, 100, 125, 100, 125, 100]
+  expect after(desk, keys + "v", wide).summary()
+    == "keeps 8 of 9 crossings, with a worst jump of 46 mm"
+  expect after(desk, keys + "vvsu").scales() == [150, 100, 100, 100, 100, 100]
 
   var app = App(desk)
   _ = play(edit app, keys)
@@ -484,27 +436,27 @@ test "matching names the monitors that were held, and takes in those that can't 
     Monitor { ..a, name: "E", left: 4000, columns: 2400, rotation: 90 },
   ])
 
-  expect scales_after(desk, "s") == [100, 125, 100, 400, 200]
-  expect screen_after(desk, "s").contains("3 scales changed. Held at a limit: C, D.")
-  expect screen_after(desk, "ss").contains("0 scales changed. Held at a limit: C, D.")
-  expect screen_after(desk, "s").contains("Can't be reached from A: B, C, D, E")
-  expect summary_after(desk, "sv") == "keeps 0 of 0 crossings"
+  expect after(desk, "s").scales() == [100, 125, 100, 400, 200]
+  expect after(desk, "s").shows("3 scales changed. Held at a limit: C, D.")
+  expect after(desk, "ss").shows("0 scales changed. Held at a limit: C, D.")
+  expect after(desk, "s").shows("Can't be reached from A: B, C, D, E")
+  expect after(desk, "sv", wide).summary() == "keeps 0 of 0 crossings"
 }
 
 test "s matches to the selected monitor, and only where monitors can be moved" {
-  expect scales_after(raised_pair(), "s") == [100, 300]
-  expect screen_after(raised_pair(), "s").contains("1 scale changed.")
-  expect scales_after(raised_pair(), "\t" + set_scale("400") + "s") == [125, 400]
-  expect scales_after(raised_pair(), each("ps", "vs", "su")) == [100, 100]
-  expect screen_after(Desk(), "s") == screen_after(Desk(), "")
+  expect after(raised_pair(), "s").scales() == [100, 300]
+  expect after(raised_pair(), "s").shows("1 scale changed.")
+  expect after(raised_pair(), "\t" + set_scale("400") + "s").scales() == [125, 400]
+  expect after(raised_pair(), each("ps", "vs", "su")).scales() == [100, 100]
+  expect after(Desk(), "s").screen == after(Desk(), "").screen
 }
 
 test "the help line lists s where it works" {
-  expect screen_after(raised_pair(), "").contains("match")
-  expect not screen_after(raised_pair(), each("p", "v")).contains("match")
+  expect after(raised_pair(), "").shows("match")
+  expect not after(raised_pair(), each("p", "v")).shows("match")
 
   // A third row of help would come out of the map.
-  expect screen_after(raised_pair(), "").lines()[22].starts_with("arrows")
+  expect after(raised_pair(), "").screen.lines()[22].starts_with("arrows")
 }
 
 // Keys, and whole forms that make monitors of extreme sizes in extreme places.
