@@ -1,4 +1,7 @@
-import ./samples { coarse, crowded_desk, desk_of, fine, scaled }
+import ./app { App }
+import ./edge_map { EdgeMap }
+import ./playing { after, play, set_scale, wide }
+import ./samples { coarse, crowded_desk, desk_of, fine, scaled, trader_desk }
 
 // The scale that B gets, with that many columns to A's 1000, and whether it's held.
 fn matched_to(scale: Scale, columns: monitor.PixelCount) -> (Int, Bool) {
@@ -53,4 +56,38 @@ test "unless it's held, each monitor's point is about the size of the selected o
 
   expect matched.changed == changed
   expect match_scales(matched.desk, selected) == Matched { ..matched, changed: 0 }
+}
+
+test "matching cures most of the trader's jumping, and is undone in one step" {
+  desk = trader_desk()
+  expect after(desk, "v", wide).summary() == "keeps 7 of 9 crossings, with a worst jump of 272 mm"
+
+  // They're Orders, Chat, Charts, News, Risk and Mail.
+  keys = set_scale("150") + "s"
+  expect after(desk, keys).scales() == [150, 100, 125, 100, 125, 100]
+  expect after(desk, keys + "v", wide).summary()
+    == "keeps 8 of 9 crossings, with a worst jump of 46 mm"
+  expect after(desk, keys + "vvsu").scales() == [150, 100, 100, 100, 100, 100]
+
+  var app = App(desk)
+  _ = play(edit app, keys)
+  expect app.notice.text == "2 scales changed."
+  expect app.map.all_runs() == EdgeMap(desk).all_runs()
+}
+
+test "matching names the monitors that were held, and takes in those that can't be reached" {
+  a = Monitor { ..coarse("A", 0, 0), width: 600, columns: 1200, frame: 0 }
+  desk = desk_of([
+    a,
+    Monitor { ..a, name: "B", left: 1000, width: 400, columns: 900, rows: 675 },
+    Monitor { ..a, name: "C", left: 2000, columns: 600, rows: 300 },
+    Monitor { ..a, name: "D", left: 3000, width: 100, height: 100, columns: 1000, rows: 1000 },
+    Monitor { ..a, name: "E", left: 4000, columns: 2400, rotation: 90 },
+  ])
+
+  expect after(desk, "s").scales() == [100, 125, 100, 400, 200]
+  expect after(desk, "s").shows("3 scales changed. Held at a limit: C, D.")
+  expect after(desk, "ss").shows("0 scales changed. Held at a limit: C, D.")
+  expect after(desk, "s").shows("Can't be reached from A: B, C, D, E")
+  expect after(desk, "sv", wide).summary() == "keeps 0 of 0 crossings"
 }

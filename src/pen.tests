@@ -1,3 +1,5 @@
+import ./desk { Desk }
+import ./playing { after }
 import ./reach
 import ./samples { coarse, crowded_desk, desk_of, fine, guarded, level_pair, raised_pair, unscaled }
 
@@ -54,4 +56,19 @@ test "the pen goes the same way at any scales" (seed: u64, moves: List<(Side, u8
     expect pen.move(mixed, side, distance) == plain_pen.move(plain, side, distance)
     expect pen == plain_pen
   }
+}
+
+test "the pen reports each crossing and dead end, and moves no monitor" {
+  expect after(raised_pair(), "pl").shows("pen at pixel 600, 300, which is left 310.3, up 159.8 mm")
+  expect after(raised_pair(), "pL")
+    .shows("Crossed A 300 → B 1501, 0.00 mm out of line. Straight back is 300.")
+  expect after(raised_pair(), "pL").shows("[B]") and after(raised_pair(), "pL").shows("···┆●")
+  expect after(raised_pair(), "pjL").shows("Dead end: pixel 400 of the right edge of A")
+  expect after(raised_pair(), "phkrd").desk.monitors == raised_pair().monitors
+}
+
+test "the pen can be put on another screen, or put away" {
+  expect after(raised_pair(), "p\t").shows("pen at pixel 1500, 900")
+  expect not after(raised_pair(), each("pp", "p\x1b+")).shows("●")
+  expect after(Desk(), "p").shows("Add a monitor first.")
 }

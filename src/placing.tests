@@ -1,6 +1,8 @@
 import random
+import ./app { App }
 import ./monitor { Mm }
-import ./samples { coarse }
+import ./playing { after, play }
+import ./samples { coarse, crowded_desk, desk_of, raised_pair, stacked_pair, trader_desk }
 
 test "a slide stops against a frame, however long the step" {
   others = [coarse("B", 523, 300), coarse("C", 0, 320)]
@@ -58,4 +60,70 @@ test "no free place that's high enough is nearer than the one that's chosen" (se
       }
     }
   }
+}
+
+test "a monitor stops at a frame, and says so until the next key" {
+  expect after(raised_pair(), "l").desk.monitors == raised_pair().monitors
+  expect after(raised_pair(), "l").shows("A is against another frame")
+  expect not after(raised_pair(), "l+").shows("against")
+}
+
+test "a monitor stops at the end of the range" {
+  expect after(desk_of([coarse("A", 1_000_000, 0)]), "l").shows("A can't go that far")
+}
+
+test "a monitor that has no room to turn is moved" {
+  stack = desk_of([coarse("A", 0, 0), coarse("B", 0, 500)])
+  expect after(stack, "r").desk.monitors[0] == coarse("A", -320, 0).rotated()
+  expect after(stack, "r").shows("A was moved")
+}
+
+test "Orders turns beside the others and not under the desk, and four turns put it back" {
+  desk = trader_desk()
+  (keys, stance, is_moved) = each(
+    ("r", "-389.4, 80 at 90", true),
+    ("rr", "360, 80 at 180", false),
+    ("rrr", "-389.4, 80 at 270", true),
+    ("rrrr", "360, 80 at 0", false),
+    ("rrrru", "-389.4, 80 at 270", false),
+  )
+  expect after(desk, keys).stance() == stance
+  expect after(desk, keys).shows("Orders was moved") == is_moved
+}
+
+test "room is made on the desk, or no lower than a monitor that's under it started" {
+  keys = each("r", "e\t\t\t\t90\r")
+  expect after(stacked_pair(100, 450), keys).stance() == "-400, 100 at 90"
+  expect after(stacked_pair(300, 650), keys).stance() == "0, 50 at 90"
+  expect after(stacked_pair(250, 600), keys).stance() == "0, 0 at 90"
+  expect after(stacked_pair(-50, 300), keys).stance() == "-400, -50 at 90"
+}
+
+test "arrows, snaps and typed positions may go under the desk" {
+  expect after(stacked_pair(0, 350), "j").stance() == "0, -10 at 0"
+  expect after(stacked_pair(350, -100), "JJ").stance() == "0, -400 at 0"
+  expect after(stacked_pair(0, 350), "e\t\t\t\t90\t\t-250\r").stance() == "0, -250 at 90"
+}
+
+test "no way of making room pushes a monitor under the desk, or further under" (seed: u64) {
+  // Turning, and forms that turn, widen the frame, enlarge the picture and add a larger monitor.
+  keys = each("r", "rrr", "e\t\t\t\t270\r", "e\t\t\t9\r", "e\t\t70x70\r", "a\t\t70x70\r")
+  desk = crowded_desk(seed)
+  var app = App(desk)
+  _ = play(edit app, "\t".repeat(Int(seed % 4)))
+  start = desk.monitors[app.selected].bottom
+  _ = play(edit app, keys)
+  expect app.map.desk.monitors[app.selected].bottom >= min(start, 0)
+}
+
+test "a monitor that grows moves to make room" {
+  expect after(raised_pair(), "e\t\t\t12\r").desk.monitors[0]
+    == Monitor { ..coarse("A", -4, 0), frame: 12 }
+}
+
+test "a monitor that grows in the corner of a grid stays in that corner" {
+  grid =
+    desk_of([coarse("A", 0, 1), coarse("B", 520, 1), coarse("C", 0, 321), coarse("D", 520, 321)])
+  expect after(grid, "e\t\t\t10.5\r").desk.monitors[0]
+    == Monitor { ..coarse("A", -1, 0), frame: 10.5 }
 }

@@ -132,6 +132,14 @@ pub fn square_desk() -> Desk {
   ])
 }
 
+// B is 50 mm above A, so A has no room to turn.
+pub fn stacked_pair(a_up: Position, b_up: Position) -> Desk {
+  desk_of([
+    frameless("A", (600, 300), (1200, 600), 0, a_up),
+    frameless("B", (600, 300), (1200, 600), -100, b_up),
+  ])
+}
+
 // Top stands on Wide, and has more pixels than fit between the portrait monitors at Wide's sides.
 pub fn ultrawide_desk(top_left: Position, left_up: Position, right_up: Position) -> Desk {
   desk_of([
