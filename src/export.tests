@@ -9,6 +9,16 @@ import ./samples {
 
 fn to_json(map: EdgeMap) -> Text { Export(map).to_json() }
 
+// How many of an exported file's crossings are out of the arrangement, one way or both. They're
+// counted as the file lists them, once in each direction.
+pub fn count_lost_ways(file: json.Doc) -> Int {
+  crossings = file.at("crossings").list(f: entry => entry.tree())
+  blocked = crossings.filter(crossing => not crossing.at("is_in_arrangement").bool())
+  crossings.count(crossing => {
+    blocked.any(entry => ["from", "to"].any(end => entry.at(end).equals(crossing.at("from"))))
+  })
+}
+
 test "the export has the arrangement, both ways of each crossing, the dead ends and the names" {
   text = to_json(EdgeMap(desk_of([coarse("A", 0, 0), fine("B", 520, 100), coarse("C", 0, 900)])))
   compact = text.replace(" ", "").replace("\n", "")

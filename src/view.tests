@@ -1,7 +1,7 @@
 import json
 import ./desk { Desk }
 import ./edge_map { EdgeMap }
-import ./export { Export }
+import ./export { Export, count_lost_ways }
 import ./monitor { Mm }
 import ./playing { after, play, set_scale, wide }
 import ./samples {
@@ -127,9 +127,7 @@ test "a crossing that only works one way isn't kept, and is lost from where the 
   expect after(shifted_desk(), "v\t").shows("top     C: jumps up to 400 mm")
 }
 
-fn exported(map: EdgeMap, list: Str) -> List<json.Tree> {
-  json.parse(Export(map).to_json()).at(list).list(f: entry => entry.tree())
-}
+fn exported(map: EdgeMap) -> json.Doc { json.parse(Export(map).to_json()) }
 
 // Such as "A top C".
 fn way_of(entry: json.Tree) -> Text {
@@ -159,7 +157,7 @@ fn ways_marked(edit app: App, word: Str) -> List<Text> {
 test "the pixel arrangement shows the same extra contacts as the export" (seed: u64) {
   var app = App(crowded_desk(seed))
   heading = "{play(edit app, "v").lines()[0]}"
-  ways = exported(app.map, "extra_contacts").map(entry => way_of(entry))
+  ways = exported(app.map).at("extra_contacts").list(f: entry => way_of(entry.tree()))
   expect ways_marked(edit app, "extra").sorted() == ways.sorted()
   if ways.is_empty() {
     expect not heading.contains("extra")
@@ -171,13 +169,11 @@ test "the pixel arrangement shows the same extra contacts as the export" (seed: 
 test "the pixel arrangement loses the same crossings as the export" (seed: u64) {
   var app = App(crowded_desk(seed))
   heading = "{play(edit app, "v").lines()[0]}"
-  crossings = exported(app.map, "crossings")
+  file = exported(app.map)
+  crossings = file.at("crossings").list(f: entry => entry.tree())
   lost = crossings.filter(crossing => not crossing.at("is_in_arrangement").bool())
   expect ways_marked(edit app, "lost").sorted() == lost.map(entry => way_of(entry)).sorted()
 
-  kept_both_ways = crossings.count(crossing => {
-    not lost.any(entry => ["from", "to"].any(end => entry.at(end).equals(crossing.at("from"))))
-  })
-
+  kept_both_ways = crossings.size - count_lost_ways(file)
   expect heading.contains("keeps {kept_both_ways / 2} of {crossings.size / 2} ")
 }

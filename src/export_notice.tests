@@ -3,6 +3,7 @@ import json
 import server/scenarios { read_file }
 import ./desk { Desk }
 import ./desk_file
+import ./export { count_lost_ways }
 import ./main { run_main }
 import ./samples {
   coarse, crowded_desk, desk_of, mixed_grid, overhanging_desk, shifted_desk, tangled_desk, trader,
@@ -79,12 +80,7 @@ test "x tells of every flaw that's in the file that it wrote, and of no other" (
     export = json.parse(read_file("out.json") else panic("nothing was exported"))
 
     // The file has each crossing and contact once in each direction.
-    crossings = export.at("crossings").list(f: entry => entry.tree())
-    blocked = crossings.filter(crossing => not crossing.at("is_in_arrangement").bool())
-    lost = crossings.count(crossing => {
-      blocked.any(entry => ["from", "to"].any(end => entry.at(end).equals(crossing.at("from"))))
-    })
-
+    lost = count_lost_ways(export)
     extras = export.at("extra_contacts").list(f: entry => entry.tree()).size
     for (noun, ways) in [("crossing", lost), ("extra contact", extras)] {
       expect count_of(noun, notice) == if ways == 0 { none } else { ways / 2 }
