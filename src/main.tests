@@ -2,7 +2,6 @@
 import json
 import sockets { FakeSignals }
 import system { FakeDisk, FakeEnv, FakeLog, FakeStdin, FakeStdout }
-import tasks
 import unix { FakeTerminal }
 import ./samples { coarse, desk_of, level_pair, trader, trader_export }
 
@@ -14,7 +13,7 @@ with Env = FakeEnv { vars: Map(), arguments: ["desk.json", "out.json"] },
   Stdout, Console = FakeStdout.new(),
   Terminal = FakeTerminal.new()
 
-// For watching.tests, whose scenarios can't share a file with these fakes.
+// For the tests that run main in a scenario, which can't share a file with these fakes.
 pub fn run_main() -> u8 { main() }
 
 test "q quits, and the terminal is put back" {
@@ -108,33 +107,6 @@ test "the last change is saved after a signal" {
   Signals.after(1010ms, each(:term, :hup))
   _ = main()
   expect saved_names() == ["Left"]
-}
-
-// Adds a monitor, waits until it's saved, and quits a second after `meddle` has run.
-fn session_with(meddle: fn() fails io.Error) -> u8 {
-  run_as_written()
-  Stdin.after(1s, "aLeft\r")
-  Stdin.after(3s, "q")
-  (exit_code, _) = tasks.all(
-    () => main(),
-    () => {
-      _ = tasks.sleep(2s)
-      meddle()
-    },
-  )
-
-  exit_code
-}
-
-test "a desk whose file is overwritten after the last save is printed at the end" {
-  expect session_with(() => io.save("desk.json", "shopping list")) == 1
-  expect Stdout.out.contains(`"name": "Left"`) and Fs.files["desk.json"] == "shopping list"
-  expect Log.lines.any(line => line.contains("something else has changed the file"))
-}
-
-test "a desk whose file is removed after the last save is saved again" {
-  expect session_with(() => io.remove("desk.json")) == 0
-  expect Fs.files.has("desk.json") and saved_names() == ["Left"]
 }
 
 test "an empty desk isn't exported" {

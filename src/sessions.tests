@@ -5,8 +5,9 @@ import server/scenarios { HostProcess, read_file, wait, write_file }
 // A running copy of the program, and the size of its terminal.
 pub data Session { process: HostProcess, columns: tui.Dimension, rows: tui.Dimension }
 
-pub fn Session.open(desk: Str, columns: tui.Dimension = 80, rows: tui.Dimension = 24) -> Session {
-  write_file("desk.json", desk)
+// `desk` is what the desk's file holds, or none for a new desk.
+pub fn Session.open(desk: Str?, columns: tui.Dimension = 80, rows: tui.Dimension = 24) -> Session {
+  if desk is some(text) { write_file("desk.json", text) }
   process = scenarios.start_command("desk.json out.json", has_terminal: true)
   process.resize(columns, rows)
   wait(1s)

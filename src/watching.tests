@@ -61,6 +61,27 @@ test "a desk that was only opened is written again if its file is removed" with 
   })
 }
 
+test "a desk whose file is overwritten after the last save is printed at the end" with scenarios {
+  scenarios.run(run_main, autostart: false, () => {
+    session = Session.open(none, columns: 120)
+    session.press("aLeft\r")
+    write_file("desk.json", "shopping list")
+    expect session.quit() == 1
+    expect session.shows(`"name": "Left"`) and desk_text() == "shopping list"
+    expect session.shows(`printed above: "something else has changed the file"`)
+  })
+}
+
+test "a desk whose file is removed after the last save is saved again" with scenarios {
+  scenarios.run(run_main, autostart: false, () => {
+    session = Session.open(none)
+    session.press("aLeft\r")
+    remove_file("desk.json")
+    expect session.quit() == 0
+    expect desk_file.decode(desk_text()).monitors.map(monitor => "{monitor.name}") == ["Left"]
+  })
+}
+
 test "a file that nobody has changed isn't written, even on quitting" with scenarios {
   keys = each("", "x", "k")
   scenarios.run(run_main, autostart: false, () => {
