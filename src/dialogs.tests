@@ -1,7 +1,9 @@
 import ./desk { Desk }
 import ./monitor { Monitor }
 import ./playing { after, set_scale }
-import ./samples { blocky_pair, coarse, desk_of, fine, guarded, level_pair, raised_pair }
+import ./samples {
+  blocky_pair, coarse, desk_of, fine, guarded, level_pair, raised_pair, spaced_pair,
+}
 
 test "monitors are added side by side, each like the one before" {
   [first, second] =
@@ -9,6 +11,17 @@ test "monitors are added side by side, each like the one before" {
   expect first.name == "Left"
     and wording.measurements(first) == "597.7×336.2 mm, frame 8, 0°, left 0, up 100, scale 100%"
   expect second == Monitor { ..first, name: "Screen 2", left: 613.7 }
+}
+
+test "a new monitor is offered a name that's free, in the first room to the right" {
+  [a, b] = spaced_pair().monitors else panic("it's a pair")
+  played = after(desk_of([Monitor { ..a, name: "Screen 3" }, b]), "a")
+  expect played.shows("Name       Screen 4") and played.shows("Left       1300")
+}
+
+test "no form opens if there's no room to the right" {
+  played = after(desk_of([Monitor { ..spaced_pair().monitors[0], left: 999_900 }]), "a")
+  expect played.shows("There's no room that far to the right.") and not played.shows("Add a")
 }
 
 test "keys that are typed into a form aren't commands" {
@@ -57,6 +70,24 @@ test "a bad scale is refused, and the desk is unchanged" {
 test "the widest gap can be changed" {
   expect after(raised_pair(), "+hhg200\r").shows("Every screen can be reached")
   expect after(raised_pair(), "g-1\r").shows("The gap is 0 to 100,000 mm")
+}
+
+test "a narrower gap cuts a screen off, and one u undoes it" {
+  expect after(spaced_pair(), "g99.9\r").shows("Can't be reached from A: B")
+  expect after(spaced_pair(), "g99.9\ru").shows("right   0-599 → B")
+}
+
+test "the gap's form shows its value, and a blank or Esc keeps it" {
+  expect after(spaced_pair(), "g").shows("Gap        100")
+  played = after(spaced_pair(), each("g\r", "g100\r", "g50\x1b") + "u")
+  expect played.shows("There's nothing to undo.") and not played.shows("Gap")
+  expect played.desk == spaced_pair()
+}
+
+test "a bad gap is refused, and its form stays open" {
+  played = after(spaced_pair(), "g2.55\r")
+  expect played.shows("The gap is 0 to 100,000 mm, to one decimal place.")
+  expect played.shows("Gap        2.55") and played.desk == spaced_pair()
 }
 
 test "c sets the corner guard, and the map and the details show its dead ends" {

@@ -6,8 +6,8 @@ import ./desk_file
 import ./export { count_lost_ways }
 import ./main { run_main }
 import ./samples {
-  coarse, crowded_desk, desk_of, mixed_grid, overhanging_desk, shifted_desk, tangled_desk, trader,
-  trader_export, ultrawide_desk,
+  coarse, crowded_desk, desk_of, mixed_grid, overhanging_desk, shifted_desk, spaced_pair,
+  tangled_desk, trader, trader_export, ultrawide_desk,
 }
 import ./sessions { Session }
 
@@ -46,6 +46,33 @@ test "x warns of just what there is to warn of" with scenarios {
     session = Session.open(desk_file.encode(desk))
     session.press("x")
     expect session.notice() == "Exported to out.json{warning}."
+  })
+}
+
+test "x says why it didn't export, and that's no failure on quitting" with scenarios {
+  (desk, export, reason): (Desk, Str, Str) = each(
+    (Desk(), "out.json", "Add a monitor first."),
+    (spaced_pair(), "no/out.json", `Not exported: "no/out.json": no such file or folder.`),
+  )
+
+  scenarios.run(run_main, autostart: false, () => {
+    session = Session.open(desk_file.encode(desk), export: export)
+    session.press("x")
+    expect session.shows(reason) and session.quit() == 0
+  })
+}
+
+test "x and v count the same flaws of a desk that had to be built again" with scenarios {
+  scenarios.run(run_main, autostart: false, () => {
+    session = Session.open(desk_file.encode(ultrawide_desk(300, 0, 50)), columns: 120)
+    session.press("v")
+    expect session.shows("keeps 3 of 4 crossings, with 1 extra contact and a worst jump of 146 mm")
+    session.press("x")
+    expect session.notice().ends_with("with 1 crossing lost and 1 extra contact (see v).")
+
+    screens = json.parse(read_file("out.json") else "").at("arrangement").list(f: it => it.tree())
+    expect screens.map(screen => (screen.at("x").int(), screen.at("y").int()))
+      == [(0, 0), (-630, -2160), (-1080, 0), (3440, -403)]
   })
 }
 

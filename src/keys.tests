@@ -2,7 +2,7 @@ import ./desk { Desk }
 import ./edge_map { EdgeMap }
 import ./playing { after, set_scale }
 import ./reach
-import ./samples { coarse, crowded_desk, raised_pair }
+import ./samples { coarse, crowded_desk, raised_pair, spaced_pair }
 import ./view
 
 test "arrows move a monitor by the step, and its crossings follow" {
@@ -11,6 +11,12 @@ test "arrows move a monitor by the step, and its crossings follow" {
   expect after(raised_pair(), "+k").shows("right   0-599 → B")
   expect after(raised_pair(), "+hh").shows("Can't be reached from A: B")
 }
+
+test "= is another +, and the step stops at 100 mm" {
+  expect after(spaced_pair(), each("=k", "++++k")).stance() == "0, 100 at 0"
+}
+
+test "Enter edits the selected monitor" { expect after(spaced_pair(), "\r").shows("Edit A") }
 
 test "shift and an arrow snaps" {
   expect after(raised_pair(), "\x1b[1;2A").desk.monitors[0] == coarse("A", 0, 100)

@@ -60,6 +60,14 @@ pub fn trader_desk() -> Desk { desk_file.decode(trader) }
 // B stands 100 mm higher than A.
 pub fn raised_pair() -> Desk { desk_of([coarse("A", 0, 0), fine("B", 520, 100)]) }
 
+// A and B are alike, level and just the widest gap apart.
+pub fn spaced_pair() -> Desk {
+  desk_of([
+    frameless("A", (600, 300), (1200, 600), 0, 0),
+    frameless("B", (600, 300), (1200, 600), 700, 0),
+  ])
+}
+
 // The fine screens are too tall in pixels for D to touch both B and C in the arrangement.
 pub fn mixed_grid() -> Desk {
   desk_of([fine("A", 0, 0), coarse("B", 520, 0), fine("C", 0, 320), coarse("D", 520, 320)])

@@ -6,9 +6,14 @@ import server/scenarios { HostProcess, read_file, wait, write_file }
 pub data Session { process: HostProcess, columns: tui.Dimension, rows: tui.Dimension }
 
 // `desk` is what the desk's file holds, or none for a new desk.
-pub fn Session.open(desk: Str?, columns: tui.Dimension = 80, rows: tui.Dimension = 24) -> Session {
+pub fn Session.open(
+  desk: Str?,
+  columns: tui.Dimension = 80,
+  rows: tui.Dimension = 24,
+  export: Str = "out.json",
+) -> Session {
   if desk is some(text) { write_file("desk.json", text) }
-  process = scenarios.start_command("desk.json out.json", has_terminal: true)
+  process = scenarios.start_command("desk.json {export}", has_terminal: true)
   process.resize(columns, rows)
   wait(1s)
   Session { process, columns, rows }

@@ -61,6 +61,8 @@ test "both views show the selected monitor's scale, even after a long name" {
   expect after(desk, each("", "v")).shows("175%")
 }
 
+test "an empty desk has no arrangement" { expect after(Desk(), "v").shows("Add a monitor first.") }
+
 test "the pixel arrangement says how near it comes to the edge map" {
   screen = after(raised_pair(), "v\t").screen
   expect screen.contains("keeps 1 of 1 crossing") and screen.contains("3000×1800 at 1000, -1000")

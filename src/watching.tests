@@ -82,6 +82,26 @@ test "a desk whose file is removed after the last save is saved again" with scen
   })
 }
 
+test "after a move and its undoing, it's the rewritten file that's watched" with scenarios {
+  scenarios.run(run_main, autostart: false, () => {
+    session = Session.open(trader)
+    session.press("k")
+    session.press("u")
+    saved = desk_text()
+    expect desk_file.decode(saved).monitors[0].bottom == 80
+    expect saved.contains("scale_percent") and saved.contains("corner_guard_mm")
+
+    remove_file("desk.json")
+    wait(2s)
+    expect read_file("desk.json") == saved and not session.shows("Not saved")
+
+    write_file("desk.json", trader)
+    wait(2s)
+    expect session.shows("Not saved")
+    expect session.quit() == 1 and desk_text() == trader
+  })
+}
+
 test "a file that nobody has changed isn't written, even on quitting" with scenarios {
   keys = each("", "x", "k")
   scenarios.run(run_main, autostart: false, () => {
