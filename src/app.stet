@@ -1,9 +1,10 @@
 // The state of the interface, and what the technician can do to it.
-import ./arrangement { Contact, arrange, count_lost, count_pairs, extra_contacts, reversed_pairs }
+import ./arrangement { arrange }
 import ./desk { Desk }
 import ./edge_map { EdgeMap }
 import ./form { Form }
 import ./geometry { Rect, Side }
+import ./judging { Contact, count_lost, count_pairs, extra_contacts, reversed_pairs }
 import ./matching
 import ./monitor { Monitor, Name }
 import ./pen { Pen }

@@ -2,15 +2,13 @@
 part proofs/export
 
 import json { Json }
-import ./arrangement {
-  Contact, arrange, can_cross, extra_contacts, has_seam, joins_the_same_screens, leads_across,
-  touching_pixels,
-}
+import ./arrangement { arrange, joins_the_same_screens }
 import ./edge_map {
   EdgeMap, EdgePixel, Run, always_answers, are_apart, follows_its_run, gates_are_apart, go_around,
   is_on_edge,
 }
 import ./geometry { Rect, Side, Span, is_flush }
+import ./judging { Contact, can_cross, extra_contacts, has_seam, leads_across, touching_pixels }
 import ./reach { unreachable_names }
 import ./ruler { carried, comes_back, is_within_a_pixel }
 import ./seams { Seam }

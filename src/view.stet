@@ -2,12 +2,10 @@
 import extra/term_ui as ui
 import extra/tui { Run, Style }
 import ./app { App }
-import ./arrangement {
-  Contact, count_lost, count_pairs, reversed_pairs, worst_jump, worst_jump_of_all,
-}
 import ./dialogs
 import ./drawing { Mark }
 import ./geometry { Rect, Side }
+import ./judging { Contact, count_lost, count_pairs, reversed_pairs, worst_jump, worst_jump_of_all }
 import ./keys
 import ./monitor { Monitor }
 import ./pen { Pen }
