@@ -27,9 +27,32 @@ type Lineup = exact | flush
 // frames are nearest. Rows usually are, since a jump in height is what loses the pointer.
 type Order = rows | columns | nearest
 
-// One way of building a group. A careful one gives up heights and crossings so as not to put two
-// screens the wrong way round.
-data Plan { lineup: Lineup, order: Order = :rows, is_careful: Bool = false }
+// Which ways a screen may be pushed, to get it clear of those that have their places. Outward is
+// away from the neighbour that it's being placed against.
+type Push = outward | any_way
+
+// What comes first in choosing a screen's place.
+type Aim =
+  // Keeping its crossings. It's only pushed outward.
+  | crossings
+  // Not being the wrong way round from a neighbour, even if that gives up crossings and heights.
+  // It's pushed outward, and then any way if that wasn't enough.
+  | right_way_round
+
+// One way of building a group. `best_group` says which are tried, and when.
+data Plan { aim: Aim, order: Order, lineup: Lineup }
+
+// How badly a place or a group fits its seams. Each field outweighs all those after it.
+data Cost {
+  // The number of seams whose screens are the wrong way round.
+  reversed: Int,
+  // The real length of the seams whose screens don't touch.
+  lost_length: Int,
+  // How far out of line the seams are, in points.
+  slip: Int,
+}
+
+Cost is Ordered
 
 // A seam from a screen that has its place, `anchor`, to one that's looking for its own. `exit`
 // and `entry` are the points that its gates lie in, on the anchor and on the other screen.
@@ -86,7 +109,7 @@ pub fn arrange(map: EdgeMap) -> List<Rect> {
     Span.size,
     Span.middle,
     Tie.error,
-    cost,
+    place_cost,
     side_by_side,
     prelude.Int.abs,
     prelude.Slice.sum,
@@ -178,33 +201,30 @@ fn screen_rect(monitor: Monitor) -> Rect {
   Rect(0, 0, monitor.points(:horizontal), monitor.points(:vertical))
 }
 
-// A row that's a little out of level has a stepped edge, which the next row can't always rest
-// against without coming apart. So both lineups are tried.
+// Builds the group of screens that `start` leads to by several plans, and returns the cheapest.
 fn best_group(map: EdgeMap, start: Size) -> Places {
   require start < map.desk.monitors.size
   claim is_group(result, start, map)
 
-  exact = arrange_group(map, start, Plan { lineup: :exact })
-  flush = arrange_group(map, start, Plan { lineup: :flush })
-  right_way_round(map, cheaper(map, exact, flush), start)
-}
+  // Every group is built for its crossings. A row that's a little out of level has a stepped edge,
+  // which the next row can't always rest against without coming apart, so both lineups are tried.
+  exact = arrange_group(map, start, Plan { aim: :crossings, order: :rows, lineup: :exact })
+  flush = arrange_group(map, start, Plan { aim: :crossings, order: :rows, lineup: :flush })
+  usual = cheaper(map, exact, flush)
 
-// A group that has two screens the wrong way round is built again, with care. The screens that are
-// placed first can leave a later one no good place, so several orders are tried.
-fn right_way_round(map: EdgeMap, group: [Rect?], start: Size) -> Places {
-  proved require is_group(group, start, map)
-  claim is_group(result, start, map)
-
-  var best: Places = group, starts = 0
-  for first, place in group {
+  // While that leaves two screens the wrong way round, it's built again to avoid that. The screens
+  // that are placed first can leave a later one no good place, so each round starts from another
+  // screen, and tries every order and lineup.
+  var best = usual, starts = 0
+  for first, place in usual {
     if place is none { continue }
-    if starts == most_starts or group_cost(map, best).0 == 0 { break }
+    if starts == most_starts or group_cost(map, best).reversed == 0 { break }
 
     starts += 1
     for order in Order.all {
       for lineup in Lineup.all {
-        rebuilt = arrange_group(map, first, Plan { lineup, order, is_careful: true })
-        proof has_start(map, group, start, rebuilt, first)
+        rebuilt = arrange_group(map, first, Plan { aim: :right_way_round, order, lineup })
+        proof has_start(map, usual, start, rebuilt, first)
         moved = with_origin_at(rebuilt, start)
         proof is_still_a_group(map, rebuilt, first, moved, start)
         best = cheaper(map, best, moved)
@@ -230,9 +250,8 @@ fn cheaper(map: EdgeMap, take group: Places, take other: Places) -> Places {
   if group_cost(map, other) < group_cost(map, group) { other } else { group }
 }
 
-// The number of seams whose screens are the wrong way round, then the real length of those whose
-// screens don't touch, and then the worst slip in height on the rest.
-fn group_cost(map: EdgeMap, group: [Rect?]) -> (Int, Int, Int) {
+// A group's slip is the worst in height, among the seams whose screens touch.
+fn group_cost(map: EdgeMap, group: [Rect?]) -> Cost {
   require group.size == map.desk.monitors.size
 
   var reversed = List<Seam>(), lost = List<Seam>(), worst_slip = 0
@@ -248,7 +267,11 @@ fn group_cost(map: EdgeMap, group: [Rect?]) -> (Int, Int, Int) {
     }
   }
 
-  (reversed.size, lost.sum(seam => seam.stretch.size()), worst_slip)
+  Cost {
+    reversed: reversed.size,
+    lost_length: lost.sum(seam => seam.stretch.size()),
+    slip: worst_slip,
+  }
 }
 
 // Places `start` and the screens that it leads to, one at a time, each against an earlier one.
@@ -269,7 +292,7 @@ fn arrange_group(map: EdgeMap, start: Size, plan: Plan) -> Places {
     strongest = ties.max_by(tie => priority(map, tie.seam, plan.order)) else return places
     screen = strongest.screen()
     own_ties = ties.filter(tie => tie.screen() == screen)
-    place = best_place(screen_rect(map.desk.monitors[screen]), own_ties, taken(places), plan)
+    place = best_place(screen_rect(map.desk.monitors[screen]), own_ties, taken(places), plan.aim)
     spec before = places
     places[screen] = place
     prove every split: List<Bool> { holds_together(split, places, start, map.seams) } by {
@@ -363,37 +386,34 @@ fn Tie.proposals(self, rect: Rect, obstacles: [Rect]) -> List<Rect> {
   proposals
 }
 
-// Parting a seam's screens is worse than any slip, and a long seam counts for more than a short
-// one. In a careful plan, having them the wrong way round is worse still.
-fn cost(place: Rect, ties: [Tie], plan: Plan) -> (Int, Int, Int) {
-  reversed = ties.count(tie => plan.is_careful and is_reversed(tie.anchor, tie.side, place))
+// A place's slip is summed over all of its ties, both along each seam and across it. Being the
+// wrong way round only counts where that's the aim.
+fn place_cost(place: Rect, ties: [Tie], aim: Aim) -> Cost {
+  reversed = match aim {
+    :crossings => 0
+    :right_way_round => ties.count(tie => is_reversed(tie.anchor, tie.side, place))
+  }
+
   lost = ties.filter(tie => not tie.anchor.touches(place, tie.side))
   slip = ties.sum(tie => tie.error(place).abs() + tie.anchor.gap_to(place, tie.side).abs())
-  (reversed, lost.sum(tie => tie.seam.stretch.size()), slip)
+  Cost { reversed, lost_length: lost.sum(tie => tie.seam.stretch.size()), slip }
 }
 
-fn best_place(rect: Rect, ties: [Tie], obstacles: [Rect], plan: Plan) -> Rect {
+fn best_place(rect: Rect, ties: [Tie], obstacles: [Rect], aim: Aim) -> Rect {
   proved require not ties.is_empty()
   proved require every tie in ties { tie.fits(rect) and obstacles.has(tie.anchor) }
   claim is_free_place(result, rect, obstacles)
   claim any obstacle in obstacles { are_touching(obstacle, result) }
 
-  usual = cheapest_place(rect, ties, obstacles, plan, pushes_any_way: false)
-  (reversed, _, _) = cost(usual, ties, plan)
-  if reversed == 0 { return usual }
+  outward = cheapest_place(rect, ties, obstacles, aim, :outward)
+  if aim is :crossings or place_cost(outward, ties, aim).reversed == 0 { return outward }
 
   // Pushing a screen away from one neighbour has taken it right past another. Pushing it the other
   // ways is slow on a large wall, since that goes back through the screens that have been placed.
-  cheapest_place(rect, ties, obstacles, plan, pushes_any_way: true)
+  cheapest_place(rect, ties, obstacles, aim, :any_way)
 }
 
-fn cheapest_place(
-  rect: Rect,
-  ties: [Tie],
-  obstacles: [Rect],
-  plan: Plan,
-  pushes_any_way: Bool,
-) -> Rect {
+fn cheapest_place(rect: Rect, ties: [Tie], obstacles: [Rect], aim: Aim, push: Push) -> Rect {
   proved require not ties.is_empty()
   proved require every tie in ties { tie.fits(rect) and obstacles.has(tie.anchor) }
   claim is_free_place(result, rect, obstacles)
@@ -408,12 +428,13 @@ fn cheapest_place(
 
     for proposal in tie.proposals(rect, obstacles) {
       places.push(proposal.pushed_clear(tie.side, obstacles))
-      if pushes_any_way {
+      if push is :any_way {
         other_ways = Side.all.filter(way => way != tie.side)
         places.append(other_ways.map(way => proposal.pushed_clear(way, obstacles)))
       }
     }
   }
 
-  places.min_by(place => cost(place, ties, plan)) else panic("a screen is only placed by a tie")
+  places.min_by(place => place_cost(place, ties, aim))
+    else panic("a screen is only placed by a tie")
 }
