@@ -4,7 +4,7 @@ import ./desk { Desk }
 import ./edge_map { EdgeMap }
 import ./form { Form }
 import ./geometry { Rect, Side }
-import ./judging { Contact, count_lost, count_pairs, extra_contacts, reversed_pairs }
+import ./judging { Flaws }
 import ./matching
 import ./monitor { Monitor, Name }
 import ./pen { Pen }
@@ -25,7 +25,7 @@ pub table Step | size: Int | larger: Step | smaller: Step {
 pub data Notice { text: Text = "", is_warning: Bool = false }
 
 // A change to the desk goes back to placing, so what the other modes hold can't go stale.
-pub type Mode = placing | pen(Pen) | pixels(rects: List<Rect>, extras: List<Contact>)
+pub type Mode = placing | pen(Pen) | pixels(rects: List<Rect>, flaws: Flaws)
 
 pub type Dialog = closed | monitor(Form) | gap(Text) | guard(Text)
 
@@ -95,26 +95,14 @@ pub fn App.pick_up_pen(edit self) {
 pub fn App.show_pixels(edit self) {
   if @monitor() is none { return @warn("Add a monitor first.") }
   rects = arrange(@map)
-  @mode = :pixels(rects, extra_contacts(@map, rects))
+  @mode = :pixels(rects, Flaws(@map, rects))
 }
 
 // Says that the screens were exported at `rects`, and warns of whatever won't work there.
 pub fn App.tell_of_export(edit self, file: Str, rects: [Rect]) {
-  (lost, extras) = (count_lost(@map, rects), count_pairs(extra_contacts(@map, rects)))
-  var counts = List<Text>()
-  if lost > 0 { counts.push("{lost.with_noun("crossing")} lost") }
-  if extras > 0 { counts.push(extras.with_noun("extra contact")) }
-
-  var flaws = List<Text>()
-  reversed = reversed_pairs(@map, rects)
-  if not reversed.is_empty() {
-    flaws.push("{wording.pairs(@map, reversed)} the wrong way round")
-  }
-
-  if not counts.is_empty() { flaws.push("{counts.join(" and ")} (see v)") }
-  if not @unreachable.is_empty() { flaws.push("{@unreachable.join(", ")} unreachable") }
-  if flaws.is_empty() { return @tell("Exported to {file}.") }
-  @warn("Exported to {file}, with {flaws.join(", and with ")}.")
+  warning = wording.export_warning(@map, Flaws(@map, rects), @unreachable)
+    else return @tell("Exported to {file}.")
+  @warn("Exported to {file}, {warning}.")
 }
 
 pub fn App.move_pen(edit self, side: Side, distance: Int) {

@@ -6,6 +6,25 @@ import ./points { pixels_lying_in, point_of }
 import ./ruler { Ruler }
 import ./seams { Seam }
 
+// What an arrangement gets wrong, as both `x` and `v` tell of it.
+pub data Flaws {
+  // How many crossings can't be made both ways.
+  lost_count: Int,
+  extra_contacts: List<Contact>,
+  reversed_pairs: List<(Size, Size)>,
+}
+
+pub fn Flaws.new(map: EdgeMap, rects: [Rect]) -> Flaws {
+  Flaws {
+    lost_count: map.seams.count(seam => not is_kept(map, seam, rects)),
+    extra_contacts: extra_contacts(map, rects),
+    reversed_pairs: reversed_pairs(map, rects),
+  }
+}
+
+// Counts each pair of screens once, though the list has it in both directions.
+pub fn Flaws.extra_count(self) -> Int { @extra_contacts.count(contact => contact.side.is_forward) }
+
 // That pixel of the screen at `from` lies in a point that has `to` straight across from it,
 // touching.
 pub spec fn leads_across(monitor: Monitor, from: Rect, side: Side, pixel: Int, to: Rect) -> Bool {
@@ -55,10 +74,6 @@ pub fn can_cross(map: EdgeMap, seam: Seam, side: Side, rects: [Rect]) -> Bool {
 pub fn is_kept(map: EdgeMap, seam: Seam, rects: [Rect]) -> Bool {
   side = seam.axis.forward()
   can_cross(map, seam, side, rects) and can_cross(map, seam, side.opposite(), rects)
-}
-
-pub fn count_lost(map: EdgeMap, rects: [Rect]) -> Int {
-  map.seams.count(seam => not is_kept(map, seam, rects))
 }
 
 // Whether two screens are the wrong way round, if a crossing leaves `from` by `side` for `to`.
@@ -168,11 +183,6 @@ pub fn extra_contacts(map: EdgeMap, rects: [Rect]) -> List<Contact> {
   }
 
   contacts
-}
-
-// Counts each pair of screens once, though `contacts` has it in both directions.
-pub fn count_pairs(contacts: [Contact]) -> Int {
-  contacts.count(contact => contact.side.is_forward)
 }
 
 pub fn has_seam(map: EdgeMap, screen: Size, side: Side, other: Size) -> Bool {

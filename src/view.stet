@@ -5,7 +5,7 @@ import ./app { App }
 import ./dialogs
 import ./drawing { Mark }
 import ./geometry { Rect, Side }
-import ./judging { Contact, count_lost, count_pairs, reversed_pairs, worst_jump, worst_jump_of_all }
+import ./judging { Flaws, worst_jump, worst_jump_of_all }
 import ./keys
 import ./monitor { Monitor }
 import ./pen { Pen }
@@ -18,7 +18,7 @@ pub fn show(edit app: App) {
     match app.mode {
       :placing => desk_page(app, monitor, none)
       :pen(pen) => desk_page(app, monitor, pen)
-      :pixels(rects, extras) => pixel_page(app, monitor, rects, extras)
+      :pixels(rects, flaws) => pixel_page(app, monitor, rects, flaws)
     }
   } else {
     ui.label("Desk map", style: Style { bold: true })
@@ -103,31 +103,14 @@ fn desk_page(app: App, monitor: Monitor, pen: Pen?) {
   }
 }
 
-fn arrangement_summary(app: App, rects: [Rect], extras: [Contact]) -> Text {
-  kept = app.map.seams.size - count_lost(app.map, rects)
-  summary = "keeps {kept} of {app.map.seams.size.with_noun("crossing", "crossings")}"
-
-  var flaws = List<Text>()
-  pairs = count_pairs(extras)
-  if pairs > 0 {
-    flaws.push(pairs.with_noun("extra contact", "extra contacts"))
-  }
-
-  if worst_jump_of_all(app.map, rects) is some(jump) {
-    flaws.push("a worst jump of {jump.to_fixed(0)} mm")
-  }
-
-  if flaws.is_empty() { summary } else { "{summary}, with {flaws.join(" and ")}" }
-}
-
-fn pixel_page(app: App, monitor: Monitor, rects: [Rect], extras: [Contact]) {
-  heading("Pixel arrangement", arrangement_summary(app, rects, extras), wraps: true)
+fn pixel_page(app: App, monitor: Monitor, rects: [Rect], flaws: Flaws) {
+  summary = wording.arrangement_summary(app.map, flaws, worst_jump_of_all(app.map, rects))
+  heading("Pixel arrangement", summary, wraps: true)
   ui.canvas(
     (edit frame) => drawing.draw_pixels(edit frame, app.map, rects, app.unreachable, app.selected)
   )
-  reversed = reversed_pairs(app.map, rects)
-  if not reversed.is_empty() {
-    ui.text("The wrong way round: {wording.pairs(app.map, reversed)}", style: alarm)
+  if not flaws.reversed_pairs.is_empty() {
+    ui.text("The wrong way round: {wording.pairs(app.map, flaws.reversed_pairs)}", style: alarm)
   }
 
   reach_line(app)
@@ -135,7 +118,7 @@ fn pixel_page(app: App, monitor: Monitor, rects: [Rect], extras: [Contact]) {
   place = "{wording.size_in_points(monitor)} at {rect.x.start}, {rect.y.start} in points"
   heading(monitor.name, "{place}, {wording.scale(monitor)}", wraps: true)
   for side in Side.all {
-    contacts = extras
+    contacts = flaws.extra_contacts
       .filter(contact => contact.screen == app.selected and contact.side == side)
       .map(contact => Run {
         text: "{app.map.desk.monitors[contact.other].name}: extra",

@@ -1,6 +1,7 @@
-// How measurements and runs of pixels are put into words.
+// How measurements, runs of pixels and an arrangement's flaws are put into words.
 import ./edge_map { EdgeMap, EdgePixel, Run }
 import ./geometry { Side }
+import ./judging { Flaws }
 import ./monitor { Mm, Monitor }
 import ./pen { Spot }
 
@@ -32,6 +33,32 @@ pub fn run_text(map: EdgeMap, run: Run, side: Side) -> Text {
 pub fn pairs(map: EdgeMap, screens: [(Size, Size)]) -> Text {
   monitors = map.desk.monitors
   screens.map(((one, other)) => "{monitors[one].name} and {monitors[other].name}").join(", ")
+}
+
+// Such as "keeps 7 of 9 crossings, with a worst jump of 272 mm".
+pub fn arrangement_summary(map: EdgeMap, flaws: Flaws, worst_jump: F64?) -> Text {
+  summary = "keeps {map.seams.size - flaws.lost_count} of {map.seams.size.with_noun("crossing")}"
+
+  var parts = List<Text>()
+  if flaws.extra_count() > 0 { parts.push(flaws.extra_count().with_noun("extra contact")) }
+  if worst_jump is some(jump) { parts.push("a worst jump of {jump.to_fixed(0)} mm") }
+  if parts.is_empty() { summary } else { "{summary}, with {parts.join(" and ")}" }
+}
+
+// Such as "with 2 crossings lost (see v), and with Mail unreachable", or none if all is well.
+pub fn export_warning(map: EdgeMap, flaws: Flaws, unreachable: [Text]) -> Text? {
+  var counts = List<Text>()
+  if flaws.lost_count > 0 { counts.push("{flaws.lost_count.with_noun("crossing")} lost") }
+  if flaws.extra_count() > 0 { counts.push(flaws.extra_count().with_noun("extra contact")) }
+
+  var parts = List<Text>()
+  if not flaws.reversed_pairs.is_empty() {
+    parts.push("{pairs(map, flaws.reversed_pairs)} the wrong way round")
+  }
+
+  if not counts.is_empty() { parts.push("{counts.join(" and ")} (see v)") }
+  if not unreachable.is_empty() { parts.push("{unreachable.join(", ")} unreachable") }
+  if parts.is_empty() { none } else { "with {parts.join(", and with ")}" }
 }
 
 pub fn pen_position(map: EdgeMap, spot: Spot) -> Text {
