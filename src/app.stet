@@ -25,7 +25,7 @@ pub table Step | size: Int | larger: Step | smaller: Step {
 pub data Notice { text: Text = "", is_warning: Bool = false }
 
 // A change to the desk goes back to placing, so what the other modes hold can't go stale.
-pub type Mode = placing | pen(Pen) | pixels(rects: List<Rect>, flaws: Flaws)
+pub type Mode = placing | pen(Pen) | arrangement(rects: List<Rect>, flaws: Flaws)
 
 pub type Dialog = closed | monitor(Form) | gap(Text) | guard(Text)
 
@@ -92,10 +92,10 @@ pub fn App.pick_up_pen(edit self) {
   @mode = :pen(Pen(@map, @selected))
 }
 
-pub fn App.show_pixels(edit self) {
+pub fn App.show_arrangement(edit self) {
   if @monitor() is none { return @warn("Add a monitor first.") }
   rects = arrange(@map)
-  @mode = :pixels(rects, Flaws(@map, rects))
+  @mode = :arrangement(rects, Flaws(@map, rects))
 }
 
 // Says that the screens were exported at `rects`, and warns of whatever won't work there.

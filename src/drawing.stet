@@ -87,7 +87,7 @@ pub fn draw_desk(edit frame: Frame, map: EdgeMap, unreachable: [Text], selected:
 }
 
 // Draws the arrangement that's exported, with each screen at its size in points.
-pub fn draw_pixels(
+pub fn draw_arrangement(
   edit frame: Frame,
   map: EdgeMap,
   rects: [Rect],

@@ -35,7 +35,7 @@ pub fn handle(edit app: App) {
   match app.mode {
     :placing => desk_keys(edit app)
     :pen(_) => pen_keys(edit app)
-    :pixels(_, _) => {}
+    :arrangement(_, _) => {}
   }
 
   if ui.is_pressed(:char('p')) {
@@ -43,7 +43,7 @@ pub fn handle(edit app: App) {
   }
 
   if ui.is_pressed(:char('v')) {
-    if app.mode is :pixels(_, _) { app.go_back_to_placing() } else { app.show_pixels() }
+    if app.mode is :arrangement(_, _) { app.go_back_to_placing() } else { app.show_arrangement() }
   }
 
   if ui.is_pressed(:escape) { app.go_back_to_placing() }
@@ -101,7 +101,7 @@ pub fn help(app: App) -> List<(Text, Text)> {
       ("shift-arrows", "run to the edge and cross"),
       ("esc", "back"),
     ]
-    :pixels(_, _) => [("esc", "back")]
+    :arrangement(_, _) => [("esc", "back")]
   }
 
   shared: List<(Text, Text)> = [

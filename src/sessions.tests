@@ -28,7 +28,7 @@ pub fn Session.press(self, keys: Str) {
 pub table Page | key: Str {
   placing      | ""
   pen          | "p"
-  pixels       | "v"
+  arrangement  | "v"
   adding       | "a"
   editing      | "e"
   gap          | "g"

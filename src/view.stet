@@ -18,7 +18,7 @@ pub fn show(edit app: App) {
     match app.mode {
       :placing => desk_page(app, monitor, none)
       :pen(pen) => desk_page(app, monitor, pen)
-      :pixels(rects, flaws) => pixel_page(app, monitor, rects, flaws)
+      :arrangement(rects, flaws) => arrangement_page(app, monitor, rects, flaws)
     }
   } else {
     ui.label("Desk map", style: Style { bold: true })
@@ -103,11 +103,17 @@ fn desk_page(app: App, monitor: Monitor, pen: Pen?) {
   }
 }
 
-fn pixel_page(app: App, monitor: Monitor, rects: [Rect], flaws: Flaws) {
+fn arrangement_page(app: App, monitor: Monitor, rects: [Rect], flaws: Flaws) {
   summary = wording.arrangement_summary(app.map, flaws, worst_jump_of_all(app.map, rects))
   heading("Pixel arrangement", summary, wraps: true)
   ui.canvas(
-    (edit frame) => drawing.draw_pixels(edit frame, app.map, rects, app.unreachable, app.selected)
+    (edit frame) => drawing.draw_arrangement(
+      edit frame,
+      app.map,
+      rects,
+      app.unreachable,
+      app.selected,
+    )
   )
   if not flaws.reversed_pairs.is_empty() {
     ui.text("The wrong way round: {wording.pairs(app.map, flaws.reversed_pairs)}", style: alarm)
