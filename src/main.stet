@@ -82,7 +82,7 @@ fn main() -> u8 {
     return io.report(1, "deskmap: can't read the desk: {e}")
   }
 
-  var state = State { app: App(storage.saved), storage }
+  var state = State { app: App(storage.saved_desk()), storage }
   exit_code: u8 = run_on_screen(edit state, options.export.path()) catch e {
     io.report(1, "deskmap: can't use the terminal: {e}")
   }

@@ -7,16 +7,46 @@ import ./export { Export }
 // How long to wait for another copy of the program that's saving. The screen is frozen meanwhile.
 const longest_wait = 2s
 
-pub type Storage {
-  path: Path,
-  // The desk that was last read or saved, and its file's bytes, or none if it has never had a file.
-  pub readonly saved: Desk,
-  saved_bytes: List<u8>? = none,
-  // What the file may hold if nobody else has touched it. There can be several, since a save that
-  // fails may still have replaced the file.
-  expected: List<List<u8>>,
-  is_in_doubt: Bool = false,
+// A desk that was read or saved, and its file's bytes at that time.
+data Saved { desk: Desk, bytes: List<u8> }
+
+// What the desk's file holds, if nothing else has touched it.
+type FileState =
+  // It was missing when it was opened, and there has been nothing to save.
+  | not_made
+  | holding(Saved)
+  // A save has failed, and none has worked since. One that fails may still have replaced the file,
+  // so that may hold what was `last` read or saved, if anything was, or any of the bytes `tried`.
+  | in_doubt(last: Saved?, tried: List<List<u8>>)
+
+fn FileState.last_saved(self) -> read Saved? {
+  match self {
+    :not_made => none
+    :holding(saved) => saved
+    :in_doubt(last, _) => last
+  }
 }
+
+fn FileState.may_hold(self, found: [u8]) -> Bool {
+  match self {
+    :not_made => false
+    :holding(saved) => saved.bytes == found
+    :in_doubt(last, tried) => {
+      (last is some(saved) and saved.bytes == found) or tried.any(bytes => bytes == found)
+    }
+  }
+}
+
+// The file is in doubt from when a save begins until it's known to have worked.
+fn FileState.begin_save(edit self, bytes: [u8]) {
+  if edit self is :in_doubt(_, tried) {
+    tried.push_unique(bytes)
+  } else {
+    self = :in_doubt(@last_saved(), [bytes])
+  }
+}
+
+pub type Storage { path: Path, file: FileState }
 
 pub data ChangedElsewhere {}
 
@@ -28,50 +58,51 @@ fn contents_of(path: Path) -> List<u8>? {
   io.read(path) catch io.Error { reason: :missing, .. } { return none }
 }
 
-// A missing file is an empty desk.
 pub fn Storage.open(path: Path) -> Storage {
-  bytes = contents_of(path) else return Storage { path, saved: Desk(), expected: [] }
-  Storage { path, saved: desk_file.decode(bytes), saved_bytes: bytes, expected: [bytes] }
+  bytes = contents_of(path) else return Storage { path, file: :not_made }
+  Storage { path, file: :holding(Saved { desk: desk_file.decode(bytes), bytes }) }
 }
 
-// After a save that failed, even the desk that was last saved has to be written again.
-fn Storage.holds(self, desk: Desk) -> Bool { desk == @saved and not @is_in_doubt }
+// The desk that was last read or saved. Without one, it's an empty desk.
+pub fn Storage.saved_desk(self) -> Desk { @file.last_saved()?.desk else Desk() }
 
-fn Storage.check_is_expected(self, found: [u8]) {
-  if not @expected.any(known => known == found) { fail ChangedElsewhere {} }
+// Makes sure that the file holds `desk`, and fails if something else has changed it. While the desk
+// is unchanged and its file is there, this only reads, so it can be called all the time.
+pub fn Storage.keep(edit self, desk: Desk) {
+  needs_saving = match @file {
+    :not_made => desk != Desk()
+    :holding(saved) => desk != saved.desk or is_removed(@path, saved.bytes)
+    :in_doubt(_, _) => true
+  }
+
+  if needs_saving { @save(desk) }
 }
 
-pub fn Storage.save(edit self, desk: Desk) {
-  if @holds(desk) { return }
+// Fails if the file is there, but holds something other than `expected`.
+fn is_removed(path: Path, expected: [u8]) -> Bool {
+  // Reading a pipe or a huge file that has taken the desk's place would freeze the screen.
+  if io.stat(path) is some(stat) and stat.size != expected.size { fail ChangedElsewhere {} }
 
+  found = contents_of(path) else return true
+  if found != expected { fail ChangedElsewhere {} }
+  false
+}
+
+fn Storage.save(edit self, desk: Desk) {
   // A desk that hasn't changed goes back just as it was laid out.
-  unchanged = if desk == @saved { @saved_bytes } else { none }
-  bytes = unchanged else desk_file.encode(desk).into_bytes()
-  @expected.push_unique(bytes)
-  @is_in_doubt = true
+  bytes: List<u8> = if @file.last_saved() is some(saved) and saved.desk == desk {
+    saved.bytes
+  } else {
+    desk_file.encode(desk).into_bytes()
+  }
+
+  @file.begin_save(bytes)
   io.update(@path, wait: longest_wait, contents => {
-    if contents is some(found) { @check_is_expected(found) }
+    if contents is some(found) and not @file.may_hold(found) { fail ChangedElsewhere {} }
     bytes
   })
 
-  (@saved, @expected, @is_in_doubt) = (desk, [bytes], false)
-  @saved_bytes = bytes
-}
-
-// Like `save`, but also makes sure that a desk which was read or saved earlier is still in the
-// file. That only reads, unless the file has been removed, so it can be called all the time.
-pub fn Storage.keep(edit self, desk: Desk) {
-  if @saved_bytes is not none and @holds(desk) {
-    // Reading a pipe or a huge file that has taken the desk's place would freeze the screen.
-    if io.stat(@path) is some(stat) and not @expected.any(known => known.size == stat.size) {
-      fail ChangedElsewhere {}
-    }
-
-    if contents_of(@path) is some(found) { return @check_is_expected(found) }
-    @is_in_doubt = true
-  }
-
-  @save(desk)
+  @file = :holding(Saved { desk, bytes })
 }
 
 pub data NotAnExport {}
