@@ -2,7 +2,7 @@
 import ./arrangement { arrange }
 import ./desk { Desk }
 import ./edge_map { EdgeMap }
-import ./form { Form }
+import ./form { DeskField, Form }
 import ./geometry { Rect, Side }
 import ./judging { Flaws }
 import ./matching
@@ -27,7 +27,7 @@ pub data Notice { text: Text = "", is_warning: Bool = false }
 // A change to the desk goes back to placing, so what the other modes hold can't go stale.
 pub type Mode = placing | pen(Pen) | arrangement(rects: List<Rect>, flaws: Flaws)
 
-pub type Dialog = closed | monitor(Form) | gap(Text) | guard(Text)
+pub type Dialog = closed | monitor(Form) | setting(field: DeskField, typed: Text)
 
 // What the first monitor's form starts from: an ordinary one of 24 inches.
 const first_monitor = Monitor {
@@ -236,8 +236,7 @@ pub fn App.submit(edit self) {
   match @dialog {
     :closed => {}
     :monitor(form) => @submit_monitor(form)
-    :gap(typed) => @submit_gap(typed)
-    :guard(typed) => @submit_guard(typed)
+    :setting(field, typed) => @submit_setting(field, typed)
   }
 }
 
@@ -264,22 +263,12 @@ fn App.submit_monitor(edit self, form: Form) {
   @dialog = :closed
 }
 
-fn App.submit_gap(edit self, typed: Str) {
+fn App.submit_setting(edit self, field: DeskField, typed: Str) {
   if not typed.is_blank() {
-    gap = form.thickness(typed.trim()) else return @warn("The gap {form.Field.frame.rule}.")
+    value = form.thickness(typed.trim())
+      else return @warn("The {field.title.lower_ascii()} {form.thickness_rule}.")
     var desk = copy @map.desk
-    desk.set_widest_gap(gap)
-    @change(desk, @selected)
-  }
-
-  @dialog = :closed
-}
-
-fn App.submit_guard(edit self, typed: Str) {
-  if not typed.is_blank() {
-    guard = form.thickness(typed.trim()) else return @warn("The guard {form.Field.frame.rule}.")
-    var desk = copy @map.desk
-    desk.set_corner_guard(guard)
+    field.set(edit desk, value)
     @change(desk, @selected)
   }
 

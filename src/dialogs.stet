@@ -3,14 +3,12 @@ import extra/term_ui as ui
 import extra/tui { Style }
 import ./app { App }
 import ./form { Field }
-import ./wording
 
 pub fn show(edit app: App) {
   title = match app.dialog {
     :closed => return
     :monitor(form) => if form.is_new { "Add a monitor" } else { "Edit {form.base.name}" }
-    :gap(_) => "The widest gap between frames that the pointer crosses"
-    :guard(_) => "The corner guard: how far from a corner the pointer is held"
+    :setting(field, _) => field.heading
   }
 
   ui.dialog("form", title, width: :fixed(68), () => {
@@ -35,9 +33,8 @@ fn fields(edit app: App) -> Bool {
         is_entered = true
       }
     }
-    :gap(typed) => is_entered = input("Gap", edit typed, wording.mm(app.map.desk.widest_gap), "mm")
-    :guard(typed) => {
-      is_entered = input("Guard", edit typed, wording.mm(app.map.desk.corner_guard), "mm")
+    :setting(field, typed) => {
+      is_entered = input(field.title, edit typed, field.value(app.map.desk), "mm")
     }
   }
 

@@ -4,6 +4,7 @@ import ./playing { after, set_scale }
 import ./samples {
   blocky_pair, coarse, desk_of, fine, guarded, level_pair, raised_pair, spaced_pair,
 }
+import ./wording
 
 test "monitors are added side by side, each like the one before" {
   [first, second] =

@@ -1,14 +1,18 @@
-// Turns what the technician types about a monitor into a Monitor.
+// Turns what the technician types into a Monitor, or into one of the desk's own settings.
 import unicode
+import ./desk { Desk }
 import ./monitor { Length, Mm, Monitor, Name, PixelCount, Position, Rotation, Scale, Thickness }
 import ./wording { mm }
+
+// A frame, the widest gap and the corner guard are each a Thickness.
+pub const thickness_rule: Str = "is 0 to 100,000 mm, to one decimal place"
 
 // The resolution comes before the size, since a diagonal takes its shape from it.
 pub table Field | title: Str   | hint: Str                 | rule: Str {
   called        | "Name"       | ""                        | "can't hold control characters"
   resolution    | "Resolution" | "pixels, unrotated"       | "is like 2560x1440, each 1 to 1,000,000"
   size          | "Picture"    | "inches, or mm unrotated" | "is like 27 or 597.7x336.2, each side 1 to 100,000 mm, to one decimal place"
-  frame         | "Frame"      | "mm wide"                 | "is 0 to 100,000 mm, to one decimal place"
+  frame         | "Frame"      | "mm wide"                 | thickness_rule
   rotation      | "Rotation"   | "degrees clockwise"       | "is 0, 90, 180 or 270"
   left          | "Left"       | "mm along the desk"       | "is within 1,000,000 mm, to one decimal place"
   bottom        | "Up"         | "mm above the desk"       | "is within 1,000,000 mm, to one decimal place"
@@ -86,4 +90,24 @@ fn picture_size(text: Str, monitor: Monitor) -> (Mm, Mm)? {
   (columns, rows) = (F64(monitor.columns), F64(monitor.rows))
   pitch = 25.4 * inches / (columns * columns + rows * rows).sqrt()
   (try Mm.from_float(pitch * columns, :half_up), try Mm.from_float(pitch * rows, :half_up))
+}
+
+// A setting of the whole desk, which has a form to itself.
+pub table DeskField | title: Str | heading: Str {
+  gap               | "Gap"      | "The widest gap between frames that the pointer crosses"
+  guard             | "Guard"    | "The corner guard: how far from a corner the pointer is held"
+}
+
+pub fn DeskField.value(self, desk: Desk) -> Text {
+  match self {
+    :gap => mm(desk.widest_gap)
+    :guard => mm(desk.corner_guard)
+  }
+}
+
+pub fn DeskField.set(self, edit desk: Desk, value: Thickness) {
+  match self {
+    :gap => desk.set_widest_gap(value)
+    :guard => desk.set_corner_guard(value)
+  }
 }

@@ -62,8 +62,8 @@ fn desk_keys(edit app: App) {
 
   if ui.is_pressed(:char('a')) { app.start_adding() }
   if ui.is_pressed(:char('e')) or ui.is_pressed(:enter) { app.start_editing() }
-  if ui.is_pressed(:char('g')) { app.dialog = :gap("") }
-  if ui.is_pressed(:char('c')) { app.dialog = :guard("") }
+  if ui.is_pressed(:char('g')) { app.dialog = :setting(:gap, "") }
+  if ui.is_pressed(:char('c')) { app.dialog = :setting(:guard, "") }
   if ui.is_pressed(:char('r')) { app.rotate() }
   if ui.is_pressed(:char('d')) { app.remove() }
   if ui.is_pressed(:char('m')) { app.make_main() }
