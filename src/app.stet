@@ -5,6 +5,7 @@ import ./edge_map { EdgeMap }
 import ./form { DeskField, Form }
 import ./geometry { Rect, Side }
 import ./judging { Flaws }
+import ./key_run { KeyRun }
 import ./matching
 import ./monitor { Monitor, Name }
 import ./pen { Pen }
@@ -52,13 +53,10 @@ pub type App {
   pub readonly selected: Size = 0,
   pub readonly mode: Mode = :placing,
   pub step: Step = :medium,
-  pub notice: Notice = Notice {},
+  pub readonly notice: Notice = Notice {},
   pub dialog: Dialog = :closed,
   past: List<Frozen<Version>> = [],
-  // Whether the last change was a slide of the selected monitor. A run of those is undone as one.
-  is_sliding: Bool = false,
-  // The selected monitor as it was before a run of turns, until another key ends the run.
-  before_turns: Monitor? = none,
+  run: KeyRun = :idle,
 }
   // The names that the screen shows are never out of date.
   claim @unreachable == unreachable_names(@map)
@@ -74,17 +72,23 @@ pub fn App.tell(edit self, text: Str) { @notice = Notice { text } }
 
 pub fn App.warn(edit self, text: Str) { @notice = Notice { text, is_warning: true } }
 
+// Called for every key, before whatever it does. A notice lasts until then.
+pub fn App.begin_key(edit self, is_turn: Bool) {
+  @notice = Notice {}
+  if not is_turn { @run.interrupt(:other_key) }
+}
+
 // Selects the screen that's `offset` further on, going round at the ends.
 pub fn App.select_next(edit self, offset: Int) {
   count = @map.desk.monitors.size
   if count > 0 { @selected = (@selected + offset).floor_mod(count) }
-  @is_sliding = false
+  @run.interrupt(:selection)
   if @mode is :pen(_) { @pick_up_pen() }
 }
 
 pub fn App.go_back_to_placing(edit self) {
   @mode = :placing
-  @is_sliding = false
+  @run.interrupt(:return_to_placing)
 }
 
 pub fn App.pick_up_pen(edit self) {
@@ -122,18 +126,18 @@ fn App.restore(edit self, version: Version) {
   @unreachable = unreachable_names(@map)
   @selected = version.selected
   @mode = :placing
-  @is_sliding = false
+  @run.interrupt(:change_or_undo)
 }
 
-// Every change to the desk comes through here.
-fn App.change(edit self, desk: Desk, selected: Size, is_slide: Bool = false) {
+// Every change to the desk comes through here. `run` is the one that it begins or carries on.
+fn App.change(edit self, desk: Desk, selected: Size, run: KeyRun = :idle) {
   if desk == @map.desk { return }
-  if not (is_slide and @is_sliding) {
+  if not (run is :moves and @run is :moves) {
     @past.push(Frozen.of(Version { desk: @map.desk, selected: @selected }))
   }
 
   @restore(Version { desk, selected })
-  @is_sliding = is_slide
+  @run = run
 }
 
 pub fn App.undo(edit self) {
@@ -149,11 +153,11 @@ fn App.others(self) -> List<Monitor> {
 }
 
 // Replaces the selected monitor by `monitor`, standing at `outline`.
-fn App.put(edit self, monitor: Monitor, outline: Rect, is_slide: Bool = false) {
+fn App.put(edit self, monitor: Monitor, outline: Rect, run: KeyRun = :idle) {
   moved = monitor.moved_to(outline) else return @warn("{monitor.name} can't go that far.")
   var desk = copy @map.desk
   desk.replace(@selected, moved) catch clash { panic("a free place was chosen, but {clash}") }
-  @change(desk, @selected, is_slide)
+  @change(desk, @selected, run)
 }
 
 pub fn App.slide(edit self, side: Side) {
@@ -163,7 +167,7 @@ pub fn App.slide(edit self, side: Side) {
     return @warn("{monitor.name} is against another frame. Shift and an arrow jumps over it.")
   }
 
-  @put(monitor, outline, is_slide: true)
+  @put(monitor, outline, :moves)
 }
 
 pub fn App.snap(edit self, side: Side) {
@@ -173,19 +177,15 @@ pub fn App.snap(edit self, side: Side) {
   @put(monitor, outline)
 }
 
-// Each turn of a run starts from where the monitor stood before the first, so four put it back.
 pub fn App.rotate(edit self) {
   monitor = @monitor() else return
-  start = @before_turns else monitor
+  start = if @run is :turns(first) { first } else { monitor }
   turned = Monitor { ..monitor.rotated(), left: start.left, bottom: start.bottom }
-  @before_turns = start
 
   outline = placing.nearest_free(turned, @others())
   if outline != turned.outline() { @warn("{turned.name} was moved, to make room.") }
-  @put(turned, outline)
+  @put(turned, outline, :turns(start))
 }
-
-pub fn App.stop_turning(edit self) { @before_turns = none }
 
 pub fn App.remove(edit self) {
   monitor = @monitor() else return

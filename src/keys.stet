@@ -1,10 +1,12 @@
 // What each key does.
 import extra/term_ui as ui
 import extra/tui { Key }
-import ./app { App, Notice }
+import ./app { App }
 import ./geometry { Side }
 import ./monitor { Mm }
 import ./wording
+
+const turn_key: Key = :char('r')
 
 // The letters are for terminals that don't send Shift with an arrow.
 table direction_keys(side: Side) -> (Key, Char, Char) {
@@ -25,10 +27,8 @@ fn is_moved_far(side: Side) -> Bool {
 }
 
 pub fn handle(edit app: App) {
-  // A notice lasts until the next key, and a run of turns until any other.
   ui.intercept_keys(event => {
-    app.notice = Notice {}
-    if event is not :key(:char('r'), :plain) { app.stop_turning() }
+    app.begin_key(is_turn: event is :key(key, :plain) and key == turn_key)
     false
   })
 
@@ -64,7 +64,7 @@ fn desk_keys(edit app: App) {
   if ui.is_pressed(:char('e')) or ui.is_pressed(:enter) { app.start_editing() }
   if ui.is_pressed(:char('g')) { app.dialog = :setting(:gap, "") }
   if ui.is_pressed(:char('c')) { app.dialog = :setting(:guard, "") }
-  if ui.is_pressed(:char('r')) { app.rotate() }
+  if ui.is_pressed(turn_key) { app.rotate() }
   if ui.is_pressed(:char('d')) { app.remove() }
   if ui.is_pressed(:char('m')) { app.make_main() }
   if ui.is_pressed(:char('s')) { app.match_scales() }
