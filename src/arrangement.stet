@@ -245,6 +245,7 @@ fn with_origin_at(group: [Rect?], screen: Size) -> Places {
 }
 
 fn cheaper(map: EdgeMap, take group: Places, take other: Places) -> Places {
+  require group.size == map.desk.monitors.size, other.size == group.size
   claim result == group or result == other
 
   if group_cost(map, other) < group_cost(map, group) { other } else { group }
